@@ -1,0 +1,75 @@
+// What counts as a word. Every other rule compares words that were read here.
+import unicode
+
+// A run of letters and digits, in lower case and with its accents composed. So two spellings of the
+// same word are always equal, even if one came from a file that was edited by hand.
+pub type Word = Text where is_word(it), "must be one word, in lower case"
+
+// A stretch of text as it was typed: either one word, or what stands between two words.
+pub data Piece { text: Text, word: Word? }
+
+fn is_word(text: Str) -> Bool {
+  not text.is_empty() and text.chars.all(is_word_char) and normalized(text) == text
+}
+
+// Unicode counts the invisible selector that follows many emoji as a mark, like an accent.
+fn is_word_char(char: Char) -> Bool {
+  unicode.is_word_char(char) and not unicode.is_default_ignorable(char)
+}
+
+// Left to itself, the Turkish İ would become an i with a second dot.
+fn normalized(text: Str) -> Text {
+  unicode.nfc(unicode.lower(unicode.nfc(text).replace("İ", "i")))
+}
+
+// Cuts text at the edges of its words. Put together again, the pieces are the text.
+pub fn pieces(text: Str) -> List<Piece> {
+  var runs = List<Text>(), was_in_word = false
+  for char in text.chars {
+    is_in_word = is_word_char(char)
+    if runs.is_empty() or is_in_word != was_in_word { runs.push("") }
+    runs[runs.size - 1].push_char(char)
+    was_in_word = is_in_word
+  }
+
+  runs.map(run => Piece { text: run, word: Word.of(normalized(run)) })
+}
+
+pub fn split(text: Str) -> List<Word> { pieces(text).filter_map(piece => piece.word) }
+
+// Keeps the first of each word.
+pub fn distinct(words: [Word]) -> List<Word> {
+  claim every word in words { result.has(word) }
+  claim every word in result { words.has(word) }
+
+  var firsts = List<Word>()
+  for word in words {
+    if not firsts.has(word) { firsts.push(word) }
+  }
+
+  firsts
+}
+
+// Text that people read, such as a title, together with its words. Only the text is saved.
+pub type Wording { pub readonly text: Text, pub readonly words: List<Word> }
+  claim @words == split(@text)
+
+pub fn Wording.new(text: Str) -> Wording { Wording { text, words: split(text) } }
+
+pub Wording is StandIn {
+  fn stand_in(self) -> Text { @text }
+
+  fn from_stand_in(take text: Text) -> Wording? { Wording(text) }
+}
+
+// A ban is on a whole word, so a ban on "free" allows "freedom". But Chinese, Japanese and Thai run
+// their words together, so there a ban also catches any run that has the word in it.
+pub fn is_banned(word: Word, banned: [Word]) -> Bool {
+  claim if banned.has(word) { result }
+
+  banned.any(ban => ban == word or (word.contains(ban) and has_unspaced_script(word)))
+}
+
+fn has_unspaced_script(word: Str) -> Bool {
+  word.chars.any(char => unicode.script(char) is :han | :hiragana | :katakana | :thai)
+}

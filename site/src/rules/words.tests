@@ -1,0 +1,35 @@
+test "punctuation and spaces of any kind separate words" {
+  expect split("Drift: Sleep & Rain-Sounds").join(" ") == "drift sleep rain sounds"
+  expect split("a,,b\u{a0}c、d\n5k").join(" ") == "a b c d 5k"
+  expect split("Calm™ ☁️Cloud").join(" ") == "calm cloud"
+  expect split(" , ").is_empty()
+}
+
+test "case and the way that an accent was typed don't matter, but accents and plurals do" {
+  expect split("SUEÑO") == split("suen\u{303}o")
+  expect split("İPEK ΎΠΝΟΣ").join(" ") == "ipek ύπνος"
+  expect split("sueño") != split("sueno")
+  expect split("sound") != split("sounds")
+}
+
+test "no text is lost among the pieces, and no letter is left outside a word" (text: Text) {
+  expect pieces(text).map(piece => piece.text).join("") == text
+  expect pieces(text).all(piece => (piece.word is not none) == piece.text.chars.any(is_word_char))
+}
+
+test "words that are joined by commas read back as the same words" (text: Text) {
+  expect split(split(text).join(",")) == split(text)
+}
+
+test "only one word in lower case is a Word" {
+  expect Word.of("rain") is not none
+  expect Word.of(each("", "Rain", "rain,fan", "rain ")) is none
+}
+
+test "a ban is on a whole word, except in scripts that have no spaces" {
+  banned = split("FREE 無料")
+  caught = split("Free freedom 無料睡眠 睡眠 free睡眠").filter(word => is_banned(word, banned))
+  expect caught.join(" ") == "free 無料睡眠 free睡眠"
+}
+
+expect distinct(split("b a b c a")) == split("b a c")
