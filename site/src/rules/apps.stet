@@ -1,0 +1,34 @@
+// An app, with its markets, its listings and the phrases that it should be found by.
+import json { Json }
+import ./listings { Limits, Listing }
+import ./words { Wording }
+
+pub type Score = Int where 1 <= it <= 1_000_000, "Enter a whole number from 1 to 1,000,000."
+
+pub data Market is Json { key id: Int, name: Text }
+
+// `market_ids` are the markets in which the phrase is wanted.
+pub data Phrase is Json { wording: Wording, score: Score, market_ids: List<Int> }
+  where not wording.words.is_empty()
+
+// Two phrases are the same search if they have the same words in the same order.
+pub fn Phrase.search(self) -> Text { @wording.words.join(" ") }
+
+pub data App is Json {
+  key id: Int,
+  name: Text,
+  limits: Limits = Limits {},
+  markets: List<Market> = [],
+  listings: List<Listing> = [],
+  phrases: List<Phrase> = [],
+}
+
+pub fn App.listing(self, id: Int) -> Listing? { @listings.first_where(listing => listing.id == id) }
+
+// The app's listings as they would be with this one changed, or added if it's new.
+pub fn App.listings_with(self, changed: Listing) -> List<Listing> {
+  at = @listings.find_where(listing => listing.id == changed.id) else return @listings + [changed]
+  var all = copy @listings
+  all[at] = changed
+  all
+}

@@ -1,0 +1,80 @@
+// Short ways to build apps in tests.
+import ./apps { App, Market, Phrase, Score }
+import ./coverage { Target }
+import ./listings { Listing }
+import ./words { Word, Wording, split }
+
+pub const us = 1
+pub const mexico = 2
+
+pub fn word(text: Str) -> Word { split(text)[0] }
+
+pub fn listing(
+  id: Int,
+  title: Str,
+  keywords: Str,
+  markets: [Int] = [us],
+  subtitle: Str = "",
+  pinned: Str = "",
+) -> Listing {
+  Listing {
+    id,
+    language: "Language {id}",
+    title: Wording(title),
+    subtitle: Wording(subtitle),
+    keywords: split(keywords),
+    pinned: split(pinned),
+    market_ids: markets,
+  }
+}
+
+pub fn phrase(text: Str, score: Score, markets: [Int] = [us]) -> Phrase {
+  Phrase { wording: Wording(text), score, market_ids: markets }
+}
+
+pub fn app_of(listings: [Listing], phrases: [Phrase]) -> App {
+  markets = [Market { id: us, name: "US" }, Market { id: mexico, name: "Mexico" }]
+  App { id: 1, name: "Drift", markets, listings, phrases }
+}
+
+pub fn named(targets: [Target]) -> List<Text> {
+  targets.map(target => "{target.phrase.wording.text} in {target.market.name}")
+}
+
+// Generated apps draw on only a few words, so that their listings and phrases often overlap.
+pub type Term = a | fan | rain | sleep | sounds | thunder
+
+pub data Reach { in_us: Bool, in_mexico: Bool }
+
+pub data ListingSketch {
+  title: Term?,
+  subtitle: Term?,
+  keywords: List<Term>,
+  pinned: Term?,
+  reach: Reach,
+}
+
+pub data PhraseSketch { first: Term, second: Term?, third: Term?, score: u8, reach: Reach }
+pub data Sketch { first: ListingSketch, others: List<ListingSketch>, phrases: List<PhraseSketch> }
+
+pub fn spelled(terms: [Term?]) -> Text { terms.filter_map(term => term?.name).join(" ") }
+
+fn Reach.ids(self) -> List<Int> {
+  [us, mexico].filter(id => if id == us { @in_us } else { @in_mexico })
+}
+
+pub fn Sketch.app(self) -> App {
+  var listings = List<Listing>()
+  for id, it in [@first] + @others {
+    keywords = it.keywords.map(term => term.name).join(",")
+    (subtitle, pinned) = (spelled([it.subtitle]), spelled([it.pinned]))
+    listings.push(listing(id, spelled([it.title]), keywords, it.reach.ids(), subtitle, pinned))
+  }
+
+  app_of(
+    listings,
+    @phrases.map(
+      it => phrase(spelled([it.first, it.second, it.third]), Int(it.score) + 1, it.reach.ids())
+    ),
+  )
+}

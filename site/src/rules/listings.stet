@@ -1,0 +1,67 @@
+// One language's listing in the store, and how its characters are counted.
+import json { Json }
+import ./words { Word, Wording }
+
+pub table Field | label: Str {
+  title         | "Title"
+  subtitle      | "Subtitle"
+  keywords      | "Keywords"
+}
+
+pub type Limit = Int where 1 <= it <= 4000, "Enter a whole number from 1 to 4,000."
+
+// The defaults are the App Store's.
+pub data Limits is Json { title: Limit = 30, subtitle: Limit = 30, keywords: Limit = 100 }
+
+pub fn Limits.on_field(self, field: Field) -> Limit {
+  match field {
+    :title => @title
+    :subtitle => @subtitle
+    :keywords => @keywords
+  }
+}
+
+pub data Listing is Json {
+  key id: Int,
+  language: Text,
+  title: Wording,
+  subtitle: Wording,
+  keywords: List<Word>,
+  pinned: List<Word> = [],
+  // The markets in which this listing counts.
+  market_ids: List<Int> = [],
+}
+
+// A keyword field as it's pasted into the store.
+pub fn keyword_text(keywords: [Word]) -> Text { keywords.join(",") }
+
+pub fn keyword_length(keywords: [Word]) -> Int {
+  claim result == keywords.join(",").char_count()
+
+  keyword_text(keywords).char_count()
+}
+
+pub fn Listing.text_of(self, field: Field) -> Text {
+  match field {
+    :title => @title.text
+    :subtitle => @subtitle.text
+    :keywords => keyword_text(@keywords)
+  }
+}
+
+pub fn Listing.length_of(self, field: Field) -> Int { @text_of(field).char_count() }
+
+// Whether a word is in one of the two fields that people see.
+pub fn Listing.shows(self, word: Word) -> Bool {
+  @title.words.has(word) or @subtitle.words.has(word)
+}
+
+pub fn Listing.holds(self, word: Word) -> Bool { @shows(word) or @keywords.has(word) }
+
+pub fn Listing.set_pinned(edit self, word: Word, is_pinned: Bool) {
+  claim @pinned.has(word) == is_pinned
+  claim every other in old @pinned { other == word or @pinned.has(other) }
+
+  @pinned.retain(other => other != word)
+  if is_pinned { @pinned.push(word) }
+}
