@@ -45,6 +45,19 @@ pub fn missing_words(listing: Listing, phrase: Phrase) -> List<Word> {
 
 pub fn counts_in(listing: Listing, market: Market) -> Bool { listing.market_ids.has(market.id) }
 
+// Whether a phrase is wanted in a market, and the listing counts there.
+pub fn competes(listing: Listing, phrase: Phrase, market: Market) -> Bool {
+  phrase.market_ids.has(market.id) and counts_in(listing, market)
+}
+
+// Whether it's up to this listing to cover a phrase in a market, since no other one does.
+pub fn is_up_to(listing: Listing, app: App, phrase: Phrase, market: Market) -> Bool {
+  competes(listing, phrase, market)
+    and not app.listings.any(
+      it => it.id != listing.id and counts_in(it, market) and covers(it, phrase)
+    )
+}
+
 pub fn Target.is_covered(self, all: [Listing]) -> Bool {
   claim result == any listing in all {
     listing.market_ids.has(@market.id) and covers(listing, @phrase)

@@ -49,6 +49,14 @@ pub fn Listing.text_of(self, field: Field) -> Text {
   }
 }
 
+pub fn Listing.words_in(self, field: Field) -> [Word] {
+  match field {
+    :title => @title.words
+    :subtitle => @subtitle.words
+    :keywords => @keywords
+  }
+}
+
 pub fn Listing.length_of(self, field: Field) -> Int { @text_of(field).char_count() }
 
 // Whether a word is in one of the two fields that people see.
@@ -64,4 +72,15 @@ pub fn Listing.set_pinned(edit self, word: Word, is_pinned: Bool) {
 
   @pinned.retain(other => other != word)
   if is_pinned { @pinned.push(word) }
+}
+
+// Takes out one copy of a word, given its position among its field's words.
+pub fn Listing.without(self, field: Field, position: Size) -> Listing {
+  require position < @words_in(field).size
+
+  match field {
+    :title => Listing { ..self, title: @title.without(position) }
+    :subtitle => Listing { ..self, subtitle: @subtitle.without(position) }
+    :keywords => Listing { ..self, keywords: @keywords[..position] + @keywords[position + 1..] }
+  }
 }

@@ -56,6 +56,17 @@ pub type Wording { pub readonly text: Text, pub readonly words: List<Word> }
 
 pub fn Wording.new(text: Str) -> Wording { Wording { text, words: split(text) } }
 
+// Takes out the word at this position among the words, and closes the gap.
+pub fn Wording.without(self, position: Int) -> Wording {
+  var rest = "", seen = 0
+  for piece in pieces(@text) {
+    if piece.word is none or seen != position { rest.add(piece.text) }
+    if piece.word is not none { seen += 1 }
+  }
+
+  Wording(unicode.words(rest).join(" "))
+}
+
 pub Wording is StandIn {
   fn stand_in(self) -> Text { @text }
 
