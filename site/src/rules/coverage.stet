@@ -45,14 +45,15 @@ pub fn missing_words(listing: Listing, phrase: Phrase) -> List<Word> {
 
 pub fn counts_in(listing: Listing, market: Market) -> Bool { listing.market_ids.has(market.id) }
 
-// Whether a phrase is wanted in a market, and the listing counts there.
-pub fn competes(listing: Listing, phrase: Phrase, market: Market) -> Bool {
-  phrase.market_ids.has(market.id) and counts_in(listing, market)
+// Whether a phrase is wanted in any market where the listing counts.
+pub fn is_wanted_of(listing: Listing, app: App, phrase: Phrase) -> Bool {
+  app.markets.any(market => phrase.market_ids.has(market.id) and counts_in(listing, market))
 }
 
 // Whether it's up to this listing to cover a phrase in a market, since no other one does.
 pub fn is_up_to(listing: Listing, app: App, phrase: Phrase, market: Market) -> Bool {
-  competes(listing, phrase, market)
+  phrase.market_ids.has(market.id)
+    and counts_in(listing, market)
     and not app.listings.any(
       it => it.id != listing.id and counts_in(it, market) and covers(it, phrase)
     )

@@ -1,6 +1,6 @@
 // Judges what each word in a listing does for the space that it takes.
 import ./apps { App }
-import ./coverage { competes, covers, is_up_to }
+import ./coverage { covers, is_up_to, is_wanted_of }
 import ./listings { Field, Listing }
 import ./words { Word, is_banned }
 
@@ -27,16 +27,29 @@ pub fn Judged.is_waste(self) -> Bool {
 
 // What a word does for coverage, apart from whether it's banned or repeated.
 fn usefulness(app: App, listing: Listing, word: Word) -> Verdict {
-  wanted = app.phrases.filter(phrase => {
-    phrase.wording.words.has(word) and app.markets.any(market => competes(listing, phrase, market))
+  if is_earning(app, listing, word) { return :earning }
+  if is_helping(app, listing, word) { return :backup }
+
+  is_wanted = app.phrases.any(it => it.wording.words.has(word) and is_wanted_of(listing, app, it))
+  if is_wanted { :stranded } else { :unused }
+}
+
+// Whether some market would lose a phrase if the listing didn't hold the word.
+pub fn is_earning(app: App, listing: Listing, word: Word) -> Bool {
+  app.phrases.any(phrase => {
+    phrase.wording.words.has(word)
+      and covers(listing, phrase)
+      and app.markets.any(market => is_up_to(listing, app, phrase, market))
   })
+}
 
-  covered = wanted.filter(phrase => covers(listing, phrase))
-  if wanted.is_empty() { return :unused }
-  if covered.is_empty() { return :stranded }
-
-  is_needed = covered.any(it => app.markets.any(market => is_up_to(listing, app, it, market)))
-  if is_needed { :earning } else { :backup }
+// Whether the word is part of a wanted phrase that the listing covers.
+pub fn is_helping(app: App, listing: Listing, word: Word) -> Bool {
+  app.phrases.any(phrase => {
+    phrase.wording.words.has(word)
+      and covers(listing, phrase)
+      and is_wanted_of(listing, app, phrase)
+  })
 }
 
 pub fn verdict(app: App, listing: Listing, banned: [Word], word: Word, is_repeat: Bool) -> Verdict {
