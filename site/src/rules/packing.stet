@@ -35,7 +35,7 @@ fn Packing.filled(self) -> Packing {
   packing
 }
 
-fn Packing.adding(self, group: [Word]) -> Packing {
+fn Packing.adding(take self, group: [Word]) -> Packing {
   room = @room - cost(group)
   rest = @open.map(need => Need { ..need, words: need.words.filter(word => not group.has(word)) })
   Packing {
