@@ -19,9 +19,12 @@ pub fn cost(group: [Word]) -> Int { group.sum(word => word.char_count() + 1) }
 // Returns groups of words to add, each of which completes at least one more need.
 pub fn pack(needs: [Need], room: Int) -> List<List<Word>> {
   start = Packing { open: merged(needs.filter(need => cost(need.words) <= room)), room }
-  var best = start.filled()
+  var best = copy start
+  best.fill()
   for need in start.open.sorted_by(it => -it.points)[..min(head_starts, start.open.size)] {
-    tried = start.adding(need.words).filled()
+    var tried = copy start
+    tried.add(need.words)
+    tried.fill()
     if (tried.points, tried.room) > (best.points, best.room) { best = tried }
   }
 
@@ -29,21 +32,20 @@ pub fn pack(needs: [Need], room: Int) -> List<List<Word>> {
 }
 
 // Keeps adding whatever earns the most for each character.
-fn Packing.filled(self) -> Packing {
-  var packing = copy self
-  while densest(packing.open) is some(group) { packing = packing.adding(group) }
-  packing
+fn Packing.fill(edit self) {
+  while densest(@open) is some(group) { @add(group) }
 }
 
-fn Packing.adding(take self, group: [Word]) -> Packing {
+fn Packing.add(edit self, group: [Word]) {
   room = @room - cost(group)
-  rest = @open.map(need => Need { ..need, words: need.words.filter(word => not group.has(word)) })
-  Packing {
-    open: rest.filter(need => not need.words.is_empty() and cost(need.words) <= room),
-    room,
-    groups: @groups + [group.list()],
-    points: @points + rest.filter(need => need.words.is_empty()).sum(need => need.points),
+  for edit need in @open {
+    need.words.retain(word => not group.has(word))
+    if need.words.is_empty() { @points += need.points }
   }
+
+  @open.retain(need => not need.words.is_empty() and cost(need.words) <= room)
+  @groups.push(group)
+  @room = room
 }
 
 // A need's words also earn the points of any smaller need that they happen to meet.
