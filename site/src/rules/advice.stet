@@ -1,0 +1,90 @@
+// Chooses the proposals that are worth showing for a listing. The page shows no others.
+import unicode
+import ./apps { App }
+import ./coverage { Effect }
+import ./listings { Field, Listing }
+import ./packing
+import ./proposals { Approach, Obstacle, is_allowed, propose }
+import ./words { Word, Wording, is_banned }
+
+// `listing` is the listing as it would be with a new `field`.
+pub data Offer { field: Field, listing: Listing, effect: Effect, is_trade: Bool = false }
+
+// `obstacle` says why no keyword field at all can be proposed.
+pub data Advice { offers: List<Offer> = [], obstacle: Obstacle? = none }
+
+spec fn keeps_the_rules(offer: Offer, app: App, before: Listing, banned: [Word]) -> Bool {
+  offer.listing.text_of(offer.field).char_count() <= app.limits.on_field(offer.field)
+    and (every word in offer.listing.words_in(offer.field) { not is_banned(word, banned) })
+    and (every word in before.pinned {
+      if before.keywords.has(word) { offer.listing.keywords.has(word) }
+    })
+}
+
+pub fn advise(app: App, listing: Listing, banned: [Word]) -> Advice {
+  claim every offer in result.offers { keeps_the_rules(offer, app, listing, banned) }
+
+  // A trade only has to keep the pinned words, so if it's impossible, so is everything else.
+  trade = keyword_offer(app, listing, banned, :trade) catch obstacle { return Advice { obstacle } }
+  safe = keyword_offer(app, listing, banned, :protect) catch _ { return Advice { offers: [trade] } }
+
+  var offers = List<Offer>()
+  needs_repair = not is_allowed(listing.keywords, app.limits.keywords, banned)
+  if needs_repair or safe.effect.net_points() > 0 { offers.push(safe) }
+  if trade.effect.net_points() > safe.effect.net_points() { offers.push(trade) }
+
+  // People read the other fields, so those are left alone while the keywords can do the job.
+  if needs_repair or safe.effect.net_points() > 0 { return Advice { offers } }
+  if wording_offer(app, listing, banned, :subtitle) is some(offer) {
+    offers.push(offer)
+  } else if wording_offer(app, listing, banned, :title) is some(offer) {
+    offers.push(offer)
+  }
+
+  Advice { offers }
+}
+
+fn keyword_offer(app: App, before: Listing, banned: [Word], approach: Approach) -> Offer {
+  claim if succeeds { keeps_the_rules(result, app, before, banned) }
+
+  listing = Listing { ..before, keywords: propose(app, before, banned, approach) }
+  effect = coverage.effect(app, app.listings_with(listing))
+  Offer { field: :keywords, listing, effect, is_trade: approach == :trade }
+}
+
+fn wording_offer(app: App, before: Listing, banned: [Word], field: Field) -> Offer? {
+  proved require field != :keywords
+  claim if result is some(offer) { keeps_the_rules(offer, app, before, banned) }
+
+  limit = app.limits.on_field(field)
+  wording = try lengthened(before.text_of(field), proposals.needs(app, before, banned), limit)
+  if wording.text.char_count() > limit or wording.words.any(word => is_banned(word, banned)) {
+    return none
+  }
+
+  listing = if field == :title {
+    Listing { ..before, title: wording }
+  } else {
+    Listing { ..before, subtitle: wording }
+  }
+
+  Offer { field, listing, effect: coverage.effect(app, app.listings_with(listing)) }
+}
+
+// Puts the best words that fit at the end of the text, or returns none if none do.
+fn lengthened(text: Str, needs: [packing.Need], limit: Int) -> Wording? {
+  room = if text.is_empty() { limit + 1 } else { limit - text.char_count() }
+  added = packing.pack(needs, room).flat_map(group => group.map(word => capitalized(word)))
+  if added.is_empty() { return none }
+  Wording("{text} {added.join(" ")}".trim())
+}
+
+// A word stays in lower case if its capital would read back as another word, as ı's does.
+fn capitalized(word: Word) -> Text {
+  var text = ""
+  for char in word.chars {
+    text.push_char(if text.is_empty() { unicode.title_char(char) } else { char })
+  }
+
+  if words.split(text) == [word] { text } else { word }
+}

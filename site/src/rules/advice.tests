@@ -1,0 +1,36 @@
+import ./fixtures { app_of, listing, phrase }
+import ./listings { Limits }
+import ./words { split }
+
+fn offered(app: App, limits: Limits, banned: Str = "") -> List<Text> {
+  advise(App { ..app, limits }, app.listings[0], split(banned)).offers.map(offer => {
+    "{offer.field.name} {offer.listing.text_of(offer.field)} {offer.effect.net_points()}"
+  })
+}
+
+test "a field that can't do better gets no offer" {
+  expect offered(app_of([listing(1, "", "zen,rain")], [phrase("rain", 9)]), Limits {}).is_empty()
+}
+
+test "a field that breaks a rule gets a repair, even if that gains nothing" {
+  app = app_of([listing(1, "", "zen,rain")], [phrase("rain", 9), phrase("zen", 2)])
+  expect offered(app, Limits {}, banned: "zen") == ["keywords rain -2"]
+  expect offered(app, Limits { keywords: 5 }) == ["keywords rain -2"]
+}
+
+test "once the keywords are full, there's a trade and a longer subtitle or title" {
+  app = app_of(
+    [listing(1, "Drift", "fan", subtitle: "Sleep")],
+    [phrase("fan", 1), phrase("rain", 9)],
+  )
+  expect offered(app, Limits { keywords: 8 }) == ["keywords fan,rain 9"]
+  expect offered(app, Limits { keywords: 4, subtitle: 10 })
+    == ["keywords rain 8", "subtitle Sleep Rain 9"]
+  expect offered(app, Limits { keywords: 4, subtitle: 9 })
+    == ["keywords rain 8", "title Drift Rain 9"]
+}
+
+test "a subtitle that has a banned word is never the start of a proposal" {
+  app = app_of([listing(1, "Drift", "", subtitle: "Free")], [phrase("ırmak", 9)])
+  expect offered(app, Limits { keywords: 1 }, banned: "free") == ["title Drift ırmak 9"]
+}
