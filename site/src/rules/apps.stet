@@ -32,3 +32,37 @@ pub fn App.listings_with(self, changed: Listing) -> List<Listing> {
   all[at] = changed
   all
 }
+
+// Adds a market or renames it, and says which listings count there.
+pub fn App.put_market(edit self, market: Market, listing_ids: [Int]) {
+  if @markets.find_where(it => it.id == market.id) is some(at) {
+    @markets[at] = market
+  } else {
+    @markets.push(market)
+  }
+
+  for edit listing in @listings {
+    if listing.market_ids.has(market.id) == listing_ids.has(listing.id) { continue }
+    listing.market_ids.retain(id => id != market.id)
+    if listing_ids.has(listing.id) { listing.market_ids.push(market.id) }
+  }
+}
+
+pub fn App.remove_market(edit self, id: Int) {
+  @markets.retain(market => market.id != id)
+  for edit listing in @listings { listing.market_ids.retain(other => other != id) }
+  for edit phrase in @phrases { phrase.market_ids.retain(other => other != id) }
+}
+
+pub fn App.phrase(self, search: Str) -> Phrase? {
+  @phrases.first_where(it => it.search() == search)
+}
+
+// Puts a phrase in place of the one with this search, or at the end if there's none.
+pub fn App.put_phrase(edit self, search: Str, phrase: Phrase) {
+  if @phrases.find_where(it => it.search() == search) is some(at) {
+    @phrases[at] = phrase
+  } else {
+    @phrases.push(phrase)
+  }
+}

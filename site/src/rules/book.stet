@@ -1,0 +1,73 @@
+// The whole register: the consultancy's clients, and their apps.
+import json { Json }
+import unicode
+import ./apps { App }
+import ./words { Word }
+
+// A client's bans apply to all of its apps.
+pub data Client is Json { key id: Int, name: Text, banned: List<Word> = [], apps: List<App> = [] }
+
+pub data Book is Json { clients: List<Client> }
+
+pub fn Book.client(self, id: Int) -> edit Client? {
+  @clients[try @clients.find_where(client => client.id == id)]
+}
+
+pub fn Book.client_named(self, name: Str) -> read Client? {
+  @clients.first_where(client => unicode.name_key(client.name) == unicode.name_key(name))
+}
+
+pub fn Book.owner_of(self, app_id: Int) -> read Client? {
+  @clients.first_where(client => client.apps.any(app => app.id == app_id))
+}
+
+pub fn Book.app(self, id: Int) -> edit App? {
+  for at, client in @clients {
+    if client.apps.find_where(app => app.id == id) is some(found) {
+      return @clients[at].apps[found]
+    }
+  }
+
+  none
+}
+
+pub fn Book.remove_app(edit self, id: Int) {
+  for edit client in @clients { client.apps.retain(app => app.id != id) }
+}
+
+// Files an app under the client that has this name. If there's none, one is added with `spare_id`.
+pub fn Book.put_app(edit self, app: App, client_name: Str, spare_id: Int) {
+  if @client_named(client_name) is none {
+    @clients.push(Client { id: spare_id, name: client_name })
+  }
+
+  owner_id = @client_named(client_name)?.id
+
+  for edit client in @clients {
+    if client.id != owner_id {
+      client.apps.retain(other => other.id != app.id)
+    } else if client.apps.find_where(other => other.id == app.id) is some(at) {
+      client.apps[at] = copy app
+    } else {
+      client.apps.push(copy app)
+    }
+  }
+}
+
+// Reads a backup. It's refused if it has two of something that the page couldn't tell apart.
+pub fn read_backup(text: Str) -> Book? {
+  book = try json.try_decode<Book>(text)
+  all = book.clients.flat_map(client => client.apps)
+  is_sound = are_unique(book.clients.map(it => it.id))
+    and are_unique(all.map(it => it.id))
+    and all.all(has_unique_parts)
+  if is_sound { book } else { none }
+}
+
+fn has_unique_parts(app: App) -> Bool {
+  are_unique(app.markets.map(it => it.id))
+    and are_unique(app.listings.map(it => it.id))
+    and are_unique(app.phrases.map(it => it.search()))
+}
+
+fn are_unique<T: Key + Copy>(values: [T]) -> Bool { Set.of(values).size == values.size }

@@ -1,0 +1,42 @@
+import ./apps { Market }
+import ./fixtures { app_of, listing, mexico, phrase, us }
+
+fn outline(book: Book) -> List<Text> {
+  book.clients.map(client => "{client.name}: {client.apps.map(app => app.name).join(" ")}")
+}
+
+test "an app is filed under its client, and can move to another" {
+  var book = Book { clients: [] }
+  book.put_app(App { id: 1, name: "Drift" }, "North", 10)
+  book.put_app(App { id: 2, name: "Tempo" }, "NORTH", 11)
+  book.put_app(App { id: 1, name: "Doze" }, "North", 12)
+  expect outline(book) == ["North: Doze Tempo"]
+  book.put_app(App { id: 1, name: "Doze" }, "South", 13)
+  expect outline(book) == ["North: Tempo", "South: Doze"]
+}
+
+test "a market says which listings count in it, and leaves no trace when it's removed" {
+  var app = app_of(
+    [listing(1, "", "", [us, mexico]), listing(2, "", "", [us])],
+    [phrase("a", 1, [us, mexico])],
+  )
+  app.put_market(Market { id: mexico, name: "México" }, [2])
+  expect app.markets.map(it => it.name) == ["US", "México"]
+  expect app.listings[0].market_ids == [us] and app.listings[1].market_ids == [us, mexico]
+  app.remove_market(us)
+  expect app.listings[1].market_ids == [mexico] and app.phrases[0].market_ids == [mexico]
+}
+
+test "a backup reads back, and one that's damaged is refused" {
+  app = app_of(
+    [listing(7, "Drift", "rain", pinned: "rain"), listing(8, "", "")],
+    [phrase("fan", 5)],
+  )
+  book = Book { clients: [Client { id: 1, name: "North", apps: [app] }] }
+  text = json.encode(book)
+  expect read_backup(text) == book
+  expect read_backup(text.replace("rain", "Rain")) is none
+  expect read_backup(text.replace("fan", "!")) is none
+  expect read_backup(text.replace("8", "7")) is none
+  expect read_backup(each("", "[]", `{}`)) is none
+}
