@@ -1,0 +1,73 @@
+// The first screen, which lists every app.
+import fields
+import extra/data_table { column }
+import ../desk
+import ../rules/apps { App }
+import ../rules/book { Client }
+import ../rules/coverage
+import ../rules/summary
+import ./parts { AppIcon, CoverageBar }
+
+pub data AppRow {
+  id: Int,
+  name: Text,
+  client: Text,
+  listings: Int,
+  phrases: Int,
+  percent: Int,
+  wasted: Int,
+  to_fix: Int,
+}
+
+pub AppRow is fields.Fields
+
+const columns = [
+  column("name", "App"),
+  column("client", "Client"),
+  column("percent", "Value covered"),
+  column("listings", "Listings"),
+  column("phrases", "Phrases"),
+  column("wasted", "Wasted characters"),
+  column("to_fix", "Fields to fix"),
+]
+
+fn row_for(client: Client, app: App) -> AppRow {
+  AppRow {
+    id: app.id,
+    name: app.name,
+    client: client.name,
+    listings: app.listings.size,
+    phrases: app.phrases.size,
+    percent: summary.tally(app, coverage.targets(app)).percent(),
+    wasted: summary.wasted_characters(app, client.banned),
+    to_fix: app.listings.sum(listing => summary.fields_to_fix(app, listing, client.banned)),
+  }
+}
+
+pub view Register() {
+  live rows = desk.book.clients.flat_map(client => client.apps.map(app => row_for(client, app)))
+  live table = data_table.table(@rows, row => "{row.id}", columns)
+
+  <title>"Keyword Book"</title>
+  <header>
+    <hgroup>
+      <h1>"Make every character count"</h1>
+      <p>
+        "A search phrase is covered when one listing holds all of its words. Open an app to see which words earn their place."
+      </p>
+    </hgroup>
+  </header>
+  <data_table.DataTable table={@table} label="Apps" empty="No apps yet.">
+    view cell(row, field) {
+      match field {
+        "name" => <span class="app-name">
+          <AppIcon name={row.name} id={row.id}/>
+          <a class="row-link" href="?app={row.id}">{row.name}</a>
+        </span>
+        "percent" => <CoverageBar percent={row.percent}/>
+        "to_fix" if row.to_fix > 0 => <span class="badge danger">"{row.to_fix}"</span>
+        else => "{@table.cell_text(row, field)}"
+      }
+    }
+  </data_table.DataTable>
+}

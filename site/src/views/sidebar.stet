@@ -1,0 +1,23 @@
+import icons { Icon }
+import ../desk
+import ./parts { AppIcon }
+
+pub view Sidebar(app_id: Int?) {
+  <header>
+    <a class="brand" href="?"><Icon name={icons.book_open_text}/>"Keyword Book"</a>
+    <nav class="wide-only" aria-label="Apps">
+      <a href="?" aria-current={if app_id is none { "page" }}>
+        <Icon name={icons.layout_list}/>"All apps"
+      </a>
+      for client in desk.book.clients {
+        <p class="client-name">{client.name}</p>
+        for app in client.apps {
+          <a href="?app={app.id}" aria-current={if app.id == app_id { "page" }}>
+            <AppIcon name={app.name} id={app.id}/>
+            {app.name}
+          </a>
+        }
+      }
+    </nav>
+  </header>
+}
