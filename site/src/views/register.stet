@@ -7,6 +7,7 @@ import ../rules/book { Client }
 import ../rules/coverage
 import ../rules/summary
 import ./parts { AppIcon, CoverageBar }
+import ./places
 
 pub data AppRow {
   id: Int,
@@ -62,7 +63,7 @@ pub view Register() {
       match field {
         "name" => <span class="app-name">
           <AppIcon name={row.name} id={row.id}/>
-          <a class="row-link" href="?app={row.id}">{row.name}</a>
+          <a class="row-link" href={places.of_app(row.id)}>{row.name}</a>
         </span>
         "percent" => <CoverageBar percent={row.percent}/>
         "to_fix" if row.to_fix > 0 => <span class="badge danger">"{row.to_fix}"</span>

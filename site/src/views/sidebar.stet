@@ -1,6 +1,7 @@
 import icons { Icon }
 import ../desk
 import ./parts { AppIcon }
+import ./places
 
 pub view Sidebar(app_id: Int?) {
   <header>
@@ -12,7 +13,7 @@ pub view Sidebar(app_id: Int?) {
       for client in desk.book.clients {
         <p class="client-name">{client.name}</p>
         for app in client.apps {
-          <a href="?app={app.id}" aria-current={if app.id == app_id { "page" }}>
+          <a href={places.of_app(app.id)} aria-current={if app.id == app_id { "page" }}>
             <AppIcon name={app.name} id={app.id}/>
             {app.name}
           </a>

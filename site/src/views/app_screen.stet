@@ -1,0 +1,54 @@
+// Everything about one app.
+import widgets/tabs
+import ../rules/apps { App }
+import ../rules/book { Client }
+import ../rules/coverage
+import ../rules/summary
+import ./parts { AppIcon }
+import ./places { Section }
+import ./workbench { Workbench }
+
+pub view AppScreen(client: Client, app: App, edit section: Section, edit listing_id: Int?) {
+  <title>"{app.name} · Keyword Book"</title>
+  <header>
+    <div class="row identity">
+      <AppIcon name={app.name} id={app.id}/>
+      <hgroup><h1>{app.name}</h1><p>{client.name}</p></hgroup>
+    </div>
+    <Figures client={client} app={app}/>
+  </header>
+  <div class="stack">
+    <tabs.Tabs
+      id="sections"
+      aria-label="Sections"
+      items={Section.all}
+      selected={@section}
+      on.select={@section = value}
+    >
+      view label(it) { {it.label} }
+    </tabs.Tabs>
+    <tabs.Panel id="sections" class="stack">
+      match @section {
+        :listings => <Workbench client={client} app={app} listing_id={edit @listing_id}/>
+      }
+    </tabs.Panel>
+  </div>
+}
+
+view Figures(client: Client, app: App) {
+  live tally = summary.tally(app, coverage.targets(app))
+
+  <dl class="figures">
+    <div><dt>"Value covered"</dt><dd>"{@tally.percent()}%"</dd></div>
+    <div data-tip="A phrase earns its score in each market where it's wanted and covered.">
+      <dt>"Points"</dt>
+      <dd>
+        "{@tally.covered_points.with_commas()} "
+        <small>"of {@tally.wanted_points.with_commas()}"</small>
+      </dd>
+    </div>
+    <div>
+      <dt>"Wasted characters"</dt><dd>"{summary.wasted_characters(app, client.banned)}"</dd>
+    </div>
+  </dl>
+}

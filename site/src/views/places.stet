@@ -1,0 +1,9 @@
+// The addresses within the book. They're query strings, so that any static host can serve them.
+
+pub table Section | label: Str {
+  listings        | "Listings"
+}
+
+pub fn of_app(id: Int) -> Href { "?app={id}" }
+
+pub fn of_listing(app_id: Int, id: Int) -> Href { "?app={app_id}&listing={id}" }

@@ -1,0 +1,67 @@
+// One listing's three fields, with every word colored by its verdict.
+import icons { Icon }
+import widgets/toasts
+import ../rules/apps { App }
+import ../rules/book { Client }
+import ../rules/listings { Field, Listing }
+import ../rules/waste { Judged }
+import ./strip { Counter, Legend, Strip }
+
+pub view Sheet(client: Client, app: App, listing: Listing) {
+  var pressed: Judged? = none
+  live judged = waste.judge(app, listing, client.banned)
+
+  // If an edit moves the word that was pressed, whatever takes its place isn't chosen.
+  live chosen = @judged.first_where(
+    it => @pressed is some(was)
+      and (it.field, it.position, it.word) == (was.field, was.position, was.word)
+  )
+
+  <section class="panel stack sheet" aria-label="Fields" tabindex="-1">
+    <header class="row">
+      <hgroup>
+        <h2>{listing.language}</h2>
+        <p class="reach">{reach(app, listing, @judged)}</p>
+      </hgroup>
+    </header>
+    for field in Field.all {
+      limit = app.limits.on_field(field)
+      <div class="field field-{field.name}">
+        <div class="row">
+          <h3>{field.label}</h3>
+          <Counter length={listing.length_of(field)} limit={limit}/>
+          <button
+            class="ghost small end"
+            aria-label="Copy the {field.name}"
+            on.click={await copy_field(listing, field)}
+          >
+            <Icon name={icons.clipboard}/>"Copy"
+          </button>
+        </div>
+        <Strip
+          listing={listing}
+          field={field}
+          limit={limit}
+          judged={@judged}
+          chosen={@chosen}
+          on.choose={@pressed = if value == @chosen { none } else { value }}
+        />
+      </div>
+    }
+    <Legend/>
+  </section>
+}
+
+fn reach(app: App, listing: Listing, judged: [Judged]) -> Text {
+  names = app.markets.filter(it => listing.market_ids.has(it.id)).map(it => it.name)
+  markets = if names.is_empty() { "no market yet" } else { names.join(", ") }
+  "Counts in {markets} · {waste.wasted_characters(listing, judged).with_noun("character", "characters")} wasted"
+}
+
+fn copy_field(listing: Listing, field: Field) {
+  if await Clipboard.write(listing.text_of(field)) {
+    toasts.show("Copied the {field.name}.")
+  } else {
+    toasts.show("This browser wouldn't copy it.", kind: :error)
+  }
+}

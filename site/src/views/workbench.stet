@@ -1,0 +1,27 @@
+// An app's listings, one at a time.
+import ../rules/apps { App }
+import ../rules/book { Client }
+import ../rules/summary
+import ./sheet { Sheet }
+
+pub view Workbench(client: Client, app: App, edit listing_id: Int?) {
+  live shown = app.listings.first_where(it => it.id == @listing_id) else app.listings.first()
+
+  <div class="row languages" role="group" aria-label="Listings">
+    for listing in app.listings {
+      <button aria-pressed={listing.id == @shown?.id} on.click={@listing_id = listing.id}>
+        {listing.language}
+        if summary.fields_to_fix(app, listing, client.banned) > 0 {
+          <span class="flag" data-tip="Has a field to fix"></span>
+        }
+      </button>
+    }
+  </div>
+  if @shown is some(listing) {
+    <div class="bench">
+      <Sheet key={listing.id} client={client} app={app} listing={listing}/>
+    </div>
+  } else {
+    <p class="empty">"No listings yet. Add one for each language that the app has in the store."</p>
+  }
+}
