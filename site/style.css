@@ -39,3 +39,4 @@ h2 { font-size: 1.3rem }
 .banned { background: light-dark(#b92b25, #ff9d94); color: light-dark(white, #3c0a07); border-bottom: 3px solid transparent }
 
 .panel { padding: 1.1rem 1.25rem; border: 1px solid var(--border); border-radius: 0.8rem; background: var(--card) }
+.tools { --gap: 0.2rem; flex-wrap: nowrap }

@@ -1,4 +1,5 @@
 import site
+import widgets/shortcuts
 import widgets/toasts
 import widgets/tooltips
 import ./desk
@@ -9,8 +10,24 @@ import ./views/sidebar { Sidebar }
 
 const config = site.Config { base: "./" }
 
+type Shortcut = undo | redo
+
+const commands = [
+  shortcuts.Command { id: Shortcut.undo, label: "Undo", keys: "mod+z" },
+  shortcuts.Command { id: Shortcut.redo, label: "Redo", keys: "mod+shift+z" },
+]
+
 view Page(app: Int? = none, edit section: Section = :listings, edit listing: Int? = none) at "/" {
-  <div class="shell side">
+  var listener = shortcuts.Listener()
+
+  fn press(key: KeyEvent) {
+    match @listener.press(key, commands) else return {
+      :undo => desk.step_back()
+      :redo => desk.step_forward()
+    }
+  }
+
+  <div class="shell side" on.keydown={press(event)}>
     <Sidebar app_id={app}/>
     <main class="flow">
       if app is none {

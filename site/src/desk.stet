@@ -1,7 +1,53 @@
-// The open book, which is saved in the browser.
+// The open book, which is saved in the browser. Every change goes through here, and can be undone.
 import storage
+import extra/undo
 import ./example { example_book }
+import ./rules/apps { App }
+import ./rules/book { Book, Client }
+import ./rules/listings { Listing }
 
-live slot = storage.slot("keyword-book", example_book(), area: :unsent)
+// Each step is a copy of the whole book.
+const undo_steps = 100
+
+var history = undo.History<Book>.new(undo_steps)
+
+// Once another tab has saved, an undo here would erase its work.
+live slot =
+  storage.slot("keyword-book", example_book(), area: :unsent, on.outside_change: @history.clear())
 
 pub live book = @slot.value
+pub live can_undo = @history.can_undo()
+pub live can_redo = @history.can_redo()
+
+pub fn change(make_change: pure fn(edit Book)) {
+  before = @slot.change(saved => {
+    was = copy saved
+    make_change(edit saved)
+    was
+  })
+
+  if before != @book { @history.record(before) }
+}
+
+// These do nothing if another tab has just deleted what they would change.
+pub fn change_client(id: Int, make_change: pure fn(edit Client)) {
+  change(saved => if edit saved.client(id) is some(client) { make_change(edit client) })
+}
+
+pub fn change_app(id: Int, make_change: pure fn(edit App)) {
+  change(saved => if edit saved.app(id) is some(app) { make_change(edit app) })
+}
+
+pub fn save_listing(app_id: Int, listing: Listing) {
+  change_app(app_id, app => app.listings = app.listings_with(listing))
+}
+
+pub fn step_back() {
+  var earlier = copy @book
+  if @history.undo(edit earlier) { @slot.set(earlier) }
+}
+
+pub fn step_forward() {
+  var later = copy @book
+  if @history.redo(edit later) { @slot.set(later) }
+}

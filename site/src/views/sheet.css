@@ -2,3 +2,4 @@
 .sheet > header { flex-wrap: nowrap; align-items: start }
 .field { display: grid; gap: 0.4rem }
 h3 { font-family: var(--font-sans); font-size: 0.9rem }
+footer { display: grid; gap: 0.4rem; padding-top: 0.8rem; border-top: 1px solid var(--border) }

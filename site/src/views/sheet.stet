@@ -6,6 +6,7 @@ import ../rules/book { Client }
 import ../rules/listings { Field, Listing }
 import ../rules/waste { Judged }
 import ./strip { Counter, Legend, Strip }
+import ./word_card { WordCard }
 
 pub view Sheet(client: Client, app: App, listing: Listing) {
   var pressed: Judged? = none
@@ -17,7 +18,12 @@ pub view Sheet(client: Client, app: App, listing: Listing) {
       and (it.field, it.position, it.word) == (was.field, was.position, was.word)
   )
 
-  <section class="panel stack sheet" aria-label="Fields" tabindex="-1">
+  <section
+    class="panel stack sheet"
+    aria-label="Fields"
+    tabindex="-1"
+    on.keydown.escape={@pressed = none}
+  >
     <header class="row">
       <hgroup>
         <h2>{listing.language}</h2>
@@ -46,9 +52,23 @@ pub view Sheet(client: Client, app: App, listing: Listing) {
           chosen={@chosen}
           on.choose={@pressed = if value == @chosen { none } else { value }}
         />
+        if @chosen is some(word) and word.field == field {
+          <WordCard
+            client={client}
+            app={app}
+            listing={listing}
+            judged={word}
+            on.close={@pressed = none}
+          />
+        }
       </div>
     }
-    <Legend/>
+    <footer>
+      <Legend/>
+      <small class="muted">
+        "Press a word to pin it, ban it, or see what removing it would lose."
+      </small>
+    </footer>
   </section>
 }
 

@@ -20,5 +20,24 @@ pub view Sidebar(app_id: Int?) {
         }
       }
     </nav>
+    <div class="row tools">
+      <button
+        class="ghost"
+        aria-label="Undo"
+        disabled={not desk.can_undo}
+        on.click={desk.step_back()}
+      >
+        <Icon name={icons.undo_2}/><span class="wide-only">"Undo"</span>
+      </button>
+      <button
+        class="ghost icon"
+        aria-label="Redo"
+        data-tip="Redo"
+        disabled={not desk.can_redo}
+        on.click={desk.step_forward()}
+      >
+        <Icon name={icons.redo_2}/>
+      </button>
+    </div>
   </header>
 }

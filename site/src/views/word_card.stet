@@ -1,0 +1,63 @@
+// What one word does, and what removing it would lose.
+import icons { Icon }
+import widgets/toasts
+import ../desk
+import ../rules/apps { App }
+import ../rules/book { Client }
+import ../rules/coverage
+import ../rules/listings { Listing }
+import ../rules/waste { Judged }
+import ./effects { EffectPreview }
+
+pub view WordCard(client: Client, app: App, listing: Listing, judged: Judged, on.close) {
+  live without = listing.without(judged.field, judged.position)
+
+  fn toggle_pin() {
+    var changed = copy listing
+    changed.set_pinned(judged.word, not judged.is_pinned)
+    desk.save_listing(app.id, changed)
+  }
+
+  fn ban() {
+    word = copy judged.word
+    desk.change_client(client.id, it => if not it.banned.has(word) { it.banned.push(copy word) })
+    toasts.show("Banned “{word}” for {client.name}.")
+  }
+
+  fn remove() {
+    toasts.show("Removed “{judged.word}”.")
+    desk.save_listing(app.id, @without)
+    on.close()
+  }
+
+  <div class="word-card stack" role="group" aria-label="About {judged.word}">
+    <div class="row">
+      <strong>{judged.word}</strong>
+      <span class="verdict {judged.verdict.name}">{judged.verdict.label}</span>
+      <button class="ghost icon small end" aria-label="Close" on.click={on.close()}>
+        <Icon name={icons.x}/>
+      </button>
+    </div>
+    <p>
+      "{judged.verdict.meaning} "
+      if judged.is_pinned { "It's pinned, so every cleanup and proposal keeps it. " }
+      "If you remove it:"
+    </p>
+    <EffectPreview effect={coverage.effect(app, app.listings_with(@without))}/>
+    <div class="row">
+      <button on.click={toggle_pin()}>
+        if judged.is_pinned {
+          <Icon name={icons.pin_off}/>"Unpin"
+        } else {
+          <Icon name={icons.pin}/>"Pin"
+        }
+      </button>
+      <button disabled={judged.verdict == :banned} on.click={ban()}>
+        <Icon name={icons.ban}/>"Ban"
+      </button>
+      <button class="danger end" disabled={judged.is_pinned} on.click={remove()}>
+        "Remove word"
+      </button>
+    </div>
+  </div>
+}
