@@ -7,4 +7,5 @@
 
 @media (width >= 1200px) {
   .bench { grid-template-columns: minmax(0, 1fr) 22.5rem; grid-template-rows: auto 1fr }
+  .bench > :global(.offers) { grid-area: 1 / 2 / span 2 }
 }

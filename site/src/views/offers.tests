@@ -1,0 +1,38 @@
+import test_tabs { css, open_tab }
+import ./steps { figures, keywords }
+
+with test_tabs
+
+test "a proposal shows its field and its gains, and delivers them" {
+  tab = open_tab("/?app=3")
+  expect tab.texts(css(".offer ins")).sorted() == ["faciles", "list", "prep", "recettes"]
+  expect tab.texts(css(".offer .counter")) == ["54 of 100, 46 left"]
+  expect tab.texts(css(".offer .dropped")) == ["Drops meal."]
+  expect tab.texts(css(".offer .gained li"))
+    == ["grocery list Canada +90", "recettes faciles Canada +55", "meal prep Canada +50"]
+
+  proposed = tab.texts(css(".proposed"))
+  tab.click("Use these keywords")
+  expect proposed == [keywords(tab)] and figures(tab).starts_with("84% | 590 of 695")
+  expect tab.is_visible("Nothing to propose")
+}
+
+test "a full field gets a trade that names its losses, and a longer subtitle" {
+  tab = open_tab("/?app=2")
+  expect tab.texts(css(".offer h2")) == ["A trade to consider", "Room in the subtitle"]
+  expect tab.texts(css(".offer .lost li")) == ["procrastination United States −10"]
+  expect tab.texts(css(".proposed"))[1] == "Pomodoro for Deep Work Habit"
+  tab.click("Make this trade")
+  expect figures(tab).starts_with("98% | 880 of 890")
+}
+
+test "banning a word takes it out of the proposal, and pinning it too leaves none" {
+  tab = open_tab("/?app=3")
+  tab.click("weekly in keywords, earning")
+  tab.click("Ban")
+  expect tab.texts(css(".offer .dropped")) == ["Drops weekly, meal."]
+  expect tab.texts(css(".offer .lost li")) == ["weekly dinner recipes Canada −40"]
+  tab.click("Pin")
+  expect tab.count(css(".offer")) == 0
+  expect tab.is_visible("“weekly” is both pinned and banned. Unpin it, or lift the ban.")
+}
