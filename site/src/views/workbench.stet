@@ -4,6 +4,7 @@ import ../rules/book { Client }
 import ../rules/summary
 import ./sheet { Sheet }
 import ./offers { Offers }
+import ./listing_phrases { ListingPhrases }
 
 pub view Workbench(client: Client, app: App, edit listing_id: Int?) {
   live shown = app.listings.first_where(it => it.id == @listing_id) else app.listings.first()
@@ -22,6 +23,7 @@ pub view Workbench(client: Client, app: App, edit listing_id: Int?) {
     <div class="bench">
       <Sheet key={listing.id} client={client} app={app} listing={listing}/>
       <Offers client={client} app={app} listing={listing}/>
+      <ListingPhrases app={app} listing={listing}/>
     </div>
   } else {
     <p class="empty">"No listings yet. Add one for each language that the app has in the store."</p>

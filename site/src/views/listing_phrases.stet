@@ -1,0 +1,52 @@
+// The phrases that are wanted where one listing counts, and which of them it covers.
+import ../rules/apps { App, Phrase }
+import ../rules/coverage { covers, is_up_to, is_wanted_of }
+import ../rules/listings { Listing }
+import ../rules/words
+
+table Shelf | label: Str {
+  covered   | "Covered by this listing"
+  open      | "Still open"
+  elsewhere | "Covered by other listings"
+}
+
+fn shelf_of(phrase: Phrase, app: App, listing: Listing) -> Shelf {
+  if covers(listing, phrase) { return :covered }
+  if app.markets.any(market => is_up_to(listing, app, phrase, market)) { :open } else { :elsewhere }
+}
+
+pub view ListingPhrases(app: App, listing: Listing) {
+  live wanted = app.phrases.filter(it => is_wanted_of(listing, app, it)).sorted_by(it => -it.score)
+
+  <section class="panel stack" aria-label="This listing's phrases">
+    if @wanted.is_empty() {
+      <p class="muted">"No phrase is wanted in a market where this listing counts."</p>
+    }
+    for shelf in Shelf.all {
+      phrases = @wanted.filter(phrase => shelf_of(phrase, app, listing) == shelf)
+      if phrases.is_empty() { continue }
+      <div class="shelf-{shelf.name}">
+        <h3>
+          "{shelf.label} ({phrases.size}) "
+          if shelf != :covered { <small>"The marked words are missing here."</small> }
+        </h3>
+        <ul>
+          for phrase in phrases key phrase.search() { <Chip phrase={phrase} listing={listing}/> }
+        </ul>
+      </div>
+    }
+  </section>
+}
+
+view Chip(phrase: Phrase, listing: Listing) {
+  <li dir="auto">
+    for i, piece in words.pieces(phrase.wording.text) key i {
+      if piece.word is some(word) and not listing.holds(word) {
+        <mark>{piece.text}</mark>
+      } else {
+        {piece.text}
+      }
+    }
+    " "<small>{phrase.score.with_commas()}</small>
+  </li>
+}
