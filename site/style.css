@@ -40,3 +40,4 @@ h2 { font-size: 1.3rem }
 
 .panel { padding: 1.1rem 1.25rem; border: 1px solid var(--border); border-radius: 0.8rem; background: var(--card) }
 .tools { --gap: 0.2rem; flex-wrap: nowrap }
+dialog.roomy { width: min(44rem, 100vw - 1.5rem); max-width: none }

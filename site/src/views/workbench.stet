@@ -1,12 +1,15 @@
 // An app's listings, one at a time.
+import icons { Icon }
 import ../rules/apps { App }
 import ../rules/book { Client }
 import ../rules/summary
 import ./sheet { Sheet }
 import ./offers { Offers }
 import ./listing_phrases { ListingPhrases }
+import ./cleanup_dialog { CleanupDialog }
 
 pub view Workbench(client: Client, app: App, edit listing_id: Int?) {
+  var is_cleaning = false
   live shown = app.listings.first_where(it => it.id == @listing_id) else app.listings.first()
 
   <div class="row languages" role="group" aria-label="Listings">
@@ -18,7 +21,13 @@ pub view Workbench(client: Client, app: App, edit listing_id: Int?) {
         }
       </button>
     }
+    <button class="end" disabled={app.listings.is_empty()} on.click={@is_cleaning = true}>
+      <Icon name={icons.brush_cleaning}/>"Clean up all"
+    </button>
   </div>
+  if @is_cleaning {
+    <CleanupDialog client={client} app={app} on.close={@is_cleaning = false}/>
+  }
   if @shown is some(listing) {
     <div class="bench">
       <Sheet key={listing.id} client={client} app={app} listing={listing}/>

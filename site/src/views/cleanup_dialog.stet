@@ -1,0 +1,82 @@
+// Previews a bulk cleanup of an app's keyword fields, and carries it out.
+import icons { Icon }
+import widgets/dialog
+import widgets/toasts
+import ../desk
+import ../rules/apps { App }
+import ../rules/book { Client }
+import ../rules/cleanup { Sweep, cleaned }
+import ../rules/coverage
+import ../rules/listings { Listing }
+import ../rules/waste { Verdict }
+import ../rules/words { Word }
+import ./effects { EffectPreview }
+
+pub view CleanupDialog(client: Client, app: App, on.close) {
+  var sweep = Sweep {}
+  live after = cleaned(app, client.banned, @sweep)
+  live freed = keyword_characters(app.listings) - keyword_characters(@after)
+
+  fn clean_up() {
+    (chosen, banned) = (@sweep, copy client.banned)
+    toasts.show("Freed {@freed.with_noun("character", "characters")}.", kind: :success)
+    desk.change_app(app.id, it => it.listings = cleaned(it, banned, chosen))
+    on.close()
+  }
+
+  <dialog.Dialog class="roomy" aria-label="Clean up keywords" on.close={on.close()}>
+    <form on.submit={clean_up()}>
+      <hgroup>
+        <h2>"Clean up keywords"</h2>
+        <p>"This sweeps every keyword field of {app.name}. Pinned words always stay."</p>
+      </hgroup>
+      <div class="kinds">
+        <Kind verdict={:repeated} is_on={edit @sweep.repeated}/>
+        <Kind verdict={:banned} is_on={edit @sweep.banned}/>
+        <Kind verdict={:unused} is_on={edit @sweep.unused}/>
+        <Kind verdict={:stranded} is_on={edit @sweep.stranded}/>
+      </div>
+      <dl class="swept">
+        for i, before in app.listings { <Swept before={before} after={@after[i]}/> }
+      </dl>
+      <EffectPreview effect={coverage.effect(app, @after)}/>
+      <footer>
+        <button type="button" on.click={on.close()}>"Cancel"</button>
+        <button class="primary" disabled={@freed == 0}>
+          if @freed == 0 {
+            "Nothing to remove"
+          } else {
+            "Free {@freed.with_noun("character", "characters")}"
+          }
+        </button>
+      </footer>
+    </form>
+  </dialog.Dialog>
+}
+
+fn keyword_characters(all: [Listing]) -> Int { all.sum(listing => listing.length_of(:keywords)) }
+
+view Kind(verdict: Verdict, edit is_on: Bool) {
+  <label>
+    <input type="checkbox" aria-label="{verdict.label} words" checked={edit @is_on}/>
+    <span>"{verdict.label} words"<small>{verdict.meaning}</small></span>
+  </label>
+}
+
+view Swept(before: Listing, after: Listing) {
+  <dt>{before.language}</dt>
+  <dd>
+    for i, word in before.keywords key i {
+      // Where only one copy of a word stays, it's the first.
+      if copies(word, before.keywords[..i]) >= copies(word, after.keywords) {
+        <del>{word}</del>
+      } else {
+        <span>
+          if before.pinned.has(word) { <Icon name={icons.pin}/> }{word}
+        </span>
+      }
+    }
+  </dd>
+}
+
+fn copies(word: Word, among: [Word]) -> Int { among.count(other => other == word) }

@@ -1,0 +1,40 @@
+import test_tabs { css, open_tab }
+import ./steps { figures, keywords }
+
+with test_tabs
+
+test "a cleanup previews its words and its losses, spares a pinned word, and is one undo" {
+  tab = open_tab("/?app=1")
+  before = keywords(tab)
+  tab.click("Clean up all")
+  removed =
+    "sleep,relax,app,peaceful,rain,tranquil,night,free,kip,snooze,sounds,sueño,schlaf,ruhe,regen"
+  expect tab.texts(css(".swept del")).join(",") == removed
+  expect tab.texts(css("dialog .lost li")) == ["free sleep sounds United Kingdom −35"]
+
+  tab.click("Free 92 characters")
+  expect keywords(tab) == "white,baby,insomnia,ocean,northlight,meditation"
+  expect figures(tab) == "74% | 1,435 of 1,920 | 51"
+  tab.click("Undo")
+  expect keywords(tab) == before and tab.is_disabled("Undo")
+}
+
+test "only the ticked kinds of waste are swept" {
+  tab = open_tab("/?app=3&listing=2")
+  tab.click("Clean up all")
+  tab.click("Repeated words")
+  tab.click("Unused words")
+  expect tab.is_disabled("Nothing to remove")
+  tab.click("Stranded words")
+  tab.click("Free 5 characters")
+  expect keywords(tab) == "repas,cuisine"
+}
+
+test "a word that another tab pins while the preview is open survives" {
+  (cleaner, pinner) = (open_tab("/?app=3"), open_tab("/?app=3"))
+  cleaner.click("Clean up all")
+  pinner.click("yummy in keywords, unused")
+  pinner.click("Pin")
+  cleaner.click("Free 27 characters")  // 13 of them are English, and 14 French.
+  expect keywords(pinner) == "weekly,dinner,yummy"
+}
