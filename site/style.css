@@ -14,7 +14,7 @@
 }
 
 h1 { font-size: 2.1rem; letter-spacing: -0.01em }
-h2 { font-size: 1.3rem }
+h2 { font-family: var(--font-heading); font-size: 1.3rem }
 
 .shell > header { background: var(--paper) }
 .brand { font-family: var(--font-heading); font-size: 1.2rem }
@@ -41,3 +41,8 @@ h2 { font-size: 1.3rem }
 .panel { padding: 1.1rem 1.25rem; border: 1px solid var(--border); border-radius: 0.8rem; background: var(--card) }
 .tools { --gap: 0.2rem; flex-wrap: nowrap }
 dialog.roomy { width: min(44rem, 100vw - 1.5rem); max-width: none }
+dialog .delete { margin-inline-end: auto; color: var(--bad) }
+dialog .columns { --column-width: 11rem; --gap: 1rem }
+.picker { display: grid; gap: 0.35rem }
+.picker > span { font-weight: 500 }
+textarea.letters { font-family: var(--font-letters) }

@@ -42,6 +42,10 @@ pub fn save_listing(app_id: Int, listing: Listing) {
   change_app(app_id, app => app.listings = app.listings_with(listing))
 }
 
+pub fn delete_listing(app_id: Int, id: Int) {
+  change_app(app_id, app => app.listings.retain(listing => listing.id != id))
+}
+
 pub fn step_back() {
   var earlier = copy @book
   if @history.undo(edit earlier) { @slot.set(earlier) }

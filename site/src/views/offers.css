@@ -14,3 +14,4 @@ h2 :global(svg) { color: var(--primary-text) }
 }
 
 ins { padding: 0.1rem 0.15rem; border-radius: 3px; background: var(--good-tint); color: var(--good); font-weight: 700; text-decoration: none }
+.offer p { margin: 0 }

@@ -7,8 +7,10 @@ import ../rules/listings { Field, Listing }
 import ../rules/waste { Judged }
 import ./strip { Counter, Legend, Strip }
 import ./word_card { WordCard }
+import ./listing_dialog { ListingDialog }
 
 pub view Sheet(client: Client, app: App, listing: Listing) {
+  var is_editing = false
   var pressed: Judged? = none
   live judged = waste.judge(app, listing, client.banned)
 
@@ -29,6 +31,9 @@ pub view Sheet(client: Client, app: App, listing: Listing) {
         <h2>{listing.language}</h2>
         <p class="reach">{reach(app, listing, @judged)}</p>
       </hgroup>
+      <button class="end" on.click={@is_editing = true}>
+        <Icon name={icons.pencil}/>"Edit listing"
+      </button>
     </header>
     for field in Field.all {
       limit = app.limits.on_field(field)
@@ -70,6 +75,15 @@ pub view Sheet(client: Client, app: App, listing: Listing) {
       </small>
     </footer>
   </section>
+  if @is_editing {
+    <ListingDialog
+      key={listing.id}
+      client={client}
+      app={app}
+      saved={listing}
+      on.close={@is_editing = false}
+    />
+  }
 }
 
 fn reach(app: App, listing: Listing, judged: [Judged]) -> Text {

@@ -7,8 +7,10 @@ import ./sheet { Sheet }
 import ./offers { Offers }
 import ./listing_phrases { ListingPhrases }
 import ./cleanup_dialog { CleanupDialog }
+import ./listing_dialog { ListingDialog }
 
 pub view Workbench(client: Client, app: App, edit listing_id: Int?) {
+  var is_adding = false
   var is_cleaning = false
   live shown = app.listings.first_where(it => it.id == @listing_id) else app.listings.first()
 
@@ -21,10 +23,23 @@ pub view Workbench(client: Client, app: App, edit listing_id: Int?) {
         }
       </button>
     }
+    <button class="ghost" on.click={@is_adding = true}>
+      <Icon name={icons.plus}/>"Add listing"
+    </button>
     <button class="end" disabled={app.listings.is_empty()} on.click={@is_cleaning = true}>
       <Icon name={icons.brush_cleaning}/>"Clean up all"
     </button>
   </div>
+  if @is_adding {
+    <ListingDialog
+      key={app.id}
+      client={client}
+      app={app}
+      saved={none}
+      on.saved={@listing_id = value}
+      on.close={@is_adding = false}
+    />
+  }
   if @is_cleaning {
     <CleanupDialog client={client} app={app} on.close={@is_cleaning = false}/>
   }

@@ -1,0 +1,63 @@
+// What the dialogs that add and edit things have in common.
+import text_search
+import unicode
+import widgets/combobox { MultiSelect, Option }
+import widgets/dialog
+import ../rules/apps { Market }
+
+// Ids are random, so that two tabs never give out the same one.
+pub fn new_id() -> Int { Random.below(1 << 48) }
+
+pub fn is_same_name(a: Str, b: Str) -> Bool { unicode.name_key(a) == unicode.name_key(b) }
+
+// A click outside doesn't close it, since that would throw away what has been typed.
+pub view FormDialog(
+  title: Str,
+  can_save: Bool,
+  can_delete: Bool = false,
+  save_label: Str = "Save",
+  on.save,
+  on.delete,
+  on.close,
+  children: view(),
+) {
+  <dialog.AlertDialog class="roomy" aria-label={title} on.close={on.close()}>
+    <form
+      on.submit={
+        on.save()
+        on.close()
+      }
+    >
+      <h2>{title}</h2>
+      children()
+      <footer>
+        if can_delete {
+          <button type="button" class="ghost delete" on.click={on.delete()}>"Delete"</button>
+        }
+        <button type="button" on.click={on.close()}>"Cancel"</button>
+        <button class="primary" disabled={not can_save}>{save_label}</button>
+      </footer>
+    </form>
+  </dialog.AlertDialog>
+}
+
+// Picks several out of some things that each have an id and a name.
+pub view IdPicker(label: Str, choices: [(Int, Text)], edit ids: List<Int>) {
+  var search = ""
+  live options = choices.map(((id, name)) => Option { value: "{id}", label: name })
+
+  <div class="picker">
+    <span>{label}</span>
+    <MultiSelect
+      aria-label={label}
+      chosen={@ids.filter_map(id => @options.first_where(option => option.value == "{id}"))}
+      options={@options.filter(option => text_search.contains(option.label, @search))}
+      on.search={@search = value}
+      on.change={@ids = value.filter_map(option => option.value.to_int())}
+    />
+  </div>
+}
+
+pub view MarketPicker(label: Str, markets: [Market], edit ids: List<Int>) {
+  <IdPicker label={label} choices={markets.map(it => (it.id, it.name))} ids={edit @ids}/>
+}

@@ -1,0 +1,119 @@
+// Adds or edits a listing, and previews the effect while it's typed.
+import unicode
+import widgets/toasts
+import ../desk
+import ../rules/apps { App }
+import ../rules/book { Client }
+import ../rules/coverage
+import ../rules/listings { Field, Listing }
+import ../rules/words { Wording, distinct, is_banned, split }
+import ./effects { EffectPreview }
+import ./forms { FormDialog, MarketPicker, is_same_name, new_id }
+import ./strip { Counter }
+
+// `saved` is none for a new listing.
+pub view ListingDialog(client: Client, app: App, saved: Listing?, on.saved: Int, on.close) {
+  var id = saved?.id else new_id()
+  var language: Text = saved?.language else ""
+  var title: Text = saved?.title.text else app.name
+  var subtitle: Text = saved?.subtitle.text else ""
+  var keywords: Text = saved?.text_of(:keywords) else ""
+  var market_ids: List<Int> = saved?.market_ids else first_markets(app)
+  var is_deleting = false
+
+  live draft = Listing {
+    id: @id,
+    language: unicode.trim(@language),
+    title: Wording(unicode.trim(@title)),
+    subtitle: Wording(unicode.trim(@subtitle)),
+    keywords: split(@keywords),
+    pinned: saved?.pinned else [],
+    market_ids: @market_ids,
+  }
+
+  live is_taken = app.listings.any(it => it.id != @id and is_same_name(it.language, @language))
+  live lost_pins = @draft.pinned.filter(word => not @draft.holds(word))
+
+  fn save() {
+    desk.save_listing(app.id, Listing {
+      ..@draft,
+      pinned: @draft.pinned.filter(word => @draft.holds(word)),
+    })
+
+    on.saved(@id)
+  }
+
+  if @is_deleting {
+    <DeleteListing app={app} id={@id} on.close={on.close()}/>
+    return
+  }
+
+  <FormDialog
+    title={if saved is none { "Add a listing" } else { "Edit the listing" }}
+    can_save={not @draft.language.is_empty() and not @is_taken}
+    can_delete={saved is not none}
+    on.save={save()}
+    on.delete={@is_deleting = true}
+    on.close={on.close()}
+  >
+    <label>"Language" <input placeholder="English (US)" value={edit @language}/></label>
+    if @is_taken {
+      <p class="alert warning">"This app already has a listing in that language."</p>
+    }
+    <div class="columns">
+      <label>
+        "Title"
+        <input aria-label="Title" dir="auto" value={edit @title}/>
+        <FieldNote client={client} app={app} listing={@draft} field={:title}/>
+      </label>
+      <label>
+        "Subtitle"
+        <input aria-label="Subtitle" dir="auto" value={edit @subtitle}/>
+        <FieldNote client={client} app={app} listing={@draft} field={:subtitle}/>
+      </label>
+    </div>
+    <label>
+      <span>
+        "Keywords " <span class="muted">"(saved as single words, with only commas between)"</span>
+      </span>
+      <textarea aria-label="Keywords" class="letters" dir="auto" value={edit @keywords}></textarea>
+      <FieldNote client={client} app={app} listing={@draft} field={:keywords}/>
+    </label>
+    <MarketPicker label="Counts in" markets={app.markets} ids={edit @market_ids}/>
+    if not @lost_pins.is_empty() {
+      <p class="alert warning">"This removes what you pinned: {@lost_pins.join(", ")}."</p>
+    }
+    <EffectPreview effect={coverage.effect(app, app.listings_with(@draft))}/>
+  </FormDialog>
+}
+
+// An app's first listing is the one that every market falls back on.
+fn first_markets(app: App) -> List<Int> {
+  if app.listings.is_empty() { app.markets.map(market => market.id) } else { [] }
+}
+
+view FieldNote(client: Client, app: App, listing: Listing, field: Field) {
+  live banned = distinct(listing.words_in(field)).filter(word => is_banned(word, client.banned))
+
+  <small>
+    <Counter length={listing.length_of(field)} limit={app.limits.on_field(field)}/>
+    if not @banned.is_empty() { <b class="danger">" · Banned: {@banned.join(", ")}"</b> }
+  </small>
+}
+
+view DeleteListing(app: App, id: Int, on.close) {
+  fn delete() {
+    desk.delete_listing(app.id, id)
+    toasts.show("Deleted the listing. Undo brings it back.")
+  }
+
+  <FormDialog
+    title="Delete this listing?"
+    can_save
+    save_label="Delete listing"
+    on.save={delete()}
+    on.close={on.close()}
+  >
+    <EffectPreview effect={coverage.effect(app, app.listings.filter(it => it.id != id))}/>
+  </FormDialog>
+}
