@@ -2,7 +2,7 @@
 import storage
 import extra/undo
 import ./example { example_book }
-import ./rules/apps { App }
+import ./rules/apps { App, Market }
 import ./rules/book { Book, Client }
 import ./rules/listings { Listing }
 
@@ -45,6 +45,17 @@ pub fn save_listing(app_id: Int, listing: Listing) {
 pub fn delete_listing(app_id: Int, id: Int) {
   change_app(app_id, app => app.listings.retain(listing => listing.id != id))
 }
+
+pub fn save_market(app_id: Int, market: Market, listing_ids: [Int], wants_every_phrase: Bool) {
+  change_app(app_id, app => {
+    app.put_market(market, listing_ids)
+    if wants_every_phrase {
+      for edit phrase in app.phrases { phrase.market_ids.push(market.id) }
+    }
+  })
+}
+
+pub fn delete_market(app_id: Int, id: Int) { change_app(app_id, app => app.remove_market(id)) }
 
 pub fn step_back() {
   var earlier = copy @book

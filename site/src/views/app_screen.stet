@@ -7,6 +7,7 @@ import ../rules/summary
 import ./parts { AppIcon }
 import ./places { Section }
 import ./workbench { Workbench }
+import ./markets { Markets }
 
 pub view AppScreen(client: Client, app: App, edit section: Section, edit listing_id: Int?) {
   <title>"{app.name} · Keyword Book"</title>
@@ -30,6 +31,7 @@ pub view AppScreen(client: Client, app: App, edit section: Section, edit listing
     <tabs.Panel id="sections" class="stack">
       match @section {
         :listings => <Workbench client={client} app={app} listing_id={edit @listing_id}/>
+        :markets => <Markets app={app}/>
       }
     </tabs.Panel>
   </div>

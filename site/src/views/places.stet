@@ -2,6 +2,7 @@
 
 pub table Section | label: Str {
   listings        | "Listings"
+  markets         | "Markets"
 }
 
 pub fn of_app(id: Int) -> Href { "?app={id}" }

@@ -1,12 +1,15 @@
 // What the page tests share.
 import test_tabs { BrowserTab, css }
 
-// The table's rows, each with its cells joined by bars.
+// The table's rows, each with the cells that have text joined by bars.
 pub fn rows(tab: BrowserTab) -> List<Text> {
-  List.filled_by(
-    tab.count(css("tbody tr")),
-    i => tab.texts(css("tbody tr:nth-child({i + 1}) > *")).join(" | "),
-  )
+  lines = List.filled_by(tab.count(css("tbody tr")) + 1, i => {
+    cells = tab.texts(css("tbody tr:nth-child({i + 1}) > *"))
+    cells.filter(cell => not cell.is_empty()).join(" | ")
+  })
+
+  // A table that isn't paged starts with an empty spacer.
+  lines.filter(line => not line.is_empty())
 }
 
 // An app's share of value covered, its points and its wasted characters.
