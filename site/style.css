@@ -9,6 +9,8 @@
   --free-edge: light-dark(#c9c2b6, #57524a);
   --good: light-dark(#0d5a41, #8fe0bd);
   --good-tint: light-dark(#cdeedd, #16402f);
+  --unsure: light-dark(#754d00, #f5d27c);
+  --unsure-tint: light-dark(#fde9b8, #4c3a0c);
   --bad: light-dark(#a3201c, #ffb0a8);
   --bad-tint: light-dark(#fcdad6, #55201c);
 }
@@ -33,7 +35,7 @@ h2 { font-family: var(--font-heading); font-size: 1.3rem }
 /* A word's verdict has the same look wherever it's drawn. The underlines differ too, for those who can't tell the colors apart. */
 .earning { background: var(--good-tint); color: var(--good); border-bottom: 3px solid }
 .backup { background: light-dark(#d8e7fa, #1c3552); color: light-dark(#1b4c8a, #a9ccf7); border-bottom: 3px double }
-.stranded { background: light-dark(#fde9b8, #4c3a0c); color: light-dark(#754d00, #f5d27c); border-bottom: 3px dashed }
+.stranded { background: var(--unsure-tint); color: var(--unsure); border-bottom: 3px dashed }
 .unused { background: light-dark(#e7e3dc, #37342f); color: light-dark(#59544c, #c4beb4); border-bottom: 3px solid transparent }
 .repeated { background: light-dark(#ebddf8, #3d2856); color: light-dark(#62329a, #d6b8f7); border-bottom: 3px dotted }
 .banned { background: light-dark(#b92b25, #ff9d94); color: light-dark(white, #3c0a07); border-bottom: 3px solid transparent }

@@ -8,6 +8,7 @@ import ./parts { AppIcon }
 import ./places { Section }
 import ./workbench { Workbench }
 import ./markets { Markets }
+import ./phrases { Phrases }
 
 pub view AppScreen(client: Client, app: App, edit section: Section, edit listing_id: Int?) {
   <title>"{app.name} · Keyword Book"</title>
@@ -31,6 +32,7 @@ pub view AppScreen(client: Client, app: App, edit section: Section, edit listing
     <tabs.Panel id="sections" class="stack">
       match @section {
         :listings => <Workbench client={client} app={app} listing_id={edit @listing_id}/>
+        :phrases => <Phrases client={client} app={app}/>
         :markets => <Markets app={app}/>
       }
     </tabs.Panel>

@@ -2,6 +2,7 @@
 
 pub table Section | label: Str {
   listings        | "Listings"
+  phrases         | "Phrases"
   markets         | "Markets"
 }
 

@@ -1,0 +1,70 @@
+// Every phrase against every market.
+import fields
+import icons { Icon }
+import extra/data_table { Column, column }
+import ../rules/apps { App, Phrase }
+import ../rules/book { Client }
+import ../rules/standings { Standing, detail, label, standing }
+
+pub data PhraseRow { search: Text, text: Text, score: Int, coverage: Text }
+pub PhraseRow is fields.Fields
+
+fn row_for(client: Client, app: App, phrase: Phrase) -> PhraseRow {
+  all = app.markets.map(market => standing(app, client.banned, phrase, market))
+  (covered, wanted) = (all.count(it => it is :covered(_)), all.count(it => it != :not_wanted))
+  coverage = if covered == 0 { "None" } else if covered < wanted { "Partial" } else { "Full" }
+  PhraseRow { search: phrase.search(), text: phrase.wording.text, score: phrase.score, coverage }
+}
+
+// A market's column goes by the market's id.
+fn columns_for(app: App) -> List<Column> {
+  [
+    column("text", "Phrase"),
+    column("score", "Score"),
+    column("coverage", "Coverage", filter: true, searchable: false),
+  ] + app.markets.map(market => column("{market.id}", market.name, has_data: false))
+}
+
+pub view Phrases(client: Client, app: App) {
+  live rows = app.phrases.map(phrase => row_for(client, app, phrase))
+  live table = data_table.table(@rows, row => row.search, columns_for(app), default_sort: "-score")
+
+  <data_table.DataTable
+    table={@table}
+    label="Phrases"
+    class="pin-first"
+    empty="No phrases yet. Add the searches that this app should be found by."
+  >
+    view cell(row, field) {
+      if app.markets.first_where(it => "{it.id}" == field) is some(market)
+          and app.phrase(row.search) is some(phrase) {
+        <StandingCell found={standing(app, client.banned, phrase, market)}/>
+      } else {
+        "{@table.cell_text(row, field)}"
+      }
+    }
+  </data_table.DataTable>
+}
+
+view StandingCell(found: Standing) {
+  if found == :not_wanted {
+    <span class="not-wanted" role="img" aria-label={label(found)}>"–"</span>
+    return
+  }
+
+  <span
+    class="standing"
+    class.covered={found is :covered(_)}
+    class.apart={found is :split(_)}
+    class.blocked={found is :blocked(_)}
+  >
+    match found {
+      :covered(_) => <Icon name={icons.circle_check}/>
+      :split(_) => <Icon name={icons.unlink}/>
+      :blocked(_) => <Icon name={icons.ban}/>
+      else => <Icon name={icons.circle_dashed}/>
+    }
+    <b>{label(found)}</b>
+    <small>{detail(found)}</small>
+  </span>
+}

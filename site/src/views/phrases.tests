@@ -1,0 +1,24 @@
+import test_tabs { css, open_tab, role }
+import ./steps { rows }
+
+with test_tabs
+
+test "the table says where each phrase stands in each market" {
+  expect rows(open_tab("/?app=3&section=phrases")) == [
+    "grocery list | 90 | None | Split between listings | –",
+    "meal planner | 85 | Full | Covered by English (Canada) | –",
+    "liste de courses | 80 | Full | Covered by French | Covered by French",
+    "menu de la semaine | 70 | Full | – | Covered by French",
+    "recettes faciles | 55 | None | Open needs faciles | Open needs faciles",
+    "meal prep | 50 | None | Open needs prep | Open needs meal, prep",
+    "weekly dinner recipes | 40 | Full | Covered by English (Canada) | –",
+    "larder | 20 | Full | Covered by English (Canada) | Covered by French",
+  ]
+}
+
+test "a phrase with a banned word is blocked wherever it isn't covered already" {
+  tab = open_tab("/?app=1&section=phrases")
+  expect rows(tab).has(
+    "free sleep sounds | 35 | Partial | Blocked “free” is banned | Covered by English (UK) | – | –"
+  )
+}
