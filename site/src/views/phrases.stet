@@ -5,6 +5,7 @@ import extra/data_table { Column, column }
 import ../rules/apps { App, Phrase }
 import ../rules/book { Client }
 import ../rules/standings { Standing, detail, label, standing }
+import ./phrase_dialogs { AddPhrases, EditPhrase }
 
 pub data PhraseRow { search: Text, text: Text, score: Int, coverage: Text }
 pub PhraseRow is fields.Fields
@@ -22,10 +23,14 @@ fn columns_for(app: App) -> List<Column> {
     column("text", "Phrase"),
     column("score", "Score"),
     column("coverage", "Coverage", filter: true, searchable: false),
-  ] + app.markets.map(market => column("{market.id}", market.name, has_data: false))
+  ]
+    + app.markets.map(market => column("{market.id}", market.name, has_data: false))
+    + [data_table.actions_column("Edit")]
 }
 
 pub view Phrases(client: Client, app: App) {
+  var is_adding = false
+  var editing: Phrase? = none
   live rows = app.phrases.map(phrase => row_for(client, app, phrase))
   live table = data_table.table(@rows, row => row.search, columns_for(app), default_sort: "-score")
 
@@ -35,15 +40,34 @@ pub view Phrases(client: Client, app: App) {
     class="pin-first"
     empty="No phrases yet. Add the searches that this app should be found by."
   >
+    view buttons() {
+      <button class="primary" on.click={@is_adding = true}>
+        <Icon name={icons.plus}/>"Add phrases"
+      </button>
+    }
     view cell(row, field) {
       if app.markets.first_where(it => "{it.id}" == field) is some(market)
           and app.phrase(row.search) is some(phrase) {
         <StandingCell found={standing(app, client.banned, phrase, market)}/>
+      } else if field == "actions" {
+        <button
+          class="ghost icon small"
+          aria-label="Edit {row.text}"
+          on.click={@editing = app.phrase(row.search)}
+        >
+          <Icon name={icons.pencil}/>
+        </button>
       } else {
         "{@table.cell_text(row, field)}"
       }
     }
   </data_table.DataTable>
+  if @is_adding {
+    <AddPhrases key={app.id} app={app} on.close={@is_adding = false}/>
+  }
+  if @editing is some(phrase) {
+    <EditPhrase key={phrase.search()} app={app} phrase={phrase} on.close={@editing = none}/>
+  }
 }
 
 view StandingCell(found: Standing) {

@@ -1,0 +1,44 @@
+// Reads a list of phrases that was typed, or pasted from two columns of a spreadsheet.
+import unicode
+import ./apps { App, Phrase, Score }
+import ./words { Wording }
+
+pub data Entry { wording: Wording, score: Score? }
+pub data PhraseList { entries: List<Entry> = [], unreadable_lines: List<Int> = [] }
+
+pub fn read_list(text: Str) -> PhraseList {
+  var list = PhraseList {}
+  for index, line in text.lines() {
+    if unicode.trim(line).is_empty() { continue }
+    if read_entry(line) is some(entry) {
+      list.entries.push(entry)
+    } else {
+      list.unreadable_lines.push(index + 1)
+    }
+  }
+
+  list
+}
+
+fn read_entry(line: Str) -> Entry? {
+  (text, rest) = if line.has('\t') { line.cut('\t') } else { line.cut(',') }
+  wording = Wording(unicode.trim(text))
+  if wording.words.is_empty() { return none }
+
+  digits = unicode.trim(rest else "")
+  if digits.is_empty() { return Entry { wording, score: none } }
+  Entry { wording, score: try Score.of(try digits.to_int()) }
+}
+
+// A phrase that the app already has gains the markets, and keeps its score unless it's given one.
+pub fn add_entries(edit app: App, entries: [Entry], usual_score: Score, market_ids: [Int]) {
+  for entry in entries {
+    new = Phrase { wording: entry.wording, score: usual_score, market_ids: [] }
+    known = app.phrase(new.search()) else new
+    app.put_phrase(new.search(), Phrase {
+      wording: known.wording,
+      score: entry.score else known.score,
+      market_ids: known.market_ids + market_ids.filter(id => not known.market_ids.has(id)),
+    })
+  }
+}

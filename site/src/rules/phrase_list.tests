@@ -1,0 +1,20 @@
+import ./fixtures { app_of, mexico, phrase, us }
+
+test "a line has a phrase, and perhaps a score after a comma or a tab" {
+  list = read_list("rain sounds, 80\r\n\nfan\nwind, rain\t7\ntop 40,")
+  expect list.entries.map(it => "{it.wording.text}={it.score else 0}")
+    == ["rain sounds=80", "fan=0", "wind, rain=7", "top 40=0"]
+  expect list.unreadable_lines.is_empty()
+}
+
+test "a line is never guessed at" {
+  line = each("rain, fan", "rain, 0", "rain, 7.5", "rain, 1,200", "!!, 5", "rain, 1000001")
+  expect read_list("fine\n\n{line}").unreadable_lines == [3]
+}
+
+test "a phrase that's added again is updated, and not doubled" {
+  var app = app_of([], [phrase("rain", 9, [us]), phrase("fan", 9, [mexico])])
+  add_entries(edit app, read_list("RAIN\nfan, 3\nwind\nwind").entries, 50, [mexico])
+  expect app.phrases
+    == [phrase("rain", 9, [us, mexico]), phrase("fan", 3, [mexico]), phrase("wind", 50, [mexico])]
+}

@@ -1,0 +1,103 @@
+// The dialogs that add many phrases, and edit one.
+import unicode
+import widgets/toasts
+import ../desk
+import ../rules/apps { App, Phrase, Score }
+import ../rules/phrase_list { add_entries, read_list }
+import ../rules/words { Wording }
+import ./forms { FormDialog, MarketPicker }
+
+const score_hint = "A whole number from 1 to 1,000,000, on any scale that you like."
+
+pub view AddPhrases(app: App, on.close) {
+  var text = ""
+  var score: Score? = 50
+  var market_ids = app.markets.map(market => market.id)
+  live list = read_list(@text)
+
+  fn save() {
+    (entries, usual_score, markets) = (copy @list.entries, @score else return, copy @market_ids)
+    desk.change_app(app.id, it => add_entries(edit it, entries, usual_score, markets))
+  }
+
+  <FormDialog
+    title="Add phrases"
+    can_save={
+      not @list.entries.is_empty() and @list.unreadable_lines.is_empty() and @score is not none
+    }
+    save_label="Add {@list.entries.size.with_noun("phrase", "phrases")}"
+    on.save={save()}
+    on.close={on.close()}
+  >
+    <label>
+      "One phrase on each line"
+      <textarea
+        aria-label="One phrase on each line"
+        class="tall"
+        dir="auto"
+        placeholder="rain sounds, 80"
+        value={edit @text}
+      ></textarea>
+      <small>"Put a score after a comma, or paste two columns from a spreadsheet."</small>
+    </label>
+    if @list.unreadable_lines.first() is some(line) {
+      <p class="alert warning">
+        "Line {line} should be one phrase, and then perhaps a comma and a whole number."
+      </p>
+    }
+    <ScoreField label="Score for lines that have none" score={edit @score}/>
+    <WantedIn app={app} ids={edit @market_ids}/>
+  </FormDialog>
+}
+
+pub view EditPhrase(app: App, phrase: Phrase, on.close) {
+  var text: Text = phrase.wording.text
+  var score: Score? = phrase.score
+  var market_ids: List<Int> = phrase.market_ids
+  live draft = drafted(@text, @score, @market_ids)
+  live is_taken =
+    @draft is some(it) and it.search() != phrase.search() and app.phrase(it.search()) is not none
+
+  fn delete() {
+    toasts.show("Deleted “{phrase.wording.text}”. Undo brings it back.")
+    desk.delete_phrase(app.id, phrase.search())
+    on.close()
+  }
+
+  <FormDialog
+    title="Edit the phrase"
+    can_save={@draft is not none and not @is_taken}
+    can_delete
+    on.save={if @draft is some(draft) { desk.save_phrase(app.id, phrase.search(), draft) }}
+    on.delete={delete()}
+    on.close={on.close()}
+  >
+    <label>"Words" <input dir="auto" value={edit @text}/></label>
+    if @is_taken {
+      <p class="alert warning">"This app already has that phrase."</p>
+    }
+    <ScoreField label="Value score" score={edit @score}/>
+    <WantedIn app={app} ids={edit @market_ids}/>
+  </FormDialog>
+}
+
+fn drafted(text: Str, score: Score?, market_ids: [Int]) -> Phrase? {
+  wording = Wording(unicode.trim(text))
+  if wording.words.is_empty() { return none }
+  Phrase { wording, score: try score, market_ids }
+}
+
+view ScoreField(label: Str, edit score: Score?) {
+  <label>
+    {label}
+    <input aria-label={label} inputmode="numeric" value={edit @score}/>
+    <small class.danger={@score is none}>{score_hint}</small>
+  </label>
+}
+
+view WantedIn(app: App, edit ids: List<Int>) {
+  <MarketPicker label="Wanted in" markets={app.markets} ids={edit @ids}/>
+  if @ids.is_empty() {
+    <p class="alert">"A phrase earns nothing until it's wanted in a market."</p>
+  }
+}
