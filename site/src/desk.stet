@@ -38,6 +38,12 @@ pub fn change_app(id: Int, make_change: pure fn(edit App)) {
   change(saved => if edit saved.app(id) is some(app) { make_change(edit app) })
 }
 
+pub fn save_app(app: App, client_name: Str, spare_id: Int) {
+  change(saved => saved.put_app(app, client_name, spare_id))
+}
+
+pub fn delete_app(id: Int) { change(saved => saved.remove_app(id)) }
+
 pub fn save_listing(app_id: Int, listing: Listing) {
   change_app(app_id, app => app.listings = app.listings_with(listing))
 }

@@ -33,6 +33,12 @@ pub fn Book.app(self, id: Int) -> edit App? {
 
 pub fn Book.remove_app(edit self, id: Int) {
   for edit client in @clients { client.apps.retain(app => app.id != id) }
+  @drop_empty_clients()
+}
+
+// A client who has no apps is still remembered if they have bans, for their next app.
+fn Book.drop_empty_clients(edit self) {
+  @clients.retain(client => not client.apps.is_empty() or not client.banned.is_empty())
 }
 
 // Files an app under the client that has this name. If there's none, one is added with `spare_id`.
@@ -52,6 +58,8 @@ pub fn Book.put_app(edit self, app: App, client_name: Str, spare_id: Int) {
       client.apps.push(copy app)
     }
   }
+
+  @drop_empty_clients()
 }
 
 // Reads a backup. It's refused if it has two of something that the page couldn't tell apart.

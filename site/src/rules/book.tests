@@ -1,5 +1,6 @@
 import ./apps { Market }
 import ./fixtures { app_of, listing, mexico, phrase, us }
+import ./words { split }
 
 fn outline(book: Book) -> List<Text> {
   book.clients.map(client => "{client.name}: {client.apps.map(app => app.name).join(" ")}")
@@ -39,4 +40,11 @@ test "a backup reads back, and one that's damaged is refused" {
   expect read_backup(text.replace("fan", "!")) is none
   expect read_backup(text.replace("8", "7")) is none
   expect read_backup(each("", "[]", `{}`)) is none
+}
+
+test "a client outlasts their last app only if they have bans" {
+  var book = Book { clients: [Client { id: 10, name: "North", banned: split("free") }] }
+  book.put_app(App { id: 1, name: "Drift" }, each("North", "South"), 11)
+  book.remove_app(1)
+  expect outline(book) == ["North: "]
 }

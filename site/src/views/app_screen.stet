@@ -1,4 +1,5 @@
 // Everything about one app.
+import icons { Icon }
 import widgets/tabs
 import ../rules/apps { App }
 import ../rules/book { Client }
@@ -9,16 +10,30 @@ import ./places { Section }
 import ./workbench { Workbench }
 import ./markets { Markets }
 import ./phrases { Phrases }
+import ./app_dialog { AppDialog }
 
 pub view AppScreen(client: Client, app: App, edit section: Section, edit listing_id: Int?) {
+  var is_editing = false
+
   <title>"{app.name} · Keyword Book"</title>
   <header>
     <div class="row identity">
       <AppIcon name={app.name} id={app.id}/>
       <hgroup><h1>{app.name}</h1><p>{client.name}</p></hgroup>
+      <button
+        class="ghost icon"
+        aria-label="App settings"
+        data-tip="App settings"
+        on.click={@is_editing = true}
+      >
+        <Icon name={icons.settings}/>
+      </button>
     </div>
     <Figures client={client} app={app}/>
   </header>
+  if @is_editing {
+    <AppDialog key={app.id} app={app} owner={client.name} on.close={@is_editing = false}/>
+  }
   <div class="stack">
     <tabs.Tabs
       id="sections"

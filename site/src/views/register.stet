@@ -1,5 +1,6 @@
 // The first screen, which lists every app.
 import fields
+import icons { Icon }
 import extra/data_table { column }
 import ../desk
 import ../rules/apps { App }
@@ -8,6 +9,8 @@ import ../rules/coverage
 import ../rules/summary
 import ./parts { AppIcon, CoverageBar }
 import ./places
+import ./app_dialog { AppDialog }
+import ./forms { new_id }
 
 pub data AppRow {
   id: Int,
@@ -46,6 +49,7 @@ fn row_for(client: Client, app: App) -> AppRow {
 }
 
 pub view Register() {
+  var new_app: App? = none
   live rows = desk.book.clients.flat_map(client => client.apps.map(app => row_for(client, app)))
   live table = data_table.table(@rows, row => "{row.id}", columns)
 
@@ -57,7 +61,13 @@ pub view Register() {
         "A search phrase is covered when one listing holds all of its words. Open an app to see which words earn their place."
       </p>
     </hgroup>
+    <button class="primary" on.click={@new_app = App { id: new_id(), name: "" }}>
+      <Icon name={icons.plus}/>"Add app"
+    </button>
   </header>
+  if @new_app is some(app) {
+    <AppDialog key={app.id} app={app} owner={none} on.close={@new_app = none}/>
+  }
   <data_table.DataTable table={@table} label="Apps" empty="No apps yet.">
     view cell(row, field) {
       match field {

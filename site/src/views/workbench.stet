@@ -14,7 +14,7 @@ pub view Workbench(client: Client, app: App, edit listing_id: Int?) {
   var is_cleaning = false
   live shown = app.listings.first_where(it => it.id == @listing_id) else app.listings.first()
 
-  <div class="row languages" role="group" aria-label="Listings">
+  <div class="row languages" role="group" aria-label="Languages">
     for listing in app.listings {
       <button aria-pressed={listing.id == @shown?.id} on.click={@listing_id = listing.id}>
         {listing.language}
