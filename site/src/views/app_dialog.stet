@@ -7,7 +7,7 @@ import widgets/toasts
 import ../desk
 import ../rules/apps { App, Market }
 import ../rules/listings { Limit, Limits }
-import ./forms { FormDialog, new_id }
+import ./forms { FormDialog, is_filled, new_id }
 import ./places
 
 // `owner` is the name of the app's client, or none if the app is new.
@@ -59,8 +59,6 @@ pub view AppDialog(app: App, owner: Str?, on.close) {
     }
   </FormDialog>
 }
-
-fn is_filled(text: Str) -> Bool { not unicode.trim(text).is_empty() }
 
 fn limits_of(title: Limit?, subtitle: Limit?, keywords: Limit?) -> Limits? {
   Limits { title: try title, subtitle: try subtitle, keywords: try keywords }

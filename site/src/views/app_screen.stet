@@ -11,6 +11,7 @@ import ./workbench { Workbench }
 import ./markets { Markets }
 import ./phrases { Phrases }
 import ./app_dialog { AppDialog }
+import ./bans { Bans }
 
 pub view AppScreen(client: Client, app: App, edit section: Section, edit listing_id: Int?) {
   var is_editing = false
@@ -49,6 +50,7 @@ pub view AppScreen(client: Client, app: App, edit section: Section, edit listing
         :listings => <Workbench client={client} app={app} listing_id={edit @listing_id}/>
         :phrases => <Phrases client={client} app={app}/>
         :markets => <Markets app={app}/>
+        :bans => <Bans client={client}/>
       }
     </tabs.Panel>
   </div>

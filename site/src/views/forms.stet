@@ -8,6 +8,8 @@ import ../rules/apps { Market }
 // Ids are random, so that two tabs never give out the same one.
 pub fn new_id() -> Int { Random.below(1 << 48) }
 
+pub fn is_filled(text: Str) -> Bool { not unicode.trim(text).is_empty() }
+
 pub fn is_same_name(a: Str, b: Str) -> Bool { unicode.name_key(a) == unicode.name_key(b) }
 
 // A click outside doesn't close it, since that would throw away what has been typed.

@@ -4,6 +4,7 @@ pub table Section | label: Str {
   listings        | "Listings"
   phrases         | "Phrases"
   markets         | "Markets"
+  bans            | "Banned words"
 }
 
 pub fn of_app(id: Int) -> Href { "?app={id}" }

@@ -1,0 +1,93 @@
+// A client's banned words, and the listings that still use them.
+import unicode
+import widgets/combobox { MultiSelect, Option }
+import ../desk
+import ../rules/book { Client }
+import ../rules/listings { Field }
+import ../rules/words { Word, distinct, is_banned, split }
+import ./forms { FormDialog, is_filled }
+import ./places
+
+data Use { word: Word, place: Text, app_id: Int, listing_id: Int }
+
+fn uses_of_bans(client: Client) -> List<Use> {
+  var found = List<Use>()
+  for app in client.apps {
+    for listing in app.listings {
+      for field in Field.all {
+        place = "{app.name}, {listing.language}, {field.name}"
+        caught = distinct(listing.words_in(field)).filter(word => is_banned(word, client.banned))
+        found += caught.map(word => Use { word, place, app_id: app.id, listing_id: listing.id })
+      }
+    }
+  }
+
+  found
+}
+
+fn save_bans(client_id: Int, chosen: [Option]) {
+  banned = distinct(chosen.flat_map(option => split(option.value)))
+  desk.change_client(client_id, client => client.banned = copy banned)
+}
+
+pub view Bans(client: Client) {
+  var is_renaming = false
+  live found = uses_of_bans(client)
+
+  <div class="columns bans">
+    <section class="panel stack">
+      <hgroup>
+        <h2>"Banned by {client.name}"</h2>
+        <p>
+          "No proposal for any of this client's apps will include these. Each word is banned by itself."
+        </p>
+      </hgroup>
+      <MultiSelect
+        aria-label="Words to ban"
+        placeholder="Type a word, then Enter"
+        allows_custom
+        options={[]}
+        chosen={distinct(client.banned).map(word => Option { value: word, label: word })}
+        on.change={save_bans(client.id, value)}
+      />
+      <button class="link" on.click={@is_renaming = true}>"Rename this client"</button>
+    </section>
+    <section class="panel stack">
+      <h2>"Still in use"</h2>
+      if @found.is_empty() {
+        <p class="muted">"None of this client's listings has a banned word."</p>
+      }
+      <ul class="list uses">
+        for i, it in @found key i {
+          <li>
+            <span class="badge danger">{it.word}</span>
+            <a href={places.of_listing(it.app_id, it.listing_id)}>{it.place}</a>
+          </li>
+        }
+      </ul>
+    </section>
+  </div>
+  if @is_renaming {
+    <RenameClient key={client.id} client={client} on.close={@is_renaming = false}/>
+  }
+}
+
+view RenameClient(client: Client, on.close) {
+  var name: Text = client.name
+  live is_taken = desk.book.client_named(@name) is some(other) and other.id != client.id
+
+  fn save() {
+    trimmed: Text = unicode.trim(@name)
+    desk.change_client(client.id, it => it.name = copy trimmed)
+  }
+
+  <FormDialog
+    title="Rename the client"
+    can_save={is_filled(@name) and not @is_taken}
+    on.save={save()}
+    on.close={on.close()}
+  >
+    <label>"Client name" <input value={edit @name}/></label>
+    if @is_taken { <p class="alert warning">"Another client has that name."</p> }
+  </FormDialog>
+}

@@ -1,0 +1,37 @@
+import test_tabs { css, open_tab }
+
+with test_tabs
+
+test "a ban is found in each of the client's apps, and kept out of their proposals" {
+  tab = open_tab("/?app=1&section=bans")
+  tab.type("Words to ban", "BROWN Pomodoro")
+  tab.press("enter")
+  expect tab.texts(css(".uses li"))
+    == ["free Drift, English (UK), keywords", "pomodoro Tempo, English (US), subtitle"]
+  tab.click("Listings")
+  expect tab.texts(css(".offer ins")) == ["noise", "fan"]
+}
+
+test "a word can be proposed again once its ban is lifted" {
+  tab = open_tab("/?app=1&section=bans")
+  tab.click("Remove: free")
+  expect tab.is_visible("None of this client's listings has a banned word.")
+  tab.click("Listings")
+  expect tab.texts(css(".offer ins")).sorted() == ["brown", "fan", "free", "noise"]
+}
+
+test "a banned word that's in use links to its listing" {
+  tab = open_tab(each("/?app=1&section=bans", "/?app=2&section=bans"))
+  tab.click("Drift, English (UK), keywords")
+  expect tab.is_visible("free in keywords, banned")
+}
+
+test "a client can be renamed, but not to another's name" {
+  tab = open_tab("/?app=1&section=bans")
+  tab.click("Rename this client")
+  tab.type("Client name", "pantry labs")
+  expect tab.is_disabled("Save")
+  tab.type("Client name", "Aurora")
+  tab.click("Save")
+  expect tab.is_visible("Banned by Aurora")
+}
