@@ -1,4 +1,5 @@
 import site
+import widgets/dialog
 import widgets/shortcuts
 import widgets/toasts
 import widgets/tooltips
@@ -7,6 +8,7 @@ import ./views/app_screen { AppScreen }
 import ./views/places { Section }
 import ./views/register { Register }
 import ./views/sidebar { Sidebar }
+import ./views/backup_dialog { UnreadableNotice }
 
 const config = site.Config { base: "./" }
 
@@ -30,6 +32,7 @@ view Page(app: Int? = none, edit section: Section = :listings, edit listing: Int
   <div class="shell side" on.keydown={press(event)}>
     <Sidebar app_id={app}/>
     <main class="flow">
+      if desk.is_unreadable { <UnreadableNotice/> }
       if app is none {
         <Register/>
       } else if app is some(id)
@@ -46,6 +49,7 @@ view Page(app: Int? = none, edit section: Section = :listings, edit listing: Int
         <div class="empty"><p>"That app isn't in this book."</p><a href="?">"See all apps"</a></div>
       }
     </main>
+    <dialog.ConfirmDialog/>
     <toasts.ToastList/>
     <tooltips.Tooltips/>
   </div>

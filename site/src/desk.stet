@@ -6,6 +6,8 @@ import ./rules/apps { App, Market, Phrase }
 import ./rules/book { Book, Client }
 import ./rules/listings { Listing }
 
+const storage_key = "keyword-book"
+
 // Each step is a copy of the whole book.
 const undo_steps = 100
 
@@ -13,9 +15,11 @@ var history = undo.History<Book>.new(undo_steps)
 
 // Once another tab has saved, an undo here would erase its work.
 live slot =
-  storage.slot("keyword-book", example_book(), area: :unsent, on.outside_change: @history.clear())
+  storage.slot(storage_key, example_book(), area: :unsent, on.outside_change: @history.clear())
 
 pub live book = @slot.value
+pub live is_example = @book == example_book()
+pub live is_unreadable = @slot.is_unreadable
 pub live can_undo = @history.can_undo()
 pub live can_redo = @history.can_redo()
 
@@ -28,6 +32,10 @@ pub fn change(make_change: pure fn(edit Book)) {
 
   if before != @book { @history.record(before) }
 }
+
+pub fn replace_book(other: Book) { change(saved => saved.clients = copy other.clients) }
+
+pub fn saved_text() -> Text { Storage.get(:unsent, storage_key) else "" }
 
 // These do nothing if another tab has just deleted what they would change.
 pub fn change_client(id: Int, make_change: pure fn(edit Client)) {

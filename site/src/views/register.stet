@@ -4,7 +4,7 @@ import icons { Icon }
 import extra/data_table { column }
 import ../desk
 import ../rules/apps { App }
-import ../rules/book { Client }
+import ../rules/book { Book, Client }
 import ../rules/coverage
 import ../rules/summary
 import ./parts { AppIcon, CoverageBar }
@@ -67,6 +67,17 @@ pub view Register() {
   </header>
   if @new_app is some(app) {
     <AppDialog key={app.id} app={app} owner={none} on.close={@new_app = none}/>
+  }
+  if desk.is_example {
+    <p class="alert primary">
+      <span>
+        "These three apps are made up, so try anything. "
+        <a href={places.of_app(1)}>"Start with Drift"</a>"."
+      </span>
+      <button class="link end" on.click={desk.replace_book(Book { clients: [] })}>
+        "Clear the examples"
+      </button>
+    </p>
   }
   <data_table.DataTable table={@table} label="Apps" empty="No apps yet.">
     view cell(row, field) {

@@ -44,7 +44,7 @@ pub view Sheet(client: Client, app: App, listing: Listing) {
           <button
             class="ghost small end"
             aria-label="Copy the {field.name}"
-            on.click={await copy_field(listing, field)}
+            on.click={await copy_field(field, listing.text_of(field))}
           >
             <Icon name={icons.clipboard}/>"Copy"
           </button>
@@ -92,8 +92,8 @@ fn reach(app: App, listing: Listing, judged: [Judged]) -> Text {
   "Counts in {markets} · {waste.wasted_characters(listing, judged).with_noun("character", "characters")} wasted"
 }
 
-fn copy_field(listing: Listing, field: Field) {
-  if await Clipboard.write(listing.text_of(field)) {
+fn copy_field(field: Field, text: Str) {
+  if await Clipboard.write(text) {
     toasts.show("Copied the {field.name}.")
   } else {
     toasts.show("This browser wouldn't copy it.", kind: :error)

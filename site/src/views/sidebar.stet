@@ -2,8 +2,11 @@ import icons { Icon }
 import ../desk
 import ./parts { AppIcon }
 import ./places
+import ./backup_dialog { BackupDialog }
 
 pub view Sidebar(app_id: Int?) {
+  var shows_backups = false
+
   <header>
     <a class="brand" href="?"><Icon name={icons.book_open_text}/>"Keyword Book"</a>
     <nav class="wide-only" aria-label="Apps">
@@ -38,6 +41,15 @@ pub view Sidebar(app_id: Int?) {
       >
         <Icon name={icons.redo_2}/>
       </button>
+      <button
+        class="ghost icon end"
+        aria-label="Backups"
+        data-tip="Backups"
+        on.click={@shows_backups = true}
+      >
+        <Icon name={icons.archive}/>
+      </button>
     </div>
   </header>
+  if @shows_backups { <BackupDialog on.close={@shows_backups = false}/> }
 }

@@ -1,0 +1,90 @@
+// Takes the book out of the browser, brings one in, or starts a new one.
+import browser
+import json
+import router
+import uploads
+import widgets/dialog
+import widgets/toasts
+import ../desk
+import ../example { example_book }
+import ../rules/book { Book, read_backup }
+
+pub view BackupDialog(on.close) {
+  var is_refused = false
+
+  fn ask_to_open(other: Book, question: Str) {
+    detail = "It replaces every app that's in this book."
+    if await dialog.confirm(question, detail, accept: "Replace the book", is_destructive: true) {
+      desk.replace_book(other)
+      toasts.show("The book was replaced. Undo brings back the old one.")
+      router.push("?")
+      await on.close()
+    }
+  }
+
+  action restore(file: File) {
+    skip if running
+
+    found = read_backup(await Files.read_text(file) else "")
+    @is_refused = found is none
+    if found is some(other) { await ask_to_open(other, "Restore this backup?") }
+  }
+
+  <dialog.Dialog aria-label="Backups" on.close={on.close()}>
+    <div class="stack">
+      <hgroup>
+        <h2>"Backups"</h2>
+        <p>
+          "The book is saved only in this browser. Download it to keep it safe, or to hand it to a colleague."
+        </p>
+      </hgroup>
+      <button
+        class="primary"
+        on.click={Files.download(File([json.encode(desk.book)], "keyword-book.json"))}
+      >
+        "Download a backup"
+      </button>
+      <uploads.DropZone class="empty" on.files={if value.first() is some(file) { restore(file) }}>
+        <uploads.FileButton
+          accept=".json"
+          multiple={false}
+          on.files={if value.first() is some(file) { restore(file) }}
+        >
+          "Restore a backup"
+        </uploads.FileButton>
+        <small>"or drop one here"</small>
+      </uploads.DropZone>
+      if @is_refused {
+        <p class="alert danger" role="alert">
+          "That file isn't a backup that this page can read. Nothing was changed."
+        </p>
+      }
+      <div class="row">
+        <button
+          class="link"
+          on.click={await ask_to_open(Book { clients: [] }, "Start an empty book?")}
+        >
+          "Start an empty book"
+        </button>
+        <button class="link" on.click={await ask_to_open(example_book(), "Load the examples?")}>
+          "Load the examples"
+        </button>
+        <button class="end" on.click={on.close()}>"Close"</button>
+      </div>
+    </div>
+  </dialog.Dialog>
+}
+
+pub view UnreadableNotice() {
+  <p class="alert danger" role="alert">
+    <span>
+      "The book that's saved in this browser can't be read, so these are the examples. Before you change anything, "
+      <button
+        class="link"
+        on.click={Files.download(File([desk.saved_text()], "unreadable-book.json"))}
+      >
+        "download what was saved"
+      </button>
+    </span>
+  </p>
+}
