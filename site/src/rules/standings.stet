@@ -54,7 +54,7 @@ pub fn detail(found: Standing) -> Text {
   match found {
     :not_wanted => ""
     :covered(language) => "by {language}"
-    :blocked(word) => "“{word}” is banned"
+    :blocked(word) => "by the ban on “{word}”"
     :no_listing => "no listing counts here"
     :split(_) => "between listings"
     :open(gap) => "needs {gap.missing.join(", ")}"

@@ -10,5 +10,5 @@ fn described(text: Str, market: Size = 0) -> Text {
 expect described("rain noise") == "Covered by Language 2"
 expect described("white noise") == "Split between listings"
 expect described("soft rain noise") == "Open needs soft"
-expect described("free rain") == "Blocked “free” is banned"
+expect described("free rain") == "Blocked by the ban on “free”"
 expect described("rain", market: 1) == "Open no listing counts here"

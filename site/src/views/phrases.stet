@@ -1,4 +1,5 @@
 // Every phrase against every market.
+import browser
 import fields
 import icons { Icon }
 import extra/data_table { Column, column }
@@ -6,6 +7,7 @@ import ../rules/apps { App, Phrase }
 import ../rules/book { Client }
 import ../rules/standings { Standing, detail, label, standing }
 import ./phrase_dialogs { AddPhrases, EditPhrase }
+import ../rules/report { coverage_csv }
 
 pub data PhraseRow { search: Text, text: Text, score: Int, coverage: Text }
 pub PhraseRow is fields.Fields
@@ -41,6 +43,13 @@ pub view Phrases(client: Client, app: App) {
     empty="No phrases yet. Add the searches that this app should be found by."
   >
     view buttons() {
+      <button
+        on.click={Files.download(
+          File([coverage_csv(app, client.banned)], "{app.name} coverage.csv")
+        )}
+      >
+        <Icon name={icons.download}/>"Export"
+      </button>
       <button class="primary" on.click={@is_adding = true}>
         <Icon name={icons.plus}/>"Add phrases"
       </button>

@@ -19,6 +19,16 @@ test "the table says where each phrase stands in each market" {
 test "a phrase with a banned word is blocked wherever it isn't covered already" {
   tab = open_tab("/?app=1&section=phrases")
   expect rows(tab).has(
-    "free sleep sounds | 35 | Partial | Blocked “free” is banned | Covered by English (UK) | – | –"
+    "free sleep sounds | 35 | Partial | Blocked by the ban on “free” | Covered by English (UK) | – | –"
   )
+}
+
+test "the export has a row for each phrase, and a column for each market" {
+  tab = open_tab("/?app=3&section=phrases")
+  tab.click("Export")
+  text = tab.downloads()[0].text()
+  lines = text.lines()
+  expect lines.size == 9 and lines[0].ends_with("Phrase,Score,Canada,France")
+  expect lines[1] == "grocery list,90,Split between listings,Not wanted"
+  expect lines[6] == `meal prep,50,Open needs prep,"Open needs meal, prep"`
 }
