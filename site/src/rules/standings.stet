@@ -1,10 +1,19 @@
 // Says where a phrase stands in a market: who covers it, or else why nobody does.
 import ./apps { App, Market, Phrase }
-import ./coverage { Target, counts_in, covers, missing_words }
+import ./coverage { Target, counts_in, covers, is_up_to, missing_words }
 import ./words { Word, is_banned }
+import ./listings { Listing }
 
-// What the closest listing lacks.
+// The words of a phrase that a listing lacks.
 pub data Gap { listing_id: Int, language: Text, missing: List<Word> }
+
+fn gap_between(listing: Listing, phrase: Phrase) -> Gap {
+  Gap {
+    listing_id: listing.id,
+    language: listing.language,
+    missing: missing_words(listing, phrase),
+  }
+}
 
 pub type Standing =
   | not_wanted
@@ -29,11 +38,7 @@ pub fn standing(app: App, banned: [Word], phrase: Phrase, market: Market) -> Sta
 
   counting = app.listings.filter(listing => counts_in(listing, market))
   closest = counting.min_by(listing => missing_words(listing, phrase).size) else return :no_listing
-  gap = Gap {
-    listing_id: closest.id,
-    language: closest.language,
-    missing: missing_words(closest, phrase),
-  }
+  gap = gap_between(closest, phrase)
 
   if wanted.all(word => counting.any(listing => listing.holds(word))) {
     :split(gap)
@@ -59,4 +64,25 @@ pub fn detail(found: Standing) -> Text {
     :split(_) => "between listings"
     :open(gap) => "needs {gap.missing.join(", ")}"
   }
+}
+
+// A phrase that one listing misses by a single word, and the points that the word would earn for
+// it.
+pub data NearMiss { app_id: Int, app_name: Text, words: List<Word>, gap: Gap, points: Int }
+
+// Gives each phrase's best near miss, if it has one.
+pub fn near_misses(app: App, banned: [Word]) -> List<NearMiss> {
+  app.phrases.filter_map(phrase => {
+    if phrase.wording.words.any(word => is_banned(word, banned)) { return none }
+    app.listings.filter_map(listing => near_miss(app, listing, phrase)).max_by(miss => miss.points)
+  })
+}
+
+fn near_miss(app: App, listing: Listing, phrase: Phrase) -> NearMiss? {
+  gap = gap_between(listing, phrase)
+  if gap.missing.size != 1 { return none }
+
+  points = phrase.score * app.markets.count(market => is_up_to(listing, app, phrase, market))
+  if points == 0 { return none }
+  NearMiss { app_id: app.id, app_name: app.name, words: phrase.wording.words, gap, points }
 }

@@ -11,6 +11,7 @@ import ./parts { AppIcon, CoverageBar }
 import ./places
 import ./app_dialog { AppDialog }
 import ./forms { new_id }
+import ./near_misses { NearMisses }
 
 pub data AppRow {
   id: Int,
@@ -92,4 +93,5 @@ pub view Register() {
       }
     }
   </data_table.DataTable>
+  <NearMisses/>
 }

@@ -10,3 +10,11 @@ test "the register sums up each app" {
   expect tab.texts(css("tbody a")) == ["Drift", "Tempo", "Larder"]
   expect rows(tab)[2] == "L Larder | Pantry Labs | 56% | 2 | 8 | 75 | 1"
 }
+
+test "the best near misses come first, and each leads to its listing" {
+  tab = open_tab("/")
+  expect tab.texts(css(".miss mark")) == ["habit", "faciles", "noise", "list", "brown", "baby"]
+  expect tab.texts(css(".miss b")) == ["+120", "+110", "+90", "+90", "+70", "+60"]
+  tab.click(css(".miss mark", text: "faciles"))
+  expect tab.texts(css("h1, .sheet h2")) == ["Larder", "French"]
+}
