@@ -78,7 +78,16 @@ pub Wording is StandIn {
 pub fn is_banned(word: Word, banned: [Word]) -> Bool {
   claim if banned.has(word) { result }
 
-  banned.any(ban => ban == word or (word.contains(ban) and has_unspaced_script(word)))
+  banned.any(ban => {
+    are_alike(ban, word) or (word.contains(ban) and has_unspaced_script(word))
+  })
+}
+
+// Lower case alone can't tell that FUSSBALL is fußball, that IŞIK is ışık, or that ＦＲＥＥ is
+// free.
+fn are_alike(a: Str, b: Str) -> Bool {
+  if a.is_ascii() and b.is_ascii() { return a == b }
+  unicode.upper(unicode.nfkc(a)) == unicode.upper(unicode.nfkc(b))
 }
 
 fn has_unspaced_script(word: Str) -> Bool {

@@ -33,3 +33,9 @@ test "a ban is on a whole word, except in scripts that have no spaces" {
 }
 
 expect distinct(split("b a b c a")) == split("b a c")
+
+test "a ban that's typed in capitals catches each way of spelling it" {
+  banned = split("FUSSBALL IŞIK FREE")
+  expect split("fußball ışık Ｆｒｅｅ").all(word => is_banned(word, banned))
+  expect not is_banned(split("frée")[0], banned)
+}
