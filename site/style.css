@@ -5,7 +5,7 @@
 :root {
   --font-heading: "Iowan Old Style", Charter, Georgia, "Liberation Serif", serif;
   --font-letters: ui-monospace, "SF Mono", Menlo, Consolas, "DejaVu Sans Mono", monospace;
-  --paper: light-dark(#faf7f0, #1d1b18);
+  --paper: light-dark(#faf7f0, #24211d);
   --free-edge: light-dark(#c9c2b6, #57524a);
   --good: light-dark(#0d5a41, #8fe0bd);
   --good-tint: light-dark(#cdeedd, #16402f);
@@ -42,9 +42,20 @@ h2 { font-family: var(--font-heading); font-size: 1.3rem }
 
 .panel { padding: 1.1rem 1.25rem; border: 1px solid var(--border); border-radius: 0.8rem; background: var(--card) }
 .tools { --gap: 0.2rem; flex-wrap: nowrap }
-dialog.roomy { width: min(44rem, 100vw - 1.5rem); max-width: none }
+
+/* It hangs from the top, so that its fields stay put as a preview grows. */
+dialog.roomy {
+  width: min(44rem, 100vw);
+  max-width: none;
+  max-height: 90dvh;
+  margin-block: 5dvh auto;
+}
 dialog .delete { margin-inline-end: auto; color: var(--bad) }
 dialog .columns { --column-width: 11rem; --gap: 1rem }
 .picker { display: grid; gap: 0.35rem }
 .picker > span { font-weight: 500 }
 textarea.letters { font-family: var(--font-letters) }
+textarea.tall { min-height: 9rem }
+
+main > .alert { max-width: none; margin-bottom: 1.25rem }
+h1, h2 { overflow-wrap: anywhere }

@@ -79,6 +79,14 @@ pub view Phrases(client: Client, app: App) {
   }
 }
 
+fn advice_for(found: Standing) -> Text? {
+  match found {
+    :split(gap) => "Listings never combine. Add {gap.missing.join(", ")} to {gap.language}."
+    :open(gap) => "{gap.language} is the closest."
+    else => none
+  }
+}
+
 view StandingCell(found: Standing) {
   if found == :not_wanted {
     <span class="not-wanted" role="img" aria-label={label(found)}>"–"</span>
@@ -87,6 +95,7 @@ view StandingCell(found: Standing) {
 
   <span
     class="standing"
+    data-tip={advice_for(found)}
     class.covered={found is :covered(_)}
     class.apart={found is :split(_)}
     class.blocked={found is :blocked(_)}

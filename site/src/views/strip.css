@@ -1,16 +1,25 @@
-.strip { display: flex; flex-wrap: wrap; gap: 0.45rem 0; font-family: var(--font-letters); font-size: 1rem }
+.strip {
+  /* Where there's room, the usual 30 characters of a title fill one row. */
+  --box-width: clamp(0.95rem, 100cqw / 30.2, 1.5rem);
+  container-type: inline-size;
+  display: flex;
+  flex-wrap: wrap;
+  gap: 0.45rem 0;
+  font-family: var(--font-letters);
+  font-size: 1rem;
+}
 
 .box {
   display: grid;
   place-items: center;
-  min-width: 1.25rem;
+  min-width: var(--box-width);
   height: 2rem;
   border-inline-end: 1px solid color-mix(in srgb, var(--card) 60%, transparent);
   background: color-mix(in srgb, var(--foreground) 4%, transparent);
   color: var(--muted-foreground);
 }
 
-.box.free { min-width: calc(1.25rem - 2px); margin-inline: 1px; border: 1px dashed var(--free-edge); border-radius: 3px; background: none }
+.box.free { min-width: calc(var(--box-width) - 2px); margin-inline: 1px; border: 1px dashed var(--free-edge); border-radius: 3px; background: none }
 
 .word {
   position: relative;

@@ -60,6 +60,14 @@ pub view Strip(
 }
 
 view Letters(text: Str) {
+  // Arabic letters join up, and can't be read in separate boxes.
+  if text.chars.any(char => unicode.script(char) == :arabic) {
+    <span class="box" aria-hidden="true" style.width="calc(var(--box-width) * {text.char_count()})">
+      {text}
+    </span>
+    return
+  }
+
   for i, letter in unicode.graphemes(text).list() key i {
     <span class="box" aria-hidden="true">{letter}</span>
   }

@@ -50,6 +50,8 @@ pub view Workbench(client: Client, app: App, edit listing_id: Int?) {
       <ListingPhrases app={app} listing={listing}/>
     </div>
   } else {
-    <p class="empty">"No listings yet. Add one for each language that the app has in the store."</p>
+    <div class="empty">
+      "No listings yet. Add one for each language that the app has in the store."
+    </div>
   }
 }

@@ -1,0 +1,16 @@
+import test_tabs { css, open_tab }
+
+with test_tabs
+
+test "every screen fits a phone" {
+  set_time_limit(120s)
+
+  tab = open_tab("/")
+  tab.resize(360, 800)
+  expect not tab.overflows_horizontally(css("html"))
+  tab.click("Start with Drift")
+  for section in Section.all {
+    tab.click(section.label)
+    expect not tab.overflows_horizontally(css("html"))
+  }
+}
