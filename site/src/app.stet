@@ -1,4 +1,3 @@
-import site
 import widgets/dialog
 import widgets/shortcuts
 import widgets/toasts
@@ -9,8 +8,6 @@ import ./views/places { Section }
 import ./views/register { Register }
 import ./views/sidebar { Sidebar }
 import ./views/backup_dialog { UnreadableNotice }
-
-const config = site.Config { base: "./" }
 
 type Shortcut = undo | redo
 
