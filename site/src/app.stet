@@ -1,4 +1,3 @@
-import widgets/dialog
 import widgets/shortcuts
 import widgets/toasts
 import widgets/tooltips
@@ -46,7 +45,6 @@ view Page(app: Int? = none, edit section: Section = :listings, edit listing: Int
         <div class="empty"><p>"That app isn't in this book."</p><a href="?">"See all apps"</a></div>
       }
     </main>
-    <dialog.ConfirmDialog/>
     <toasts.ToastList/>
     <tooltips.Tooltips/>
   </div>

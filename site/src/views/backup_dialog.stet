@@ -8,18 +8,23 @@ import widgets/toasts
 import ../desk
 import ../example { example_book }
 import ../rules/book { Book, read_backup }
+import ./forms { FormDialog }
+
+data Replacement { book: Book, question: Text }
 
 pub view BackupDialog(on.close) {
   var is_refused = false
+  var replacement: Replacement? = none
 
   fn ask_to_open(other: Book, question: Str) {
-    detail = "It replaces every app that's in this book."
-    if await dialog.confirm(question, detail, accept: "Replace the book", is_destructive: true) {
-      desk.replace_book(other)
-      toasts.show("The book was replaced. Undo brings back the old one.")
-      router.push("?")
-      await on.close()
-    }
+    @replacement = Replacement { book: other, question }
+  }
+
+  fn open_book(other: Book) {
+    desk.replace_book(other)
+    toasts.show("The book was replaced. Undo brings back the old one.")
+    router.push("?")
+    on.close()
   }
 
   action restore(file: File) {
@@ -27,7 +32,7 @@ pub view BackupDialog(on.close) {
 
     found = read_backup(await Files.read_text(file) else "")
     @is_refused = found is none
-    if found is some(other) { await ask_to_open(other, "Restore this backup?") }
+    if found is some(other) { ask_to_open(other, "Restore this backup?") }
   }
 
   <dialog.Dialog aria-label="Backups" on.close={on.close()}>
@@ -60,19 +65,28 @@ pub view BackupDialog(on.close) {
         </p>
       }
       <div class="row">
-        <button
-          class="link"
-          on.click={await ask_to_open(Book { clients: [] }, "Start an empty book?")}
-        >
+        <button class="link" on.click={ask_to_open(Book { clients: [] }, "Start an empty book?")}>
           "Start an empty book"
         </button>
-        <button class="link" on.click={await ask_to_open(example_book(), "Load the examples?")}>
+        <button class="link" on.click={ask_to_open(example_book(), "Load the examples?")}>
           "Load the examples"
         </button>
         <button class="end" on.click={on.close()}>"Close"</button>
       </div>
     </div>
   </dialog.Dialog>
+
+  if @replacement is some(asked) {
+    <FormDialog
+      title={asked.question}
+      can_save
+      save_label="Replace the book"
+      on.save={open_book(asked.book)}
+      on.close={@replacement = none}
+    >
+      <p>"It replaces every app that's in this book."</p>
+    </FormDialog>
+  }
 }
 
 pub view UnreadableNotice() {

@@ -48,3 +48,15 @@ test "a saved book that can't be read can still be downloaded" {
   tab.click("download what was saved")
   expect tab.downloads()[0].text() == "damaged"
 }
+
+test "a backup that's chosen with the button is asked about, and can be chosen again" {
+  tab = open_tab("/")
+  tab.add_file("book.json", "application/json", `{"clients": []}`.bytes)
+  tab.click("Backups")
+  tab.type(css("input[type=file]"), "book.json")
+  tab.click("Cancel")
+  expect tab.count(css("tbody a")) == 3
+  tab.type(css("input[type=file]"), "book.json")
+  tab.click("Replace the book")
+  expect tab.count(css("tbody a")) == 0
+}
