@@ -41,6 +41,10 @@ pub fn cleaned(app: App, banned: [Word], sweep: Sweep) -> List<Listing> {
 }
 
 fn cleaned_listing(app: App, listing: Listing, banned: [Word], sweep: Sweep) -> Listing {
+  claim every word in listing.pinned {
+    if listing.keywords.has(word) { result.keywords.has(word) }
+  }
+
   claim every word in result.keywords { listing.keywords.has(word) }
   claim every word in result.keywords {
     if sweep.banned and is_banned(word, banned) { listing.pinned.has(word) }

@@ -43,11 +43,7 @@ pub fn propose(app: App, listing: Listing, banned: [Word], approach: Approach) -
 
   limit = app.limits.keywords
   kept = words_to_keep(app, listing, banned, approach)
-  if kept.first_where(word => is_banned(word, banned)) is some(word) {
-    fail Obstacle.pinned_and_banned(word)
-  }
-
-  if keyword_length(kept) > limit { fail Obstacle.no_room(keyword_length(kept)) }
+  if not is_allowed(kept, limit, banned) { fail obstacle_in(kept, banned) }
 
   // The field's last word needs no comma, which is worth one more character.
   room = limit + 1 - packing.cost(kept)
@@ -61,6 +57,11 @@ pub fn is_allowed(keywords: [Word], limit: Int, banned: [Word]) -> Bool {
       and every word in keywords { not is_banned(word, banned) })
 
   keyword_length(keywords) <= limit and keywords.all(word => not is_banned(word, banned))
+}
+
+fn obstacle_in(kept: [Word], banned: [Word]) -> Obstacle {
+  word = kept.first_where(it => is_banned(it, banned)) else return :no_room(keyword_length(kept))
+  :pinned_and_banned(word)
 }
 
 fn words_to_keep(app: App, listing: Listing, banned: [Word], approach: Approach) -> List<Word> {

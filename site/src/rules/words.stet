@@ -41,6 +41,9 @@ pub fn split(text: Str) -> List<Word> { pieces(text).filter_map(piece => piece.w
 pub fn distinct(words: [Word]) -> List<Word> {
   claim every word in words { result.has(word) }
   claim every word in result { words.has(word) }
+  claim every later in 0..result.size {
+    every earlier in 0..later { result[earlier] != result[later] }
+  }
 
   var firsts = List<Word>()
   for word in words {
