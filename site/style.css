@@ -19,6 +19,7 @@ h1 { font-size: 2.1rem; letter-spacing: -0.01em }
 h2 { font-family: var(--font-heading); font-size: 1.3rem }
 
 .shell > header { background: var(--paper) }
+.shell > header nav { flex: 0 1 auto; min-height: 0; overflow-y: auto }
 .brand { font-family: var(--font-heading); font-size: 1.2rem }
 
 .client-name {

@@ -64,7 +64,7 @@ pub view BackupDialog(on.close) {
           "That file isn't a backup that this page can read. Nothing was changed."
         </p>
       }
-      <div class="row">
+      <div class="row" style.column-gap="1.25rem">
         <button class="link" on.click={ask_to_open(Book { clients: [] }, "Start an empty book?")}>
           "Start an empty book"
         </button>

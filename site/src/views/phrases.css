@@ -1,3 +1,7 @@
+.phrase { display: flex; align-items: center; gap: 0.5rem; font-weight: 500; white-space: nowrap }
+.phrase :global(svg) { width: 0.8rem; height: 0.8rem; opacity: 0.45 }
+.phrase:hover { color: var(--primary-text) }
+
 .not-wanted { padding-inline: 0.7rem; color: var(--muted-foreground) }
 
 .standing {

@@ -25,9 +25,7 @@ fn columns_for(app: App) -> List<Column> {
     column("text", "Phrase"),
     column("score", "Score"),
     column("coverage", "Coverage", filter: true, searchable: false),
-  ]
-    + app.markets.map(market => column("{market.id}", market.name, has_data: false))
-    + [data_table.actions_column("Edit")]
+  ] + app.markets.map(market => column("{market.id}", market.name, has_data: false))
 }
 
 pub view Phrases(client: Client, app: App) {
@@ -58,13 +56,13 @@ pub view Phrases(client: Client, app: App) {
       if app.markets.first_where(it => "{it.id}" == field) is some(market)
           and app.phrase(row.search) is some(phrase) {
         <StandingCell found={standing(app, client.banned, phrase, market)}/>
-      } else if field == "actions" {
+      } else if field == "text" {
         <button
-          class="ghost icon small"
+          class="plain phrase"
           aria-label="Edit {row.text}"
           on.click={@editing = app.phrase(row.search)}
         >
-          <Icon name={icons.pencil}/>
+          {row.text}<Icon name={icons.pencil}/>
         </button>
       } else {
         "{@table.cell_text(row, field)}"

@@ -80,7 +80,7 @@ pub view Sheet(client: Client, app: App, listing: Listing) {
       key={listing.id}
       client={client}
       app={app}
-      saved={listing}
+      saved={copy listing}
       on.close={@is_editing = false}
     />
   }

@@ -40,8 +40,14 @@ pub view WordCard(client: Client, app: App, listing: Listing, judged: Judged, on
     </div>
     <p>
       "{judged.verdict.meaning} "
-      if judged.is_pinned { "It's pinned, so every cleanup and proposal keeps it. " }
-      "If you remove it:"
+      if judged.verdict != :repeated and @without.holds(judged.word) {
+        "The listing has another copy of it. "
+      }
+      if judged.is_pinned {
+        "Every cleanup and proposal keeps it. If you unpin and remove it:"
+      } else {
+        "If you remove it:"
+      }
     </p>
     <EffectPreview effect={coverage.effect(app, app.listings_with(@without))}/>
     <div class="row">
