@@ -14,3 +14,10 @@ test "every screen fits a phone" {
     expect not tab.overflows_horizontally(css("html"))
   }
 }
+
+test "pressing and typing at random never breaks the page" {
+  set_time_limit(120s)
+
+  tab = open_tab(each("/?app=1", "/?app=3&section=phrases"))
+  tab.run_random_steps(60)
+}

@@ -53,3 +53,12 @@ test "deleting a listing first shows all that goes with it" {
   expect tab.texts(css(".sheet h2")) == ["English (Canada)"]
     and figures(tab).starts_with("20% | 145")
 }
+
+test "words in any script are drawn and counted" {
+  tab = open_tab("/?app=3")
+  tab.click("Edit listing")
+  tab.type("Keywords", "نوم، 睡眠、ΎΠΝΟΣ 😴 नींद")
+  tab.click("Save")
+  expect keywords(tab) == "نوم,睡眠,ύπνος,नींद"
+  expect tab.texts(css(".field-keywords .counter")) == ["17 of 100, 83 left"]
+}
