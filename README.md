@@ -42,7 +42,7 @@ These are **only tested**:
 - A ban is on a whole word. Chinese, Japanese and Thai are only split at spaces and punctuation, so type a phrase's words apart. In those scripts a ban also catches any run that contains it.
 - Limits start at 30, 30 and 100, and each app can have its own. They count Unicode code points, including commas. Keywords are saved in lower case, with only commas between.
 - You can record a field that's too long or has a banned word, since that may be what the client has. It's flagged as a field to fix.
-- A proposal keeps old keywords where there's room. It only gives up an earning word that isn't banned in an offer that's labeled as a trade. A longer title or subtitle is only offered when the keywords can gain nothing without one.
+- A proposal keeps unused keywords where there's room. It only gives up an earning word that isn't banned in an offer that's labeled as a trade. A longer title or subtitle is only offered when the keywords can gain nothing without one.
 
 ## Stet's parts
 

@@ -18,3 +18,8 @@ test "the best near misses come first, and each leads to its listing" {
   tab.click(css(".miss mark", text: "faciles"))
   expect tab.texts(css("h1, .sheet h2")) == ["Larder", "French"]
 }
+
+// Drift's listings waste 51, 27, 31 and 34 characters. Its only fault is the banned word "free".
+test "a banned word counts as waste, and as a field to fix" {
+  expect rows(open_tab("/"))[0] == "D Drift | Northlight Studio | 76% | 4 | 18 | 143 | 1"
+}

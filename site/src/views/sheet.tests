@@ -40,3 +40,12 @@ test "a link to an app that's gone leads back to the register" {
   tab.click("See all apps")
   expect tab.count(css("tbody tr")) == 3
 }
+
+test "a field that's exactly full isn't flagged" {
+  tab = open_tab("/?app=3")
+  tab.click("Edit listing")
+  tab.type("Subtitle", "x".repeat(30))
+  tab.click("Save")
+  expect tab.texts(css(".field-subtitle .counter")) == ["30 of 30, 0 left"]
+  expect tab.count(css(".flag, .counter.over")) == 0
+}
