@@ -80,7 +80,11 @@ pub view Register() {
       </button>
     </p>
   }
-  <data_table.DataTable table={@table} label="Apps" empty="No apps yet.">
+  <data_table.DataTable
+    table={@table}
+    label="Apps"
+    empty="No apps yet. Add one, or restore a backup."
+  >
     view cell(row, field) {
       match field {
         "name" => <span class="app-name">

@@ -4,6 +4,7 @@
   padding: 0.8rem 1rem 1rem;
   border: 1px solid var(--free-edge);
   border-radius: 0.6rem;
+  outline: none;
   background: var(--paper);
 }
 

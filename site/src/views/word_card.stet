@@ -30,7 +30,14 @@ pub view WordCard(client: Client, app: App, listing: Listing, judged: Judged, on
     on.close()
   }
 
-  <div class="word-card stack" role="group" aria-label="About {judged.word}">
+  // Taking the focus scrolls the card into view.
+  <div
+    class="word-card stack"
+    tabindex="-1"
+    autofocus
+    role="group"
+    aria-label="About {judged.word}"
+  >
     <div class="row">
       <strong>{judged.word}</strong>
       <span class="verdict {judged.verdict.name}">{judged.verdict.label}</span>
