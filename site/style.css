@@ -60,3 +60,8 @@ textarea.tall { min-height: 9rem }
 
 main > .alert { max-width: none; margin-bottom: 1.25rem }
 h1, h2 { overflow-wrap: anywhere }
+
+/* The columns of markets sit close together, so that more of them fit. */
+@media (width >= 900px) {
+  td.market { padding-inline-end: 0 }
+}

@@ -25,7 +25,10 @@ fn columns_for(app: App) -> List<Column> {
     column("text", "Phrase"),
     column("score", "Score"),
     column("coverage", "Coverage", filter: true, searchable: false),
-  ] + app.markets.map(market => column("{market.id}", market.name, has_data: false))
+  ]
+    + app.markets.map(
+      market => column("{market.id}", market.name, cell_class: "market", has_data: false)
+    )
 }
 
 pub view Phrases(client: Client, app: App) {
