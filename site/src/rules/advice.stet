@@ -21,8 +21,20 @@ spec fn keeps_the_rules(offer: Offer, app: App, before: Listing, banned: [Word])
     })
 }
 
+// Accepting an offer saves its whole listing, so the pins, the markets and the rest are as they
+// were.
+spec fn changes_only_its_field(offer: Offer, before: Listing) -> Bool {
+  after = offer.listing
+  match offer.field {
+    :title => after == Listing { ..before, title: after.title }
+    :subtitle => after == Listing { ..before, subtitle: after.subtitle }
+    :keywords => after == Listing { ..before, keywords: after.keywords }
+  }
+}
+
 pub fn advise(app: App, listing: Listing, banned: [Word]) -> Advice {
   claim every offer in result.offers { keeps_the_rules(offer, app, listing, banned) }
+  claim every offer in result.offers { changes_only_its_field(offer, listing) }
 
   // A trade only has to keep the pinned words, so if it's impossible, so is everything else.
   trade = keyword_offer(app, listing, banned, :trade) catch obstacle { return Advice { obstacle } }
@@ -46,6 +58,7 @@ pub fn advise(app: App, listing: Listing, banned: [Word]) -> Advice {
 
 fn keyword_offer(app: App, before: Listing, banned: [Word], approach: Approach) -> Offer {
   claim if succeeds { keeps_the_rules(result, app, before, banned) }
+  claim if succeeds { changes_only_its_field(result, before) }
 
   listing = Listing { ..before, keywords: propose(app, before, banned, approach) }
   effect = coverage.effect(app, app.listings_with(listing))
@@ -55,6 +68,7 @@ fn keyword_offer(app: App, before: Listing, banned: [Word], approach: Approach) 
 fn wording_offer(app: App, before: Listing, banned: [Word], field: Field) -> Offer? {
   proved require field != :keywords
   claim if result is some(offer) { keeps_the_rules(offer, app, before, banned) }
+  claim if result is some(offer) { changes_only_its_field(offer, before) }
 
   limit = app.limits.on_field(field)
   wording = try lengthened(before.text_of(field), proposals.needs(app, before, banned), limit)

@@ -52,3 +52,30 @@ test "a longer subtitle can be accepted" {
   tab.click("Copy the subtitle")
   expect tab.copied() == "Pomodoro for Deep Work Habit" and figures(tab) == "93% | 835 of 890 | 4"
 }
+
+test "a pin outlasts each kind of proposal, and the cleanup that follows" {
+  (accept, keyword_limit, subtitle_limit) = each(
+    ("Use these keywords", "108", "30"),
+    ("Make this trade", "102", "30"),
+    ("Use this subtitle", "102", "30"),
+    ("Use this title", "102", "22"),
+  )
+
+  tab = open_tab("/?app=2")
+  tab.click("App settings")
+  tab.type("Keyword limit", keyword_limit)
+  tab.type("Subtitle limit", subtitle_limit)
+  tab.click("Save")
+
+  // No phrase has "zen", so only its pin can save it. It brings the field to 102 characters.
+  tab.click("Edit listing")
+  tab.type("Keywords", "{tab.value("Keywords")},zen")
+  tab.click("Save")
+  tab.click("zen in keywords, unused")
+  tab.click("Pin")
+
+  tab.click(accept)
+  expect tab.is_visible("zen in keywords, unused, pinned")
+  tab.click("Clean up all")
+  expect tab.count(css(".swept del")) == 0 and tab.is_disabled("Nothing to remove")
+}
