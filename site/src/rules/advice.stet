@@ -5,7 +5,7 @@ import ./coverage { Effect }
 import ./listings { Field, Listing }
 import ./packing
 import ./proposals { Approach, Obstacle, is_allowed, propose }
-import ./words { Word, Wording, is_banned }
+import ./words { Word, Wording, has_no_ban, is_banned }
 
 // `listing` is the listing as it would be with a new `field`.
 pub data Offer { field: Field, listing: Listing, effect: Effect, is_trade: Bool = false }
@@ -13,16 +13,29 @@ pub data Offer { field: Field, listing: Listing, effect: Effect, is_trade: Bool 
 // `obstacle` says why no keyword field at all can be proposed.
 pub data Advice { offers: List<Offer> = [], obstacle: Obstacle? = none }
 
-spec fn keeps_the_rules(offer: Offer, app: App, before: Listing, banned: [Word]) -> Bool {
-  offer.listing.text_of(offer.field).char_count() <= app.limits.on_field(offer.field)
-    and (every word in offer.listing.words_in(offer.field) { not is_banned(word, banned) })
-    and (every word in before.pinned {
-      if before.keywords.has(word) { offer.listing.keywords.has(word) }
-    })
+// Each field is named here, since the code could look up the wrong text or the wrong limit.
+spec fn keeps_the_rules(offer: Offer, app: App, banned: [Word]) -> Bool {
+  (after, limits) = (offer.listing, app.limits)
+  match offer.field {
+    :title =>
+      after.title.text.char_count() <= limits.title and has_no_ban(after.title.words, banned)
+    :subtitle => after.subtitle.text.char_count() <= limits.subtitle
+      and has_no_ban(after.subtitle.words, banned)
+    :keywords => after.keywords.join(",").char_count() <= limits.keywords
+      and has_no_ban(after.keywords, banned)
+  }
 }
 
-// Accepting an offer saves its whole listing, so the pins, the markets and the rest are as they
-// were.
+// A pinned word stays in each field that has it.
+spec fn keeps_the_pins(offer: Offer, before: Listing) -> Bool {
+  every word in before.pinned {
+    (if before.title.words.has(word) { offer.listing.title.words.has(word) })
+      and (if before.subtitle.words.has(word) { offer.listing.subtitle.words.has(word) })
+      and (if before.keywords.has(word) { offer.listing.keywords.has(word) })
+  }
+}
+
+// Accepting an offer saves its whole listing, including the pins and the markets.
 spec fn changes_only_its_field(offer: Offer, before: Listing) -> Bool {
   after = offer.listing
   match offer.field {
@@ -33,7 +46,8 @@ spec fn changes_only_its_field(offer: Offer, before: Listing) -> Bool {
 }
 
 pub fn advise(app: App, listing: Listing, banned: [Word]) -> Advice {
-  claim every offer in result.offers { keeps_the_rules(offer, app, listing, banned) }
+  claim every offer in result.offers { keeps_the_rules(offer, app, banned) }
+  claim every offer in result.offers { keeps_the_pins(offer, listing) }
   claim every offer in result.offers { changes_only_its_field(offer, listing) }
 
   // A trade only has to keep the pinned words, so if it's impossible, so is everything else.
@@ -57,7 +71,8 @@ pub fn advise(app: App, listing: Listing, banned: [Word]) -> Advice {
 }
 
 fn keyword_offer(app: App, before: Listing, banned: [Word], approach: Approach) -> Offer {
-  claim if succeeds { keeps_the_rules(result, app, before, banned) }
+  claim if succeeds { keeps_the_rules(result, app, banned) }
+  claim if succeeds { keeps_the_pins(result, before) }
   claim if succeeds { changes_only_its_field(result, before) }
 
   listing = Listing { ..before, keywords: propose(app, before, banned, approach) }
@@ -67,7 +82,8 @@ fn keyword_offer(app: App, before: Listing, banned: [Word], approach: Approach) 
 
 fn wording_offer(app: App, before: Listing, banned: [Word], field: Field) -> Offer? {
   proved require field != :keywords
-  claim if result is some(offer) { keeps_the_rules(offer, app, before, banned) }
+  claim if result is some(offer) { keeps_the_rules(offer, app, banned) }
+  claim if result is some(offer) { keeps_the_pins(offer, before) }
   claim if result is some(offer) { changes_only_its_field(offer, before) }
 
   limit = app.limits.on_field(field)
@@ -75,6 +91,9 @@ fn wording_offer(app: App, before: Listing, banned: [Word], field: Field) -> Off
   if wording.text.char_count() > limit or wording.words.any(word => is_banned(word, banned)) {
     return none
   }
+
+  // The longer text is split afresh, so check that each old word, pinned or not, is still there.
+  if not before.words_in(field).all(word => wording.words.has(word)) { return none }
 
   listing = if field == :title {
     Listing { ..before, title: wording }

@@ -34,3 +34,18 @@ test "a subtitle that has a banned word is never the start of a proposal" {
   app = app_of([listing(1, "Drift", "", subtitle: "Free")], [phrase("ırmak", 9)])
   expect offered(app, Limits { keywords: 1 }, banned: "free") == ["title Drift ırmak 9"]
 }
+
+test "a longer title or subtitle starts with the old one, however that ends" {
+  text = each("Zen", "Zen-", "Zen:", "ΎΠΝΟΣ", "Cafe\u{301}", "睡眠", "Zen ☁️")
+  phrases = [phrase("rain", 9)]
+  app = app_of([listing(1, text, "", subtitle: text, pinned: text)], phrases)
+  expect offered(app, Limits { keywords: 1 }) == ["subtitle {text} Rain 9"]
+  expect offered(app, Limits { keywords: 1, subtitle: 1 }) == ["title {text} Rain 9"]
+}
+
+test "an empty subtitle can be filled to its last character" {
+  app = app_of([listing(1, "Drift", "")], [phrase("rain", 9)])
+  expect offered(app, Limits { keywords: 1, subtitle: 4 }) == ["subtitle Rain 9"]
+  expect offered(app, Limits { keywords: 1, subtitle: 3, title: 10 }) == ["title Drift Rain 9"]
+  expect offered(app, Limits { keywords: 1, subtitle: 3, title: 9 }).is_empty()
+}

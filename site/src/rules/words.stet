@@ -86,6 +86,10 @@ pub fn is_banned(word: Word, banned: [Word]) -> Bool {
   })
 }
 
+pub spec fn has_no_ban(words: [Word], banned: [Word]) -> Bool {
+  every word in words { not is_banned(word, banned) }
+}
+
 // Lower case alone can't tell that FUSSBALL is fußball, that IŞIK is ışık, or that ＦＲＥＥ is
 // free.
 fn are_alike(a: Str, b: Str) -> Bool {
