@@ -27,6 +27,15 @@ pub fn App.listing(self, id: Int) -> Listing? { @listings.first_where(listing =>
 
 // The app's listings as they would be with this one changed, or added if it's new.
 pub fn App.listings_with(self, changed: Listing) -> List<Listing> {
+  claim match @listings.find_where(listing => listing.id == changed.id) {
+    some(place) => result == @listings.with_item_at(place, changed)
+    none => result == @listings + [changed]
+  }
+
+  // The change is never dropped, and it never overwrites another listing.
+  claim result.has(changed)
+  claim every other in @listings { other.id == changed.id or result.has(other) }
+
   at = @listings.find_where(listing => listing.id == changed.id) else return @listings + [changed]
   var all = copy @listings
   all[at] = changed

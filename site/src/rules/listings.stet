@@ -77,6 +77,18 @@ pub fn Listing.set_pinned(edit self, word: Word, is_pinned: Bool) {
 // Takes out one copy of a word, given its position among its field's words.
 pub fn Listing.without(self, field: Field, position: Size) -> Listing {
   require position < @words_in(field).size
+  claim match field {
+    :title => result == Listing { ..self, title: result.title }
+      and result.title.words == @title.words.without(position)
+    :subtitle => result == Listing { ..self, subtitle: result.subtitle }
+      and result.subtitle.words == @subtitle.words.without(position)
+    :keywords => result == Listing { ..self, keywords: result.keywords }
+      and result.keywords == @keywords.without(position)
+  }
+
+  // No other word goes with it, and none appears.
+  spec removed = @words_in(field)[position]
+  claim every word: Word { word == removed or result.holds(word) == @holds(word) }
 
   match field {
     :title => Listing { ..self, title: @title.without(position) }

@@ -60,14 +60,23 @@ pub type Wording { pub readonly text: Text, pub readonly words: List<Word> }
 pub fn Wording.new(text: Str) -> Wording { Wording { text, words: split(text) } }
 
 // Takes out the word at this position among the words, and closes the gap.
-pub fn Wording.without(self, position: Int) -> Wording {
+pub fn Wording.without(self, position: Size) -> Wording {
+  require position < @words.size
+  claim result.words == @words.without(position)
+
   var rest = "", seen = 0
   for piece in pieces(@text) {
     if piece.word is none or seen != position { rest.add(piece.text) }
     if piece.word is not none { seen += 1 }
   }
 
-  Wording(unicode.words(rest).join(" "))
+  // The shorter text is split afresh, so check that its other words haven't changed.
+  shorter = Wording(unicode.words(rest).join(" "))
+  if shorter.words != @words[..position] + @words[position + 1..] {
+    panic("taking out one word changed another")
+  }
+
+  shorter
 }
 
 pub Wording is StandIn {

@@ -39,3 +39,28 @@ test "a ban that's typed in capitals catches each way of spelling it" {
   expect split("fußball ışık Ｆｒｅｅ").all(word => is_banned(word, banned))
   expect not is_banned(split("frée")[0], banned)
 }
+
+// Checks that each word of the text can be taken out by itself.
+fn comes_apart(text: Str) -> Bool {
+  all = split(text)
+  List
+    .filled_by(all.size, at => at)
+    .all(at => split(Wording(text).without(at).text) == all[..at] + all[at + 1..])
+}
+
+test "taking a word out of any text leaves the other words" (a: Text, b: Text) {
+  expect comes_apart("{a}rain{b} {a}")
+}
+
+test "a word can be taken out from between any separators, in any script" {
+  gap = each(" ", "  ", "-", " & ", "\u{a0}", "、", "\u{200c}", "☁️", "=")
+  word = each("zen", "İPEK", "ΎΠΝΟΣ", "\u{338}e\u{301}", "睡眠", "नींद", "5k")
+  expect comes_apart("{word}{gap}{word}{gap}Rain{gap}{word}")
+}
+
+test "taking a word out closes its gap, and keeps the punctuation" {
+  wording = Wording("Wi-Fi: Sleep & Rain")
+  expect List.filled_by(4, at => wording.without(at).text)
+    == ["-Fi: Sleep & Rain", "Wi-: Sleep & Rain", "Wi-Fi: & Rain", "Wi-Fi: Sleep &"]
+  expect Wording("Rain").without(0).text == ""
+}
