@@ -25,6 +25,12 @@ pub data App is Json {
 
 pub fn App.listing(self, id: Int) -> Listing? { @listings.first_where(listing => listing.id == id) }
 
+// Whether this is one of the app's listings, and the only one with its id.
+pub spec fn App.has_listing(self, listing: Listing) -> Bool {
+  at = @listings.find_where(it => it.id == listing.id) else return false
+  @listings[at] == listing and every i, other in @listings { i == at or other.id != listing.id }
+}
+
 // The app's listings as they would be with this one changed, or added if it's new.
 pub fn App.listings_with(self, changed: Listing) -> List<Listing> {
   claim match @listings.find_where(listing => listing.id == changed.id) {

@@ -1,6 +1,6 @@
 // Which phrases are covered in which markets, and what a change would do to that.
 import ./apps { App, Market, Phrase }
-import ./listings { Listing }
+import ./listings { Field, Listing }
 import ./words { Word }
 
 // A phrase in one of the markets where it's wanted. Each target is worth its phrase's score.
@@ -88,6 +88,20 @@ pub fn effect(app: App, after: [Listing]) -> Effect {
     }
   }
 
+  // The same goes for what would be gained.
+  claim every phrase in app.phrases {
+    every market in app.markets {
+      target = Target { phrase, market }
+      is_gained = not target.is_covered(app.listings) and target.is_covered(after)
+      result.gained.has(target) == (phrase.market_ids.has(market.id) and is_gained)
+    }
+  }
+
+  // Neither list has a phrase or a market that the app doesn't have.
+  claim every target in result.lost + result.gained {
+    app.phrases.has(target.phrase) and app.markets.has(target.market)
+  }
+
   wanted = targets(app)
   Effect {
     lost: wanted.filter(target => target.is_covered(app.listings) and not target.is_covered(after)),
@@ -98,3 +112,60 @@ pub fn effect(app: App, after: [Listing]) -> Effect {
 }
 
 pub fn Effect.net_points(self) -> Int { points(@gained) - points(@lost) }
+
+// Rewording a listing loses just what was up to that listing, and that it no longer covers.
+pub fn effect_of_rewording(app: App, before: Listing, after: Listing) -> Effect {
+  proved require after.id == before.id and after.market_ids == before.market_ids
+  claim result == effect(app, app.listings_with(after))
+  claim if app.has_listing(before) {
+    every target: Target {
+      result.lost.has(target)
+        == (depends_on(target, app, before) and not covers(after, target.phrase))
+    }
+  }
+
+  all = app.listings_with(after)
+  prove if app.has_listing(before) {
+    (every it in all { it == after or (it.id != before.id and app.listings.has(it)) })
+      and (every it in app.listings { it == before or (it.id != before.id and all.has(it)) })
+      and app.listings.has(before)
+  }
+
+  effect(app, all)
+}
+
+// Whether this is one of the app's targets, and the listing is the only one that covers it.
+pub spec fn depends_on(target: Target, app: App, listing: Listing) -> Bool {
+  app.phrases.has(target.phrase)
+    and app.markets.has(target.market)
+    and covers(listing, target.phrase)
+    and is_up_to(listing, app, target.phrase, target.market)
+}
+
+// A listing as it would be without one copy of a word, and what saving it would do.
+pub data Removal { listing: Listing, effect: Effect }
+
+pub fn removal(app: App, before: Listing, field: Field, position: Size) -> Removal {
+  require position < before.words_in(field).size
+  claim result.listing == before.without(field, position)
+  claim result.effect == effect(app, app.listings_with(result.listing))
+
+  // A phrase is lost exactly when it needs the word's last copy, and no other listing covers it.
+  spec word = before.words_in(field)[position]
+  claim if app.has_listing(before) {
+    every target: Target {
+      is_last_copy = target.phrase.wording.words.has(word) and before.copies_of(word) == 1
+      result.effect.lost.has(target) == (depends_on(target, app, before) and is_last_copy)
+    }
+  }
+
+  listing = before.without(field, position)
+  prove before.copies_of(word) >= 1 and before.holds(word)
+  prove listing.id == before.id and listing.market_ids == before.market_ids
+  prove every phrase: Phrase {
+    covers(listing, phrase)
+      == (covers(before, phrase) and (listing.holds(word) or not phrase.wording.words.has(word)))
+  }
+
+  Removal { listing, effect: effect_of_rewording(app, before, listing) }
+}

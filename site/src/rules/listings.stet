@@ -74,6 +74,10 @@ pub fn Listing.set_pinned(edit self, word: Word, is_pinned: Bool) {
   if is_pinned { @pinned.push(word) }
 }
 
+pub spec fn Listing.copies_of(self, word: Word) -> Int {
+  @title.words.count_of(word) + @subtitle.words.count_of(word) + @keywords.count_of(word)
+}
+
 // Takes out one copy of a word, given its position among its field's words.
 pub fn Listing.without(self, field: Field, position: Size) -> Listing {
   require position < @words_in(field).size
@@ -86,13 +90,21 @@ pub fn Listing.without(self, field: Field, position: Size) -> Listing {
       and result.keywords == @keywords.without(position)
   }
 
-  // No other word goes with it, and none appears.
+  // The word is gone unless it had another copy. No other word goes with it, and none appears.
   spec removed = @words_in(field)[position]
+  claim result.holds(removed) == (@copies_of(removed) > 1)
   claim every word: Word { word == removed or result.holds(word) == @holds(word) }
 
+  proof copy_remains(@words_in(field), position)
   match field {
     :title => Listing { ..self, title: @title.without(position) }
     :subtitle => Listing { ..self, subtitle: @subtitle.without(position) }
     :keywords => Listing { ..self, keywords: @keywords[..position] + @keywords[position + 1..] }
   }
+}
+
+proof fn copy_remains(all: [Word], position: Int) {
+  require 0 <= position < all.size
+  claim all.count_of(all[position]) >= 1
+  claim all.without(position).has(all[position]) == (all.count_of(all[position]) > 1)
 }

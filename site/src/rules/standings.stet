@@ -1,13 +1,22 @@
 // Says where a phrase stands in a market: who covers it, or else why nobody does.
 import ./apps { App, Market, Phrase }
 import ./coverage { Target, counts_in, covers, is_up_to, missing_words }
-import ./words { Word, is_banned }
+import ./words { Word, has_no_ban, is_banned }
 import ./listings { Listing }
 
 // The words of a phrase that a listing lacks.
 pub data Gap { listing_id: Int, language: Text, missing: List<Word> }
 
+spec fn is_gap_of(gap: Gap, listing: Listing, phrase: Phrase) -> Bool {
+  gap.listing_id == listing.id
+    and gap.language == listing.language
+    and (every word in phrase.wording.words { listing.holds(word) or gap.missing.has(word) })
+    and (every word in gap.missing { phrase.wording.words.has(word) and not listing.holds(word) })
+}
+
 fn gap_between(listing: Listing, phrase: Phrase) -> Gap {
+  claim is_gap_of(result, listing, phrase)
+
   Gap {
     listing_id: listing.id,
     language: listing.language,
@@ -27,6 +36,25 @@ pub fn standing(app: App, banned: [Word], phrase: Phrase, market: Market) -> Sta
   spec target = Target { phrase, market }
   claim (result is :covered(_))
     == (phrase.market_ids.has(market.id) and target.is_covered(app.listings))
+
+  // The listing that's named counts in the market, and has the whole phrase by itself.
+  claim if result is :covered(language) {
+    any it in app.listings {
+      it.language == language and it.market_ids.has(market.id) and covers(it, phrase)
+    }
+  }
+
+  claim (result is :not_wanted) == not phrase.market_ids.has(market.id)
+  claim if result is :blocked(word) { phrase.wording.words.has(word) and is_banned(word, banned) }
+  claim if result is :no_listing {
+    every it in app.listings { not it.market_ids.has(market.id) }
+  }
+
+  // The page tells people to add a gap's words to its listing, so that has to cover the phrase.
+  claim if result is :split(gap) | :open(gap) {
+    has_no_ban(phrase.wording.words, banned)
+      and any it in app.listings { it.market_ids.has(market.id) and is_gap_of(gap, it, phrase) }
+  }
 
   if not phrase.market_ids.has(market.id) { return :not_wanted }
   if app.listings.first_where(it => counts_in(it, market) and covers(it, phrase)) is some(listing) {

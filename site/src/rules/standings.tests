@@ -12,3 +12,14 @@ expect described("white noise") == "Split between listings"
 expect described("soft rain noise") == "Open needs soft"
 expect described("free rain") == "Blocked by the ban on “free”"
 expect described("rain", market: 1) == "Open no listing counts here"
+
+test "a listing that doesn't count in the market is never the one that's named" {
+  elsewhere = listing(1, "Soft White Rain Noise", "", [mexico])
+  app = app_of([elsewhere, listing(2, "White", ""), listing(3, "Rain", "noise")], [])
+  texts = ["rain noise", "white rain noise", "soft rain noise"]
+  expect texts.map(text => standing(app, [], phrase(text, 1), app.markets[0])) == [
+    :covered("Language 3"),
+    :split(Gap { listing_id: 3, language: "Language 3", missing: split("white") }),
+    :open(Gap { listing_id: 3, language: "Language 3", missing: split("soft") }),
+  ]
+}

@@ -10,7 +10,7 @@ import ../rules/waste { Judged }
 import ./effects { EffectPreview }
 
 pub view WordCard(client: Client, app: App, listing: Listing, judged: Judged, on.close) {
-  live without = listing.without(judged.field, judged.position)
+  live removal = coverage.removal(app, listing, judged.field, judged.position)
 
   fn toggle_pin() {
     var changed = copy listing
@@ -26,7 +26,7 @@ pub view WordCard(client: Client, app: App, listing: Listing, judged: Judged, on
 
   fn remove() {
     toasts.show("Removed “{judged.word}”.")
-    desk.save_listing(app.id, @without)
+    desk.save_listing(app.id, @removal.listing)
     on.close()
   }
 
@@ -47,7 +47,7 @@ pub view WordCard(client: Client, app: App, listing: Listing, judged: Judged, on
     </div>
     <p>
       "{judged.verdict.meaning} "
-      if judged.verdict != :repeated and @without.holds(judged.word) {
+      if judged.verdict != :repeated and @removal.listing.holds(judged.word) {
         "The listing has another copy of it. "
       }
       if judged.is_pinned {
@@ -56,7 +56,7 @@ pub view WordCard(client: Client, app: App, listing: Listing, judged: Judged, on
         "If you remove it:"
       }
     </p>
-    <EffectPreview effect={coverage.effect(app, app.listings_with(@without))}/>
+    <EffectPreview effect={@removal.effect}/>
     <div class="row">
       <button on.click={toggle_pin()}>
         if judged.is_pinned {
