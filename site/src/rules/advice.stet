@@ -1,7 +1,7 @@
 // Chooses the proposals that are worth showing for a listing. The page shows no others.
 import unicode
 import ./apps { App }
-import ./coverage { Effect }
+import ./coverage { Effect, effect_of_rewording }
 import ./listings { Field, Listing }
 import ./packing
 import ./proposals { Approach, Obstacle, is_allowed, propose }
@@ -45,10 +45,19 @@ spec fn changes_only_its_field(offer: Offer, before: Listing) -> Bool {
   }
 }
 
+// The preview is of the listing that would be saved, and only a trade or a ban costs a phrase.
+spec fn shows_its_cost(offer: Offer, app: App, before: Listing, banned: [Word]) -> Bool {
+  offer.effect == coverage.effect(app, app.listings_with(offer.listing))
+    and (if app.has_listing(before) and not offer.is_trade {
+      every target in offer.effect.lost { not has_no_ban(target.phrase.wording.words, banned) }
+    })
+}
+
 pub fn advise(app: App, listing: Listing, banned: [Word]) -> Advice {
   claim every offer in result.offers { keeps_the_rules(offer, app, banned) }
   claim every offer in result.offers { keeps_the_pins(offer, listing) }
   claim every offer in result.offers { changes_only_its_field(offer, listing) }
+  claim every offer in result.offers { shows_its_cost(offer, app, listing, banned) }
 
   // A trade only has to keep the pinned words, so if it's impossible, so is everything else.
   trade = keyword_offer(app, listing, banned, :trade) catch obstacle { return Advice { obstacle } }
@@ -74,9 +83,10 @@ fn keyword_offer(app: App, before: Listing, banned: [Word], approach: Approach) 
   claim if succeeds { keeps_the_rules(result, app, banned) }
   claim if succeeds { keeps_the_pins(result, before) }
   claim if succeeds { changes_only_its_field(result, before) }
+  claim if succeeds { shows_its_cost(result, app, before, banned) }
 
   listing = Listing { ..before, keywords: propose(app, before, banned, approach) }
-  effect = coverage.effect(app, app.listings_with(listing))
+  effect = effect_of_rewording(app, before, listing)
   Offer { field: :keywords, listing, effect, is_trade: approach == :trade }
 }
 
@@ -85,6 +95,25 @@ fn wording_offer(app: App, before: Listing, banned: [Word], field: Field) -> Off
   claim if result is some(offer) { keeps_the_rules(offer, app, banned) }
   claim if result is some(offer) { keeps_the_pins(offer, before) }
   claim if result is some(offer) { changes_only_its_field(offer, before) }
+  claim if result is some(offer) { shows_its_cost(offer, app, before, banned) }
+
+  wording = try longer_wording(app, before, banned, field)
+  listing = if field == :title {
+    Listing { ..before, title: wording }
+  } else {
+    Listing { ..before, subtitle: wording }
+  }
+
+  Offer { field, listing, effect: effect_of_rewording(app, before, listing) }
+}
+
+// The search suggests a longer text, and this decides whether it may be offered.
+fn longer_wording(app: App, before: Listing, banned: [Word], field: Field) -> Wording? {
+  claim if result is some(longer) {
+    longer.text.char_count() <= app.limits.on_field(field)
+      and has_no_ban(longer.words, banned)
+      and every word in before.words_in(field) { longer.words.has(word) }
+  }
 
   limit = app.limits.on_field(field)
   wording = try lengthened(before.text_of(field), proposals.needs(app, before, banned), limit)
@@ -94,14 +123,7 @@ fn wording_offer(app: App, before: Listing, banned: [Word], field: Field) -> Off
 
   // The longer text is split afresh, so check that each old word, pinned or not, is still there.
   if not before.words_in(field).all(word => wording.words.has(word)) { return none }
-
-  listing = if field == :title {
-    Listing { ..before, title: wording }
-  } else {
-    Listing { ..before, subtitle: wording }
-  }
-
-  Offer { field, listing, effect: coverage.effect(app, app.listings_with(listing)) }
+  wording
 }
 
 // Puts the best words that fit at the end of the text, or returns none if none do.

@@ -1,5 +1,5 @@
-import ./fixtures { app_of, listing, phrase }
-import ./listings { Limits }
+import ./fixtures { app_of, listing, named, phrase }
+import ./listings { Limit, Limits }
 import ./words { split }
 
 fn offered(app: App, limits: Limits, banned: Str = "") -> List<Text> {
@@ -48,4 +48,13 @@ test "an empty subtitle can be filled to its last character" {
   expect offered(app, Limits { keywords: 1, subtitle: 4 }) == ["subtitle Rain 9"]
   expect offered(app, Limits { keywords: 1, subtitle: 3, title: 10 }) == ["title Drift Rain 9"]
   expect offered(app, Limits { keywords: 1, subtitle: 3, title: 9 }).is_empty()
+}
+
+test "an offer that gives up an earning word is a trade, unless the word is banned" {
+  app = app_of([listing(1, "", "zen,rain")], [phrase("rain", 9), phrase("zen", 2)])
+  (limit, banned, is_trade) = each((Limit(5), "", true), (Limit(100), "zen", false))
+  limited = App { ..app, limits: Limits { keywords: limit } }
+  offers = advise(limited, app.listings[0], split(banned)).offers
+  expect offers.map(offer => offer.is_trade) == [is_trade]
+  expect named(offers[0].effect.lost) == ["zen in US"]
 }
