@@ -3,7 +3,7 @@ import ./apps { App }
 import ./coverage { covers, is_wanted_of }
 import ./listings { Listing }
 import ./waste { Verdict, is_helping, verdict }
-import ./words { Word, distinct, is_banned }
+import ./words { Word, distinct, has_no_ban, is_banned }
 
 // The kinds of waste to sweep out.
 pub data Sweep {
@@ -23,6 +23,14 @@ fn Sweep.takes(self, kind: Verdict) -> Bool {
   }
 }
 
+// A listing still covers each phrase that's wanted where it counts, unless that has a banned word.
+spec fn keeps_its_phrases(app: App, before: Listing, after: Listing, banned: [Word]) -> Bool {
+  every phrase in app.phrases {
+    is_wanted = has_no_ban(phrase.wording.words, banned) and is_wanted_of(before, app, phrase)
+    if is_wanted and covers(before, phrase) { covers(after, phrase) }
+  }
+}
+
 pub fn cleaned(app: App, banned: [Word], sweep: Sweep) -> List<Listing> {
   claim result.size == app.listings.size
 
@@ -35,6 +43,21 @@ pub fn cleaned(app: App, banned: [Word], sweep: Sweep) -> List<Listing> {
     every word in before.pinned {
       if before.keywords.has(word) { result[i].keywords.has(word) }
     }
+  }
+
+  // No word is added, and a banned one stays only if it's pinned or bans aren't being swept.
+  claim every i, before in app.listings {
+    every word in result[i].keywords {
+      before.keywords.has(word)
+        and (if sweep.banned and is_banned(word, banned) { before.pinned.has(word) })
+    }
+  }
+
+  claim every i, before in app.listings { keeps_its_phrases(app, before, result[i], banned) }
+
+  // Each listing is cleaned by itself, so this says that together they cost no market a phrase.
+  claim every target in coverage.effect(app, result).lost {
+    not has_no_ban(target.phrase.wording.words, banned)
   }
 
   app.listings.map(listing => cleaned_listing(app, listing, banned, sweep))
@@ -50,13 +73,7 @@ fn cleaned_listing(app: App, listing: Listing, banned: [Word], sweep: Sweep) -> 
     if sweep.banned and is_banned(word, banned) { listing.pinned.has(word) }
   }
 
-  // A cleanup never costs a phrase, unless that has a banned word in it.
-  claim every phrase in app.phrases {
-    is_allowed = every word in phrase.wording.words { not is_banned(word, banned) }
-    if is_allowed and is_wanted_of(listing, app, phrase) and covers(listing, phrase) {
-      covers(result, phrase)
-    }
-  }
+  claim keeps_its_phrases(app, listing, result, banned)
 
   candidates = if sweep.repeated { distinct(listing.keywords) } else { listing.keywords }
   keywords = candidates.filter(word => {
