@@ -4,7 +4,8 @@ import ./apps { App }
 import ./coverage { Effect, effect_of_rewording }
 import ./listings { Field, Listing }
 import ./packing
-import ./proposals { Approach, Obstacle, is_allowed, propose }
+import ./proposals { Approach, Obstacle, are_pins_allowed, is_allowed, propose }
+import ./waste
 import ./words { Word, Wording, has_no_ban, is_banned }
 
 // `listing` is the listing as it would be with a new `field`.
@@ -59,6 +60,14 @@ pub fn advise(app: App, listing: Listing, banned: [Word]) -> Advice {
   claim every offer in result.offers { changes_only_its_field(offer, listing) }
   claim every offer in result.offers { shows_its_cost(offer, app, listing, banned) }
 
+  // Offering nothing would keep all of those. So keywords that break a rule always get a repair,
+  // unless the pinned ones alone break it.
+  claim (result.obstacle is none) == are_pins_allowed(app, listing, banned)
+  claim if result.obstacle is none
+      and not is_allowed(listing.keywords, app.limits.keywords, banned) {
+    any offer in result.offers { offer.field == :keywords }
+  }
+
   // A trade only has to keep the pinned words, so if it's impossible, so is everything else.
   trade = keyword_offer(app, listing, banned, :trade) catch obstacle { return Advice { obstacle } }
   safe = keyword_offer(app, listing, banned, :protect) catch _ { return Advice { offers: [trade] } }
@@ -84,8 +93,16 @@ fn keyword_offer(app: App, before: Listing, banned: [Word], approach: Approach) 
   claim if succeeds { keeps_the_pins(result, before) }
   claim if succeeds { changes_only_its_field(result, before) }
   claim if succeeds { shows_its_cost(result, app, before, banned) }
+  claim if succeeds { result.field == :keywords }
+  claim if approach == :trade { succeeds == are_pins_allowed(app, before, banned) }
 
   listing = Listing { ..before, keywords: propose(app, before, banned, approach) }
+  prove every target: coverage.Target {
+    if coverage.depends_on(target, app, before) {
+      every word in target.phrase.wording.words { waste.is_earning(app, before, word) }
+    }
+  }
+
   effect = effect_of_rewording(app, before, listing)
   Offer { field: :keywords, listing, effect, is_trade: approach == :trade }
 }

@@ -13,6 +13,12 @@ pub type Approach = protect | trade
 // Why no field can be proposed. `length` is how long the words that have to stay would be.
 pub type Obstacle = pinned_and_banned(Word) | no_room(length: Int)
 
+// Whether the pinned keywords, by themselves, are within the limit and the bans.
+pub spec fn are_pins_allowed(app: App, listing: Listing, banned: [Word]) -> Bool {
+  pins = distinct(listing.keywords).filter(word => listing.pinned.has(word))
+  is_allowed(pins, app.limits.keywords, banned)
+}
+
 pub fn propose(app: App, listing: Listing, banned: [Word], approach: Approach) -> List<Word> {
   claim if succeeds { result.join(",").char_count() <= app.limits.keywords }
   claim if succeeds {
@@ -40,6 +46,7 @@ pub fn propose(app: App, listing: Listing, banned: [Word], approach: Approach) -
   // It only gives up when the words that have to stay already break a rule.
   spec staying = words_to_keep(app, listing, banned, approach)
   claim succeeds == is_allowed(staying, app.limits.keywords, banned)
+  claim if approach == :trade { succeeds == are_pins_allowed(app, listing, banned) }
 
   limit = app.limits.keywords
   kept = words_to_keep(app, listing, banned, approach)
@@ -65,6 +72,10 @@ fn obstacle_in(kept: [Word], banned: [Word]) -> Obstacle {
 }
 
 fn words_to_keep(app: App, listing: Listing, banned: [Word], approach: Approach) -> List<Word> {
+  claim if approach == :trade {
+    result == distinct(listing.keywords).filter(word => listing.pinned.has(word))
+  }
+
   distinct(listing.keywords).filter(word => {
     is_worth_keeping = not is_banned(word, banned) and not listing.shows(word)
     listing.pinned.has(word)

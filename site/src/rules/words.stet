@@ -90,6 +90,11 @@ pub Wording is StandIn {
 pub fn is_banned(word: Word, banned: [Word]) -> Bool {
   claim if banned.has(word) { result }
 
+  // Several rules let off a phrase that has a banned word, so a ban mustn't reach too far.
+  claim if word.is_ascii() and (every ban in banned { ban.is_ascii() }) {
+    result == banned.has(word)
+  }
+
   banned.any(ban => {
     are_alike(ban, word) or (word.contains(ban) and has_unspaced_script(word))
   })
@@ -107,5 +112,6 @@ fn are_alike(a: Str, b: Str) -> Bool {
 }
 
 fn has_unspaced_script(word: Str) -> Bool {
+  if word.is_ascii() { return false }
   word.chars.any(char => unicode.script(char) is :han | :hiragana | :katakana | :thai)
 }
