@@ -48,8 +48,20 @@ pub fn App.listings_with(self, changed: Listing) -> List<Listing> {
   all
 }
 
+// Each listing has the same words and pins, and counts in the same markets apart from this one.
+spec fn differ_only_in_market(before: [Listing], after: [Listing], market_id: Int) -> Bool {
+  after.size == before.size and every i, was in before {
+    after[i] == Listing { ..was, market_ids: after[i].market_ids } and every id: Int {
+      id == market_id or after[i].market_ids.has(id) == was.market_ids.has(id)
+    }
+  }
+}
+
 // Adds a market or renames it, and says which listings count there.
 pub fn App.put_market(edit self, market: Market, listing_ids: [Int]) {
+  claim differ_only_in_market(old @listings, @listings, market.id)
+  claim every it in @listings { it.market_ids.has(market.id) == listing_ids.has(it.id) }
+
   if @markets.find_where(it => it.id == market.id) is some(at) {
     @markets[at] = market
   } else {
@@ -64,6 +76,8 @@ pub fn App.put_market(edit self, market: Market, listing_ids: [Int]) {
 }
 
 pub fn App.remove_market(edit self, id: Int) {
+  claim differ_only_in_market(old @listings, @listings, id)
+
   @markets.retain(market => market.id != id)
   for edit listing in @listings { listing.market_ids.retain(other => other != id) }
   for edit phrase in @phrases { phrase.market_ids.retain(other => other != id) }

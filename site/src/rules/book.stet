@@ -31,7 +31,16 @@ pub fn Book.app(self, id: Int) -> edit App? {
   none
 }
 
+// A proposal can only avoid the bans that the book still has.
+spec fn keeps_the_bans(before: Book, after: Book) -> Bool {
+  every was in before.clients {
+    was.banned.is_empty() or any it in after.clients { it.id == was.id and it.banned == was.banned }
+  }
+}
+
 pub fn Book.remove_app(edit self, id: Int) {
+  claim keeps_the_bans(old self, self)
+
   for edit client in @clients { client.apps.retain(app => app.id != id) }
   @drop_empty_clients()
 }
@@ -43,6 +52,8 @@ fn Book.drop_empty_clients(edit self) {
 
 // Files an app under the client that has this name. If there's none, one is added with `spare_id`.
 pub fn Book.put_app(edit self, app: App, client_name: Str, spare_id: Int) {
+  claim keeps_the_bans(old self, self)
+
   if @client_named(client_name) is none {
     @clients.push(Client { id: spare_id, name: client_name })
   }

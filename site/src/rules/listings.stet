@@ -69,6 +69,8 @@ pub fn Listing.holds(self, word: Word) -> Bool { @shows(word) or @keywords.has(w
 pub fn Listing.set_pinned(edit self, word: Word, is_pinned: Bool) {
   claim @pinned.has(word) == is_pinned
   claim every other in old @pinned { other == word or @pinned.has(other) }
+  claim every other in @pinned { other == word or (old @pinned).has(other) }
+  claim self == Listing { ..old self, pinned: @pinned }
 
   @pinned.retain(other => other != word)
   if is_pinned { @pinned.push(word) }

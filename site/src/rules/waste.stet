@@ -59,6 +59,13 @@ pub fn verdict(app: App, listing: Listing, banned: [Word], word: Word, is_repeat
 
 // Of several copies of a word, the first is the one that counts, going from the title down.
 pub fn judge(app: App, listing: Listing, banned: [Word]) -> List<Judged> {
+  // A word's card acts on its position, and won't remove a word that's marked as pinned.
+  claim every it in result {
+    listing.words_in(it.field).get(it.position) == it.word
+      and it.is_pinned == listing.pinned.has(it.word)
+      and (it.verdict == :banned) == is_banned(it.word, banned)
+  }
+
   var judged = List<Judged>()
   for field in Field.all {
     for position, word in listing.words_in(field) {
