@@ -58,3 +58,13 @@ test "an offer that gives up an earning word is a trade, unless the word is bann
   expect offers.map(offer => offer.is_trade) == [is_trade]
   expect named(offers[0].effect.lost) == ["zen in US"]
 }
+
+test "a soft hyphen doesn't carry a banned word into a proposal" {
+  app = app_of([listing(1, "Drift", "", subtitle: "Kosten\u{ad}los")], [phrase("regen", 9)])
+  expect offered(app, Limits { keywords: 1 }, banned: "kostenlos") == ["title Drift Regen 9"]
+}
+
+test "a ban that was pasted with a soft hyphen still keeps its word out" {
+  app = app_of([listing(1, "Drift", "")], [phrase("kostenlos", 9)])
+  expect offered(app, Limits {}, banned: "kosten\u{ad}los").is_empty()
+}

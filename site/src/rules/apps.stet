@@ -1,7 +1,7 @@
 // An app, with its markets, its listings and the phrases that it should be found by.
 import json { Json }
 import ./listings { Limits, Listing }
-import ./words { Wording }
+import ./words { Wording, soft_hyphen }
 
 pub type Score = Int where 1 <= it <= 1_000_000, "Enter a whole number from 1 to 1,000,000."
 
@@ -12,7 +12,14 @@ pub data Phrase is Json { wording: Wording, score: Score, market_ids: List<Int> 
   where not wording.words.is_empty()
 
 // Two phrases are the same search if they have the same words in the same order.
-pub fn Phrase.search(self) -> Text { @wording.words.join(" ") }
+pub fn Phrase.search(self) -> Text {
+  // A saved book may have a phrase both with a soft hyphen and without, and has to stay readable.
+  if @wording.text.contains(soft_hyphen) {
+    return words.split(@wording.text.replace(soft_hyphen, " ")).join(" ")
+  }
+
+  @wording.words.join(" ")
+}
 
 pub data App is Json {
   key id: Int,

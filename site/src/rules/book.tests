@@ -48,3 +48,9 @@ test "a client outlasts their last app only if they have bans" {
   book.remove_app(1)
   expect outline(book) == ["North: "]
 }
+
+test "a backup that has a phrase with and without a soft hyphen is still read" {
+  app = app_of([], [phrase("kosten\u{ad}los", 5), phrase("kostenlos", 5)])
+  book = Book { clients: [Client { id: 1, name: "North", apps: [app] }] }
+  expect read_backup(json.encode(book)) == book
+}

@@ -1,6 +1,9 @@
 // What counts as a word. Every other rule compares words that were read here.
 import unicode
 
+// It can't be seen, and only marks where a word may break. Text from a web page often has some.
+pub const soft_hyphen = "\u{ad}"
+
 // A run of letters and digits, in lower case and with its accents composed. So two spellings of the
 // same word are always equal, even if one came from a file that was edited by hand.
 pub type Word = Text where is_word(it), "must be one word, in lower case"
@@ -26,13 +29,13 @@ fn normalized(text: Str) -> Text {
 pub fn pieces(text: Str) -> List<Piece> {
   var runs = List<Text>(), was_in_word = false
   for char in text.chars {
-    is_in_word = is_word_char(char)
+    is_in_word = is_word_char(char) or (was_in_word and "{char}" == soft_hyphen)
     if runs.is_empty() or is_in_word != was_in_word { runs.push("") }
     runs[runs.size - 1].push_char(char)
     was_in_word = is_in_word
   }
 
-  runs.map(run => Piece { text: run, word: Word.of(normalized(run)) })
+  runs.map(run => Piece { text: run, word: Word.of(normalized(run.replace(soft_hyphen, ""))) })
 }
 
 pub fn split(text: Str) -> List<Word> { pieces(text).filter_map(piece => piece.word) }

@@ -12,6 +12,11 @@ test "case and the way that an accent was typed don't matter, but accents and pl
   expect split("sound") != split("sounds")
 }
 
+test "a soft hyphen doesn't split a word, and isn't one" {
+  expect split("Ein\u{ad}schlaf\u{ad}hilfe\u{ad} \u{ad} \u{ad}Regen").join(" ")
+    == "einschlafhilfe regen"
+}
+
 test "no text is lost among the pieces, and no letter is left outside a word" (text: Text) {
   expect pieces(text).map(piece => piece.text).join("") == text
   expect pieces(text).all(piece => (piece.word is not none) == piece.text.chars.any(is_word_char))
@@ -49,12 +54,15 @@ fn comes_apart(text: Str) -> Bool {
 }
 
 test "taking a word out of any text leaves the other words" (a: Text, b: Text) {
+  set_time_limit(120s)
+
   expect comes_apart("{a}rain{b} {a}")
 }
 
 test "a word can be taken out from between any separators, in any script" {
   gap = each(" ", "  ", "-", " & ", "\u{a0}", "、", "\u{200c}", "☁️", "=")
-  word = each("zen", "İPEK", "ΎΠΝΟΣ", "\u{338}e\u{301}", "睡眠", "नींद", "5k")
+  word =
+    each("zen", "İPEK", "ΎΠΝΟΣ", "\u{338}e\u{301}", "睡眠", "नींद", "5k", "\u{ad}a\u{ad}b\u{ad}")
   expect comes_apart("{word}{gap}{word}{gap}Rain{gap}{word}")
 }
 

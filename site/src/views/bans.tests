@@ -12,6 +12,16 @@ test "a ban is found in each of the client's apps, and kept out of their proposa
   expect tab.texts(css(".offer ins")) == ["noise", "fan"]
 }
 
+test "a ban belongs to one client, and leaves another's proposals alone" {
+  tab = open_tab("/?app=3&section=bans")
+  tab.type("Words to ban", "prep brown")
+  tab.press("enter")
+  tab.click("Listings")
+  expect tab.texts(css(".offer ins")).sorted() == ["faciles", "list", "recettes"]
+  tab.visit("/?app=1")
+  expect tab.texts(css(".offer ins")).sorted() == ["brown", "fan", "noise"]
+}
+
 test "a word can be proposed again once its ban is lifted" {
   tab = open_tab("/?app=1&section=bans")
   tab.click("Remove: free")

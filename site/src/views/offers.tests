@@ -79,3 +79,31 @@ test "a pin outlasts each kind of proposal, and the cleanup that follows" {
   tab.click("Clean up all")
   expect tab.count(css(".swept del")) == 0 and tab.is_disabled("Nothing to remove")
 }
+
+test "a word that's pinned in the subtitle is kept by a longer one, as its card says" {
+  tab = open_tab("/?app=2")
+  tab.click("for in subtitle, unused")
+  tab.click("Pin")
+  expect tab.texts(css(".word-card > p"))[0].contains("Every cleanup and proposal keeps it.")
+  tab.click("Use this subtitle")
+  expect tab.is_visible("for in subtitle, unused, pinned")
+}
+
+test "accepting a proposal keeps a pin that another tab has just made" {
+  (accepter, pinner) = (open_tab("/?app=3"), open_tab("/?app=3"))
+  expect accepter.texts(css(".offer .dropped")) == ["Drops meal."]
+  pinner.click("meal in keywords, repeated")
+  pinner.click("Pin")
+  accepter.click("Use these keywords")
+  expect pinner.is_visible("meal in keywords, repeated, pinned")
+  expect figures(pinner).starts_with("84% | 590 of 695")
+}
+
+test "a proposal is for the listing that's shown, and saving it leaves the others" {
+  tab = open_tab("/?app=3&listing=2")
+  proposed = tab.texts(css(".proposed"))
+  tab.click("Use these keywords")
+  expect tab.texts(css(".sheet h2")) == ["French"] and proposed == [keywords(tab)]
+  tab.click("English (Canada)")
+  expect keywords(tab) == "weekly,dinner,meal,yummy,kitchen"
+}

@@ -67,3 +67,14 @@ test "two tabs keep each other's changes, and can't undo them" {
   expect keywords(first) == "weekly,dinner,meal" and keywords(second) == "weekly,dinner,meal"
   expect first.is_disabled("Undo")
 }
+
+test "a word's card removes the copy that was pressed" {
+  tab = open_tab("/?app=3")
+  tab.click("Edit listing")
+  tab.type("Subtitle", "Grocery List, Grocery Run")
+  tab.click("Save")
+  tab.click("grocery in subtitle, repeated")
+  tab.click("Remove word")
+  tab.click("Copy the subtitle")
+  expect tab.copied() == "Grocery List, Run"
+}
