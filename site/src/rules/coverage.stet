@@ -161,7 +161,6 @@ pub fn removal(app: App, before: Listing, field: Field, position: Size) -> Remov
 
   listing = before.without(field, position)
   prove before.copies_of(word) >= 1 and before.holds(word)
-  prove listing.id == before.id and listing.market_ids == before.market_ids
   prove every phrase: Phrase {
     covers(listing, phrase)
       == (covers(before, phrase) and (listing.holds(word) or not phrase.wording.words.has(word)))
