@@ -37,6 +37,15 @@ test "a ban is on a whole word, except in scripts that have no spaces" {
   expect caught.join(" ") == "free 無料睡眠 free睡眠"
 }
 
+test "a ban is caught inside a run of kana or Thai, and catches no other run" {
+  (ban, run, other) = each(
+    ("むりょう", "むりょうです", "ねむり"),
+    ("フリー", "フリーアプリ", "アプリ"),
+    ("ฟรี", "เพลงฟรี", "เพลง"),
+  )
+  expect split("{run} {other}").filter(word => is_banned(word, split(ban))).join(" ") == run
+}
+
 expect distinct(split("b a b c a")) == split("b a c")
 
 test "a ban that's typed in capitals catches each way of spelling it" {

@@ -38,6 +38,19 @@ test "a proposal follows the app's own limit" {
   expect tab.texts(css(".proposed")) == ["list,prep"]
 }
 
+test "each field keeps its own limit, even when the settings are saved again" {
+  tab = open_tab("/?app=3")
+  tab.click("App settings")
+  tab.type("Title limit", "25")
+  tab.type("Subtitle limit", "40")
+  tab.type("Keyword limit", "60")
+  tab.click("Save")
+  tab.click("App settings")
+  tab.click("Save")
+  expect tab.texts(css(".sheet .counter"))
+    == ["20 of 25, 5 left", "32 of 40, 8 left", "32 of 60, 28 left"]
+}
+
 test "an app that moves to another client comes under that client's bans" {
   tab = open_tab("/?app=1&listing=2")
   expect words_drawn(tab, ".word.banned") == "free"

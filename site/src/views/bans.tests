@@ -22,6 +22,18 @@ test "a ban belongs to one client, and leaves another's proposals alone" {
   expect tab.texts(css(".offer ins")).sorted() == ["brown", "fan", "noise"]
 }
 
+test "a ban outlasts another that's made on a word's card, and a change of the client's name" {
+  tab = open_tab("/?app=2")
+  tab.click("pomodoro in subtitle, earning")
+  tab.click("Ban")
+  tab.click("Banned words")
+  tab.click("Rename this client")
+  tab.type("Client name", "Aurora")
+  tab.click("Save")
+  expect tab.texts(css(".uses li"))
+    == ["free Drift, English (UK), keywords", "pomodoro Tempo, English (US), subtitle"]
+}
+
 test "a word can be proposed again once its ban is lifted" {
   tab = open_tab("/?app=1&section=bans")
   tab.click("Remove: free")
