@@ -22,23 +22,37 @@ Ctrl+Z undoes up to 100 changes, until you reload or another tab saves. The book
 
 The rules are in site/src/rules. These are **proved**, for every call that returns:
 
-- **No proposed field exceeds its limit or includes a banned word.** That covers keywords, subtitles and titles. It holds because each addition is checked, on every call, before it's kept (advice.stet, proposals.stet).
-- **Words from different listings never combine.** A phrase is covered in a market exactly when one listing that counts there holds all of its words (coverage.stet, standings.stet).
-- **Pinned words survive every bulk cleanup,** which changes nothing but keywords. Pinned keywords survive every proposal too (cleanup.stet, advice.stet).
-- Given the listings before and after a change, its preview has every phrase and market that's lost, and none of the app's others (coverage.stet).
-- Cleaning a listing never costs it a phrase that's wanted where it counts, unless that phrase has a banned word (cleanup.stet).
+- **No proposed field exceeds its limit or includes a banned word.** That covers keywords, subtitles and titles. Keywords that break either rule always get a repair, unless the pinned ones alone break it (advice.stet, proposals.stet).
+- **Words from different listings never combine.** A phrase is covered in a market exactly when one listing that counts there holds all of its words. The listing that's named as covering it is such a one. One that's named as lacking words counts there too, and lacks just those (coverage.stet, standings.stet).
+- **Pinned words survive every bulk cleanup,** which changes nothing but keywords, and adds no word. It never costs a market a phrase, or a listing one that's wanted where it counts, unless that phrase has a banned word (cleanup.stet).
+- A proposal changes only the field that it offers, so the listing keeps its pins and its markets. Each pinned word stays in its title, subtitle or keywords (advice.stet).
+- A proposal's preview is of the listing that it offers. Only one that's labeled as a trade loses a phrase that has no banned word (advice.stet). †
+- Given the listings before and after a change, its preview has every phrase and market that's lost or gained, and no others (coverage.stet).
+- Removing a word takes just that copy of it, from just that listing (listings.stet, apps.stet). Its preview lists a loss exactly when the phrase needs the listing's last copy, and no other listing covers it in that market (coverage.stet). †
+- Pinning or unpinning a word changes nothing else. Editing or deleting a market changes no listing's words or pins, and moving or deleting an app drops no client's bans (listings.stet, apps.stet, book.stet).
+
+† What's said of losses here supposes that the listing is one of the app's, and the only one with its id. Ids are random, and a backup that repeats one is refused, which is only tested.
+
+Three of those proofs hold because the code's answer is **checked on every call**:
+
+- Each addition to a field is checked against the limit and the bans before it's kept.
+- A longer title or subtitle is checked to have all of its old words, or else it isn't offered.
+- A title or subtitle that loses a word is checked to have exactly the others. If it didn't, the word's card would panic, and nothing would be saved.
 
 These are **only tested**:
 
-- Splitting text into words, which all of those proofs start from, and telling that another spelling is the same banned word.
+- Splitting text into words, which all of those proofs start from, and the punctuation that's left when one is removed.
+- How far a ban reaches outside ASCII. A ban is proved to catch its own word, and bans that are all ASCII to catch no other ASCII word.
 - That a useful proposal is found. The search is a heuristic for one listing at a time, and may miss the best field.
-- Each word's verdict, taking a word out of a field, the gains in a preview, and all the totals.
-- Everything that the page draws and saves, and that it hands the right app and bans to the rules.
+- That a cleanup finds the repeated, unused and stranded words.
+- Each word's verdict, and all the totals. model.tests compares the verdicts, the points and the previews with a plain model, over generated runs of proposals, cleanups and removals.
+- Whether a phrase that isn't covered is split or open, which listing is the closest, and the phrases that are one word away.
+- Everything that the page draws and saves, and that it hands the right app, listing and bans to the rules.
 
 ## Where the brief is silent
 
 - **If a keyword is both pinned and banned,** or the pinned ones alone are over the limit, no keyword field could keep every rule. So nothing is proposed for that listing, and the page says why. A cleanup keeps the word, and it stays flagged.
-- A word is a run of letters and digits, so "wi-fi" is two and "c++" is "c". Case doesn't matter, but accents and plurals do. A listing's three fields combine, in any order.
+- A word is a run of letters and digits, so "wi-fi" is two and "c++" is "c". A soft hyphen doesn't split a word, though it counts as a character. Other invisible characters do split one. Case doesn't matter, but accents and plurals do. A listing's three fields combine, in any order.
 - A ban is on a whole word. Chinese, Japanese and Thai are only split at spaces and punctuation, so type a phrase's words apart. In those scripts a ban also catches any run that contains it.
 - Limits start at 30, 30 and 100, and each app can have its own. They count Unicode code points, including commas. Keywords are saved in lower case, with only commas between.
 - You can record a field that's too long or has a banned word, since that may be what the client has. It's flagged as a field to fix.
