@@ -7,7 +7,7 @@ import widgets/toasts
 import ../desk
 import ../rules/apps { App, Market }
 import ../rules/listings { Limit, Limits }
-import ./forms { FormDialog, is_filled, new_id }
+import ./forms { Follow, FormDialog, is_filled, new_id }
 import ./places
 
 // `owner` is the name of the app's client, or none if the app is new.
@@ -36,6 +36,11 @@ pub view AppDialog(app: App, owner: Str?, on.close) {
     router.push("?")
   }
 
+  <Follow field={edit @name} saved={app.name}/>
+  <Follow field={edit @client} saved={owner else ""}/>
+  <Follow field={edit @title} saved={app.limits.title}/>
+  <Follow field={edit @subtitle} saved={app.limits.subtitle}/>
+  <Follow field={edit @keywords} saved={app.limits.keywords}/>
   <FormDialog
     title={if owner is none { "Add an app" } else { "Edit the app" }}
     can_save={is_filled(@name) and is_filled(@client) and @limits is not none}

@@ -5,7 +5,7 @@ import ../desk
 import ../rules/book { Client }
 import ../rules/listings { Field }
 import ../rules/words { Word, distinct, is_banned, split }
-import ./forms { FormDialog, is_filled }
+import ./forms { Follow, FormDialog, is_filled }
 import ./places
 
 data Use { word: Word, place: Text, app_id: Int, listing_id: Int }
@@ -81,6 +81,7 @@ view RenameClient(client: Client, on.close) {
     desk.change_client(client.id, it => it.name = copy trimmed)
   }
 
+  <Follow field={edit @name} saved={client.name}/>
   <FormDialog
     title="Rename the client"
     can_save={is_filled(@name) and not @is_taken}

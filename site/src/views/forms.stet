@@ -43,6 +43,19 @@ pub view FormDialog(
   </dialog.AlertDialog>
 }
 
+// Keeps a form's field at its saved value unless it has been edited, so that saving the form
+// doesn't take back a change from another tab. Each field that starts from the book needs one.
+pub view Follow<T: Equal + Copy + Owned>(edit field: T, saved: T) {
+  var known: T = saved
+
+  task follow {
+    restart on saved
+
+    if @field == @known { @field = saved }
+    @known = saved
+  }
+}
+
 // Picks several out of some things that each have an id and a name.
 pub view IdPicker(label: Str, choices: [(Int, Text)], edit ids: List<Int>) {
   var search = ""

@@ -8,7 +8,7 @@ import ../rules/coverage
 import ../rules/listings { Field, Listing }
 import ../rules/words { Wording, distinct, is_banned, split }
 import ./effects { EffectPreview }
-import ./forms { FormDialog, MarketPicker, is_same_name, new_id }
+import ./forms { Follow, FormDialog, MarketPicker, is_same_name, new_id }
 import ./strip { Counter }
 
 // `saved` is none for a new listing.
@@ -43,6 +43,13 @@ pub view ListingDialog(client: Client, app: App, saved: Listing?, on.saved: Int,
     on.saved(@id)
   }
 
+  if saved is some(listing) {
+    <Follow field={edit @language} saved={listing.language}/>
+    <Follow field={edit @title} saved={listing.title.text}/>
+    <Follow field={edit @subtitle} saved={listing.subtitle.text}/>
+    <Follow field={edit @keywords} saved={listing.text_of(:keywords)}/>
+    <Follow field={edit @market_ids} saved={listing.market_ids}/>
+  }
   if @is_deleting {
     <DeleteListing app={app} id={@id} on.close={on.close()}/>
     return

@@ -5,11 +5,11 @@ import ../desk
 import ../rules/apps { App, Market }
 import ../rules/coverage { Effect, counts_in }
 import ./effects { EffectPreview }
-import ./forms { FormDialog, IdPicker, is_same_name }
+import ./forms { Follow, FormDialog, IdPicker, is_same_name }
 
 pub view MarketDialog(app: App, market: Market, on.close) {
   var name: Text = market.name
-  var listing_ids = app.listings.filter(it => counts_in(it, market)).map(it => it.id)
+  var listing_ids = listings_in(app, market)
   var wants_every_phrase = false
   live is_new = not app.markets.any(it => it.id == market.id)
   live is_taken = app.markets.any(it => it.id != market.id and is_same_name(it.name, @name))
@@ -22,6 +22,10 @@ pub view MarketDialog(app: App, market: Market, on.close) {
     on.close()
   }
 
+  if app.markets.first_where(it => it.id == market.id) is some(saved) {
+    <Follow field={edit @name} saved={saved.name}/>
+    <Follow field={edit @listing_ids} saved={listings_in(app, saved)}/>
+  }
   <FormDialog
     title={if @is_new { "Add a market" } else { "Edit the market" }}
     can_save={not @draft.name.is_empty() and not @is_taken}
@@ -48,6 +52,10 @@ pub view MarketDialog(app: App, market: Market, on.close) {
       <EffectPreview effect={@effect}/>
     }
   </FormDialog>
+}
+
+fn listings_in(app: App, market: Market) -> List<Int> {
+  app.listings.filter(it => counts_in(it, market)).map(it => it.id)
 }
 
 fn effect_of(app: App, market: Market, listing_ids: [Int]) -> Effect {

@@ -5,7 +5,7 @@ import ../desk
 import ../rules/apps { App, Phrase, Score }
 import ../rules/phrase_list { add_entries, read_list }
 import ../rules/words { Wording }
-import ./forms { FormDialog, MarketPicker }
+import ./forms { Follow, FormDialog, MarketPicker }
 
 const score_hint = "A whole number from 1 to 1,000,000, on any scale that you like."
 
@@ -64,6 +64,11 @@ pub view EditPhrase(app: App, phrase: Phrase, on.close) {
     on.close()
   }
 
+  if app.phrase(phrase.search()) is some(saved) {
+    <Follow field={edit @text} saved={saved.wording.text}/>
+    <Follow field={edit @score} saved={saved.score}/>
+    <Follow field={edit @market_ids} saved={saved.market_ids}/>
+  }
   <FormDialog
     title="Edit the phrase"
     can_save={@draft is not none and not @is_taken}
