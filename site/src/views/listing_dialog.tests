@@ -74,3 +74,12 @@ test "words in any script are drawn and counted" {
   expect keywords(tab) == "نوم,睡眠,ύπνος,नींद"
   expect tab.texts(css(".field-keywords .counter")) == ["17 of 100, 83 left"]
 }
+
+test "backing out of a deletion keeps what was typed" {
+  tab = open_tab("/?app=3")
+  tab.click("Edit listing")
+  tab.type("Keywords", "stew")
+  tab.click("Delete")
+  tab.click("Cancel")
+  expect tab.is_visible("Edit the listing") and tab.value("Keywords") == "stew"
+}
