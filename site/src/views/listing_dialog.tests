@@ -75,11 +75,14 @@ test "words in any script are drawn and counted" {
   expect tab.texts(css(".field-keywords .counter")) == ["17 of 100, 83 left"]
 }
 
-test "backing out of a deletion keeps what was typed" {
+test "backing out of a deletion, by button or by key, keeps all that was typed" {
   tab = open_tab("/?app=3")
   tab.click("Edit listing")
-  tab.type("Keywords", "stew")
+  labels = ["Language", "Title", "Subtitle", "Keywords"]
+  for label in labels { tab.type(label, "New {label}") }
+  tab.click("Remove: Canada")
   tab.click("Delete")
-  tab.click("Cancel")
-  expect tab.is_visible("Edit the listing") and tab.value("Keywords") == "stew"
+  if each(true, false) { tab.click("Cancel") } else { tab.press("escape") }
+  expect tab.is_visible("Edit the listing") and not tab.is_visible("Remove: Canada")
+  expect labels.all(label => tab.value(label) == "New {label}")
 }
