@@ -51,7 +51,7 @@ pub view ListingDialog(client: Client, app: App, saved: Listing?, on.saved: Int,
     <Follow field={edit @market_ids} saved={listing.market_ids}/>
   }
   if @is_deleting {
-    <DeleteListing app={app} id={@id} on.close={on.close()}/>
+    <DeleteListing app={app} id={@id} on.close={@is_deleting = false}/>
     return
   }
 
