@@ -18,3 +18,9 @@ test "a phrase that's added again is updated, and not doubled" {
   expect app.phrases
     == [phrase("rain", 9, [us, mexico]), phrase("fan", 3, [mexico]), phrase("wind", 50, [mexico])]
 }
+
+test "a soft hyphen makes neither a second phrase, nor the same one as a space" {
+  var app = app_of([], [phrase("kosten los", 7), phrase("kostenlos", 9)])
+  add_entries(edit app, read_list("kosten\u{ad}los, 3").entries, 50, [us])
+  expect app.phrases == [phrase("kosten los", 7), phrase("kostenlos", 3)]
+}
