@@ -32,6 +32,23 @@ fn read_entry(line: Str) -> Entry? {
 
 // A phrase that the app already has gains the markets, and keeps its score unless it's given one.
 pub fn add_entries(edit app: App, entries: [Entry], usual_score: Score, market_ids: [Int]) {
+  // No search is dropped or counted twice, and a phrase that isn't in the list is left alone.
+  claim every entry in entries {
+    any it in app.phrases { it.wording.words == entry.wording.words }
+  }
+
+  claim every added in (old app.phrases).size..app.phrases.size {
+    every other in 0..added {
+      app.phrases[other].wording.words != app.phrases[added].wording.words
+    }
+  }
+
+  claim app.phrases.size >= (old app.phrases).size and every i, was in old app.phrases {
+    app.phrases[i].wording == was.wording
+      and (app.phrases[i] == was
+        or any entry in entries { entry.wording.words == was.wording.words })
+  }
+
   for entry in entries {
     new = Phrase { wording: entry.wording, score: usual_score, market_ids: [] }
     known = app.phrase(new.search()) else new
