@@ -5,6 +5,7 @@ import ./example { example_book }
 import ./rules/apps { App, Market, Phrase }
 import ./rules/book { Book, Client }
 import ./rules/listings { Listing }
+import ./rules/words { Wording }
 
 const storage_key = "keyword-book"
 
@@ -71,12 +72,12 @@ pub fn save_market(app_id: Int, market: Market, listing_ids: [Int], wants_every_
 
 pub fn delete_market(app_id: Int, id: Int) { change_app(app_id, app => app.remove_market(id)) }
 
-pub fn save_phrase(app_id: Int, old_search: Str, phrase: Phrase) {
-  change_app(app_id, app => app.put_phrase(old_search, phrase))
+pub fn save_phrase(app_id: Int, was: Wording, phrase: Phrase) {
+  change_app(app_id, app => app.put_phrase(was, phrase))
 }
 
-pub fn delete_phrase(app_id: Int, search: Str) {
-  change_app(app_id, app => app.phrases.retain(phrase => phrase.search() != search))
+pub fn delete_phrase(app_id: Int, wording: Wording) {
+  change_app(app_id, app => app.remove_phrase(wording))
 }
 
 pub fn step_back() {

@@ -1,7 +1,7 @@
 // An app, with its markets, its listings and the phrases that it should be found by.
 import json { Json }
 import ./listings { Limits, Listing }
-import ./words { Wording, soft_hyphen }
+import ./words { Wording }
 
 pub type Score = Int where 1 <= it <= 1_000_000, "Enter a whole number from 1 to 1,000,000."
 
@@ -10,16 +10,6 @@ pub data Market is Json { key id: Int, name: Text }
 // `market_ids` are the markets in which the phrase is wanted.
 pub data Phrase is Json { wording: Wording, score: Score, market_ids: List<Int> }
   where not wording.words.is_empty()
-
-// Two phrases are the same search if they have the same words in the same order.
-pub fn Phrase.search(self) -> Text {
-  // A saved book may have a phrase both with a soft hyphen and without, and has to stay readable.
-  if @wording.text.contains(soft_hyphen) {
-    return words.split(@wording.text.replace(soft_hyphen, " ")).join(" ")
-  }
-
-  @wording.words.join(" ")
-}
 
 pub data App is Json {
   key id: Int,
@@ -90,15 +80,25 @@ pub fn App.remove_market(edit self, id: Int) {
   for edit phrase in @phrases { phrase.market_ids.retain(other => other != id) }
 }
 
-pub fn App.phrase(self, search: Str) -> Phrase? {
-  @phrases.first_where(it => it.search() == search)
+// Two phrases are the same search if they have the same words in the same order. An older book may
+// have one twice, with and without an invisible character, so the same text is looked for first.
+fn App.place_of(self, wording: Wording) -> Size? {
+  claim match result {
+    some(at) => at < @phrases.size and @phrases[at].wording.words == wording.words
+    none => every it in @phrases { it.wording.words != wording.words }
+  }
+
+  @phrases.find_where(it => it.wording == wording)
+    else @phrases.find_where(it => it.wording.words == wording.words)
 }
 
-// Puts a phrase in place of the one with this search, or at the end if there's none.
-pub fn App.put_phrase(edit self, search: Str, phrase: Phrase) {
-  if @phrases.find_where(it => it.search() == search) is some(at) {
-    @phrases[at] = phrase
-  } else {
-    @phrases.push(phrase)
-  }
+pub fn App.phrase(self, wording: Wording) -> Phrase? { @phrases[try @place_of(wording)] }
+
+// Puts a phrase in place of the one with this wording, or at the end if there's none.
+pub fn App.put_phrase(edit self, wording: Wording, phrase: Phrase) {
+  if @place_of(wording) is some(at) { @phrases[at] = phrase } else { @phrases.push(phrase) }
+}
+
+pub fn App.remove_phrase(edit self, wording: Wording) {
+  if @place_of(wording) is some(at) { _ = @phrases.remove(at) }
 }

@@ -86,7 +86,7 @@ pub fn read_backup(text: Str) -> Book? {
 fn has_unique_parts(app: App) -> Bool {
   are_unique(app.markets.map(it => it.id))
     and are_unique(app.listings.map(it => it.id))
-    and are_unique(app.phrases.map(it => it.search()))
+    and are_unique(app.phrases.map(it => it.wording.text))
 }
 
 fn are_unique<T: Key + Copy>(values: [T]) -> Bool { Set.of(values).size == values.size }

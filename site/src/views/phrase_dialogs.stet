@@ -55,16 +55,17 @@ pub view EditPhrase(app: App, phrase: Phrase, on.close) {
   var score: Score? = phrase.score
   var market_ids: List<Int> = phrase.market_ids
   live draft = drafted(@text, @score, @market_ids)
-  live is_taken =
-    @draft is some(it) and it.search() != phrase.search() and app.phrase(it.search()) is not none
+  live is_taken = @draft is some(it)
+    and it.wording.words != phrase.wording.words
+    and app.phrase(it.wording) is not none
 
   fn delete() {
     toasts.show("Deleted “{phrase.wording.text}”. Undo brings it back.")
-    desk.delete_phrase(app.id, phrase.search())
+    desk.delete_phrase(app.id, phrase.wording)
     on.close()
   }
 
-  if app.phrase(phrase.search()) is some(saved) {
+  if app.phrase(phrase.wording) is some(saved) {
     <Follow field={edit @text} saved={saved.wording.text}/>
     <Follow field={edit @score} saved={saved.score}/>
     <Follow field={edit @market_ids} saved={saved.market_ids}/>
@@ -73,7 +74,7 @@ pub view EditPhrase(app: App, phrase: Phrase, on.close) {
     title="Edit the phrase"
     can_save={@draft is not none and not @is_taken}
     can_delete
-    on.save={if @draft is some(draft) { desk.save_phrase(app.id, phrase.search(), draft) }}
+    on.save={if @draft is some(draft) { desk.save_phrase(app.id, phrase.wording, draft) }}
     on.delete={delete()}
     on.close={on.close()}
   >

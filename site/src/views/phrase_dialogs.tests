@@ -1,4 +1,6 @@
+import json
 import test_tabs { css, open_tab }
+import ../example { example_book }
 import ./steps { figures, rows }
 
 with test_tabs
@@ -38,4 +40,17 @@ test "a deleted phrase no longer counts" {
   tab.click("Edit meal prep")
   tab.click("Delete")
   expect rows(tab).size == 7 and figures(tab).starts_with("66% | 395 of 595")
+}
+
+test "of twin phrases in an older book, just the one that's pressed is edited or deleted" {
+  tab = open_tab(larder)
+  older = json.encode(example_book()).replace("meal prep", "gro\u{ad}cery list")
+  tab.store(:unsent, "keyword-book", older)
+  tab.click(css("tbody tr:nth-child(6) .phrase"))
+  tab.type("Value score", "99")
+  tab.click("Save")
+  expect figures(tab).contains("395 of 793")
+  tab.click(css("tbody tr:nth-child(1) .phrase"))
+  tab.click("Delete")
+  expect figures(tab).contains("395 of 595")
 }

@@ -8,15 +8,16 @@ import ../rules/book { Client }
 import ../rules/standings { Standing, detail, label, standing }
 import ./phrase_dialogs { AddPhrases, EditPhrase }
 import ../rules/report { coverage_csv }
+import ../rules/words { Wording }
 
-pub data PhraseRow { search: Text, text: Text, score: Int, coverage: Text }
+pub data PhraseRow { text: Text, score: Int, coverage: Text }
 pub PhraseRow is fields.Fields
 
 fn row_for(client: Client, app: App, phrase: Phrase) -> PhraseRow {
   all = app.markets.map(market => standing(app, client.banned, phrase, market))
   (covered, wanted) = (all.count(it => it is :covered(_)), all.count(it => it != :not_wanted))
   coverage = if covered == 0 { "None" } else if covered < wanted { "Partial" } else { "Full" }
-  PhraseRow { search: phrase.search(), text: phrase.wording.text, score: phrase.score, coverage }
+  PhraseRow { text: phrase.wording.text, score: phrase.score, coverage }
 }
 
 // A market's column goes by the market's id.
@@ -35,7 +36,7 @@ pub view Phrases(client: Client, app: App) {
   var is_adding = false
   var editing: Phrase? = none
   live rows = app.phrases.map(phrase => row_for(client, app, phrase))
-  live table = data_table.table(@rows, row => row.search, columns_for(app), default_sort: "-score")
+  live table = data_table.table(@rows, row => row.text, columns_for(app), default_sort: "-score")
 
   <data_table.DataTable
     table={@table}
@@ -57,13 +58,13 @@ pub view Phrases(client: Client, app: App) {
     }
     view cell(row, field) {
       if app.markets.first_where(it => "{it.id}" == field) is some(market)
-          and app.phrase(row.search) is some(phrase) {
+          and app.phrase(Wording(row.text)) is some(phrase) {
         <StandingCell found={standing(app, client.banned, phrase, market)}/>
       } else if field == "text" {
         <button
           class="plain phrase"
           aria-label="Edit {row.text}"
-          on.click={@editing = app.phrase(row.search)}
+          on.click={@editing = app.phrase(Wording(row.text))}
         >
           {row.text}<Icon name={icons.pencil}/>
         </button>
@@ -76,7 +77,7 @@ pub view Phrases(client: Client, app: App) {
     <AddPhrases key={app.id} app={app} on.close={@is_adding = false}/>
   }
   if @editing is some(phrase) {
-    <EditPhrase key={phrase.search()} app={app} phrase={phrase} on.close={@editing = none}/>
+    <EditPhrase key={phrase.wording.text} app={app} phrase={phrase} on.close={@editing = none}/>
   }
 }
 
