@@ -81,3 +81,7 @@ test "taking a word out closes its gap, and keeps the punctuation" {
     == ["-Fi: Sleep & Rain", "Wi-: Sleep & Rain", "Wi-Fi: & Rain", "Wi-Fi: Sleep &"]
   expect Wording("Rain").without(0).text == ""
 }
+
+test "taking out a word keeps the no-break space before a French colon" {
+  expect Wording("Larder\u{a0}: Menu facile").without(2).text == "Larder\u{a0}: Menu"
+}
