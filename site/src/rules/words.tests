@@ -85,3 +85,23 @@ test "taking a word out closes its gap, and keeps the punctuation" {
 test "taking out a word keeps the no-break space before a French colon" {
   expect Wording("Larder\u{a0}: Menu facile").without(2).text == "Larder\u{a0}: Menu"
 }
+
+type Gap = space | no_break | narrow | ideographic | dash | joiner | zero_width
+
+table gap_text(gap: Gap) -> Str {
+  :space       => " "
+  :no_break    => "\u{a0}"
+  :narrow      => "\u{202f}"
+  :ideographic => "\u{3000}"
+  :dash        => "-"
+  :joiner      => "\u{200d}"
+  :zero_width  => "\u{200b}"
+}
+
+test "a word goes with one space, and the rest stays just as it was typed" (gaps: List<Gap>) {
+  other = "Zen{gaps.map(gap => gap_text(gap)).join("")}睡眠"
+  count = split(other).size
+  expect Wording("Rain {other}").without(0).text == other
+  expect Wording("{other} Rain").without(count).text == other
+  expect Wording("{other} Rain {other}").without(count).text == "{other} {other}"
+}
