@@ -67,19 +67,28 @@ pub fn Wording.without(self, position: Size) -> Wording {
   require position < @words.size
   claim result.words == @words.without(position)
 
-  var rest = "", seen = 0
+  var before = "", after = "", seen = 0
   for piece in pieces(@text) {
-    if piece.word is none or seen != position { rest.add(piece.text) }
+    if seen > position { after.add(piece.text) }
     if piece.word is not none { seen += 1 }
+    if seen <= position { before.add(piece.text) }
   }
 
   // The shorter text is split afresh, so check that its other words haven't changed.
-  shorter = Wording(unicode.words(rest).join(" "))
+  shorter = Wording(closed_up(before, after))
   if shorter.words != @words[..position] + @words[position + 1..] {
     panic("taking out one word changed another")
   }
 
   shorter
+}
+
+// Of the spaces on both sides of a gap, the later stays, since it may belong to a colon.
+fn closed_up(before: Str, after: Str) -> Text {
+  head = unicode.split_suffix_where(before, char => char.is_space()).0
+  space_after = unicode.split_prefix_where(after, char => char.is_space()).0
+  joined = if space_after.is_empty() { "{before}{after}" } else { "{head}{after}" }
+  unicode.trim(joined)
 }
 
 pub Wording is StandIn {
