@@ -68,3 +68,8 @@ test "a ban that was pasted with a soft hyphen still keeps its word out" {
   app = app_of([listing(1, "Drift", "")], [phrase("kostenlos", 9)])
   expect offered(app, Limits {}, banned: "kosten\u{ad}los").is_empty()
 }
+
+test "a zero-width joiner doesn't carry a banned word into a proposal" {
+  app = app_of([listing(1, "Drift", "", subtitle: "Fr\u{200d}ee")], [phrase("rain", 9)])
+  expect offered(app, Limits { keywords: 1 }, banned: "free") == ["title Drift Rain 9"]
+}
