@@ -73,3 +73,11 @@ test "a zero-width joiner doesn't carry a banned word into a proposal" {
   app = app_of([listing(1, "Drift", "", subtitle: "Fr\u{200d}ee")], [phrase("rain", 9)])
   expect offered(app, Limits { keywords: 1 }, banned: "free") == ["title Drift Rain 9"]
 }
+
+test "no proposal reads as a banned word, even one that an invisible character splits" {
+  (start, end) = each(("fr", "ee"), ("無", "料"), ("นอน", "หลับ"), ("را", "یگان"))
+  hidden = "{start}{each("\u{200b}", "\u{200c}", "\u{2060}", "\u{fe0f}")}{end}"
+  app = app_of([listing(1, hidden, "", subtitle: hidden)], [phrase("rain", 9)])
+  expect offered(app, Limits { keywords: 1 }) == ["subtitle {hidden} Rain 9"]
+  expect offered(app, Limits { keywords: 1 }, banned: "{start}{end}").is_empty()
+}

@@ -105,3 +105,30 @@ test "a word goes with one space, and the rest stays just as it was typed" (gaps
   expect Wording("{other} Rain").without(count).text == other
   expect Wording("{other} Rain {other}").without(count).text == "{other} {other}"
 }
+
+test "a word reads the same with any of Unicode's invisible characters in it" {
+  set_time_limit(120s)
+
+  bounds = unicode.property_ranges("Default_Ignorable_Code_Point") else panic("it's in Unicode")
+  for range in bounds.chunks(2) {
+    for code in range[0]..=range[1] {
+      // The Hangul fillers are letters, and are drawn as blanks.
+      char = Char(code)
+      expected = if unicode.is_letter(char) { "fr,ee,ra,in" } else { "free,rain" }
+      expect split("{char}Fr{char}ee{char} Ra{char}{char}in").join(",") == expected
+    }
+  }
+}
+
+test "an invisible character does end a word where that's its job" {
+  (first, gap, second) = each(
+    ("เพลง", "\u{200b}", "ฟรี"),
+    ("free", "\u{200b}", "睡眠"),
+    ("フリー", "\u{200b}", "app"),
+    ("رایگان", "\u{200c}", "ترین"),
+    ("pdf", "\u{200c}", "ها"),
+    ("ℹ", "\u{fe0f}", "free"),
+  )
+  expect split("{first}{gap}{second}").join(",") == "{first},{second}"
+  expect comes_apart("{first}{gap}{second}{gap}{first}{gap}{second}")
+}
