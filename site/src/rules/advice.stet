@@ -14,14 +14,18 @@ pub data Offer { field: Field, listing: Listing, effect: Effect, is_trade: Bool 
 // `obstacle` says why no keyword field at all can be proposed.
 pub data Advice { offers: List<Offer> = [], obstacle: Obstacle? = none }
 
+// Two words with only an invisible break between them look like one, which may be banned.
+spec fn is_free_of_bans(wording: Wording, banned: [Word]) -> Bool {
+  has_no_ban(wording.words, banned) and has_no_ban(words.split(words.visible(wording.text)), banned)
+}
+
 // Each field is named here, since the code could look up the wrong text or the wrong limit.
 spec fn keeps_the_rules(offer: Offer, app: App, banned: [Word]) -> Bool {
   (after, limits) = (offer.listing, app.limits)
   match offer.field {
-    :title =>
-      after.title.text.char_count() <= limits.title and has_no_ban(after.title.words, banned)
+    :title => after.title.text.char_count() <= limits.title and is_free_of_bans(after.title, banned)
     :subtitle => after.subtitle.text.char_count() <= limits.subtitle
-      and has_no_ban(after.subtitle.words, banned)
+      and is_free_of_bans(after.subtitle, banned)
     :keywords => after.keywords.join(",").char_count() <= limits.keywords
       and has_no_ban(after.keywords, banned)
   }
@@ -128,15 +132,15 @@ fn wording_offer(app: App, before: Listing, banned: [Word], field: Field) -> Off
 fn longer_wording(app: App, before: Listing, banned: [Word], field: Field) -> Wording? {
   claim if result is some(longer) {
     longer.text.char_count() <= app.limits.on_field(field)
-      and has_no_ban(longer.words, banned)
+      and is_free_of_bans(longer, banned)
       and every word in before.words_in(field) { longer.words.has(word) }
   }
 
   limit = app.limits.on_field(field)
   wording = try lengthened(before.text_of(field), proposals.needs(app, before, banned), limit)
-  if wording.text.char_count() > limit or wording.words.any(word => is_banned(word, banned)) {
-    return none
-  }
+  if wording.text.char_count() > limit { return none }
+  if wording.words.any(word => is_banned(word, banned)) { return none }
+  if words.split(words.visible(wording.text)).any(word => is_banned(word, banned)) { return none }
 
   // The longer text is split afresh, so check that each old word, pinned or not, is still there.
   if not before.words_in(field).all(word => wording.words.has(word)) { return none }

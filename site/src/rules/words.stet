@@ -1,8 +1,9 @@
 // What counts as a word. Every other rule compares words that were read here.
 import unicode
 
-// It can't be seen, and only marks where a word may break. Text from a web page often has some.
-pub const soft_hyphen = "\u{ad}"
+const zero_width_space: Char = '\u{200b}'
+const zero_width_non_joiner: Char = '\u{200c}'
+const keycap: Char = '\u{20e3}'
 
 // A run of letters and digits, in lower case and with its accents composed. So two spellings of the
 // same word are always equal, even if one came from a file that was edited by hand.
@@ -25,17 +26,38 @@ fn normalized(text: Str) -> Text {
   unicode.nfc(unicode.lower(unicode.nfc(text).replace("İ", "i")))
 }
 
+// Text from a web page often has invisible characters, such as soft hyphens.
+pub fn visible(text: Str) -> Text {
+  unicode.split_where(text, unicode.is_default_ignorable).join("")
+}
+
+// Whether a character that follows `word`, and starts `rest`, is an invisible part of that word.
+fn is_hidden_in(word: Str, char: Char, rest: Str) -> Bool {
+  // The only such letters are the Hangul fillers, which are drawn as blanks.
+  if not unicode.is_default_ignorable(char) or unicode.is_letter(char) { return false }
+
+  // A selector makes an emoji of the letter ℹ, or of a digit on a keycap.
+  next = unicode.split_prefix_where(rest, unicode.is_default_ignorable).1
+  if word.ends_with("ℹ") or next.starts_with("{keycap}") { return false }
+
+  // Thai marks the end of a word with the first of these, and Persian with the second.
+  around = "{word}{unicode.first_graphemes(next, 1)}"
+  if char == zero_width_space { return not has_unspaced_script(around) }
+  char != zero_width_non_joiner or not around.chars.any(it => unicode.script(it) == :arabic)
+}
+
 // Cuts text at the edges of its words. Put together again, the pieces are the text.
 pub fn pieces(text: Str) -> List<Piece> {
   var runs = List<Text>(), was_in_word = false
-  for char in text.chars {
-    is_in_word = is_word_char(char) or (was_in_word and "{char}" == soft_hyphen)
+  for (at, char) in unicode.char_indices(text) {
+    is_in_word =
+      is_word_char(char) or (was_in_word and is_hidden_in(runs[runs.size - 1], char, text[at..]))
     if runs.is_empty() or is_in_word != was_in_word { runs.push("") }
     runs[runs.size - 1].push_char(char)
     was_in_word = is_in_word
   }
 
-  runs.map(run => Piece { text: run, word: Word.of(normalized(run.replace(soft_hyphen, ""))) })
+  runs.map(run => Piece { text: run, word: Word.of(normalized(visible(run))) })
 }
 
 pub fn split(text: Str) -> List<Word> { pieces(text).filter_map(piece => piece.word) }
@@ -74,13 +96,15 @@ pub fn Wording.without(self, position: Size) -> Wording {
     if seen <= position { before.add(piece.text) }
   }
 
-  // The shorter text is split afresh, so check that its other words haven't changed.
-  shorter = Wording(closed_up(before, after))
-  if shorter.words != @words[..position] + @words[position + 1..] {
-    panic("taking out one word changed another")
+  // The shorter text is split afresh, so check that its other words haven't changed. If only
+  // invisible characters are left between two of them, it may take a space to keep them apart.
+  others = @words[..position] + @words[position + 1..]
+  for gap in ["", " "] {
+    shorter = Wording(closed_up(before, "{gap}{after}"))
+    if shorter.words == others { return shorter }
   }
 
-  shorter
+  panic("taking out one word changed another")
 }
 
 // Of the spaces on both sides of a gap, the later stays, since it may belong to a colon.

@@ -120,6 +120,11 @@ test "a word reads the same with any of Unicode's invisible characters in it" {
   }
 }
 
+// A saved phrase has to have a word, or its book can't be read.
+test "joining two texts invisibly never leaves them without a word" (a: Text, b: Text) {
+  expect split("{a}\u{200d}{b}").is_empty() == split("{a} {b}").is_empty()
+}
+
 test "an invisible character does end a word where that's its job" {
   (first, gap, second) = each(
     ("เพลง", "\u{200b}", "ฟรี"),

@@ -31,7 +31,9 @@ pub view ListingPhrases(app: App, listing: Listing) {
           if shelf != :covered { <small>"The marked words are missing here."</small> }
         </h3>
         <ul>
-          for phrase in phrases key phrase.wording.text { <Chip phrase={phrase} listing={listing}/> }
+          for phrase in phrases key phrase.wording.text {
+            <Chip phrase={phrase} listing={listing}/>
+          }
         </ul>
       </div>
     }
