@@ -81,3 +81,11 @@ test "no proposal reads as a banned word, even one that an invisible character s
   expect offered(app, Limits { keywords: 1 }) == ["subtitle {hidden} Rain 9"]
   expect offered(app, Limits { keywords: 1 }, banned: "{start}{end}").is_empty()
 }
+
+test "a banned word isn't proposed in another form, or inside a run of Lao" {
+  (ban, text) =
+    each(("フリー", "ﾌﾘｰアプリ"), ("مجاني", "مجـاني"), ("free", "#️⃣Free"), ("ຟຣີ", "ເພງຟຣີ"))
+  app = app_of([listing(1, "Drift", "")], [phrase(text, 9)])
+  expect offered(app, Limits {}).size == 1
+  expect offered(app, Limits {}, banned: ban).is_empty()
+}
