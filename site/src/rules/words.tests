@@ -137,3 +137,30 @@ test "an invisible character does end a word where that's its job" {
   expect split("{first}{gap}{second}").join(",") == "{first},{second}"
   expect comes_apart("{first}{gap}{second}{gap}{first}{gap}{second}")
 }
+
+// Each row has the ways of writing one word.
+const spellings: List<List<Text>> = [
+  ["free", "FREE", "Ｆｒｅｅ", "𝐟𝐫𝐞𝐞", "fr\u{2060}ee"],
+  ["fußball", "FUSSBALL"],
+  ["ゲーム", "ｹﾞｰﾑ", "ケ\u{3099}ーム"],
+  ["مجاني", "مجـــاني", "ﻣﺠﺎﻧﻲ"],
+]
+
+// What a word can be run together with: each script that has no spaces, and emoji.
+const neighbors: List<Text> = [
+  "", "睡眠", "ねむり", "アプリ", "เพลง", "ເພງ", "ចម្រៀង", "သီချင်း", "☁️", "#️⃣", "ℹ️",
+]
+
+test "any spelling of a ban catches every other, whatever it's run together with" {
+  set_time_limit(120s)
+
+  (row, neighbor) = (each(0..spellings.size), neighbors[each(0..neighbors.size)])
+  for ban in spellings[row] {
+    for other_row, others in spellings {
+      for other in others {
+        is_caught = split("{neighbor}{other}{neighbor}").any(word => is_banned(word, split(ban)))
+        expect is_caught == (other_row == row)
+      }
+    }
+  }
+}
