@@ -3,6 +3,7 @@ import unicode
 
 const zero_width_space: Char = '\u{200b}'
 const zero_width_non_joiner: Char = '\u{200c}'
+const tatweel: Char = '\u{640}'
 const keycap: Char = '\u{20e3}'
 
 // A run of letters and digits, in lower case and with its accents composed. So two spellings of the
@@ -121,8 +122,8 @@ pub Wording is StandIn {
   fn from_stand_in(take text: Text) -> Wording? { Wording(text) }
 }
 
-// A ban is on a whole word, so a ban on "free" allows "freedom". But Chinese, Japanese and Thai run
-// their words together, so there a ban also catches any run that has the word in it.
+// A ban is on a whole word, so a ban on "free" allows "freedom". But scripts like Chinese and Thai
+// run their words together, so there a ban also catches any run that has the word in it.
 pub fn is_banned(word: Word, banned: [Word]) -> Bool {
   claim if banned.has(word) { result }
 
@@ -131,9 +132,22 @@ pub fn is_banned(word: Word, banned: [Word]) -> Bool {
     result == banned.has(word)
   }
 
-  banned.any(ban => {
-    are_alike(ban, word) or (word.contains(ban) and has_unspaced_script(word))
-  })
+  banned.any(ban => catches(ban, word))
+}
+
+fn catches(ban: Str, word: Str) -> Bool {
+  if ban == word { return true }
+  if ban.is_ascii() and word.is_ascii() { return false }
+
+  wanted = folded(ban)
+  if wanted.is_empty() { return false }
+  if has_unspaced_script(word) { return folded(word).contains(wanted) }
+
+  // Unicode counts these two emoji as parts of a word.
+  folded(word) == wanted
+    or unicode
+      .split_where(word, char => char == keycap or char == 'ℹ')
+      .any(it => folded(it) == wanted)
 }
 
 pub spec fn has_no_ban(words: [Word], banned: [Word]) -> Bool {
@@ -141,13 +155,12 @@ pub spec fn has_no_ban(words: [Word], banned: [Word]) -> Bool {
 }
 
 // Lower case alone can't tell that FUSSBALL is fußball, that IŞIK is ışık, or that ＦＲＥＥ is
-// free.
-fn are_alike(a: Str, b: Str) -> Bool {
-  if a.is_ascii() and b.is_ascii() { return a == b }
-  unicode.upper(unicode.nfkc(a)) == unicode.upper(unicode.nfkc(b))
-}
+// free. A tatweel only stretches an Arabic word.
+fn folded(text: Str) -> Text { unicode.upper(unicode.nfkc(text)).replace("{tatweel}", "") }
 
 fn has_unspaced_script(word: Str) -> Bool {
   if word.is_ascii() { return false }
-  word.chars.any(char => unicode.script(char) is :han | :hiragana | :katakana | :thai)
+  word.chars.any(
+    char => unicode.script(char) is :han | :hiragana | :katakana | :thai | :lao | :khmer | :myanmar
+  )
 }

@@ -164,3 +164,7 @@ test "any spelling of a ban catches every other, whatever it's run together with
     }
   }
 }
+
+test "a ban that's only a tatweel catches no other word" {
+  expect not split("睡眠 مجـاني #️⃣free").any(word => is_banned(word, split("\u{640}")))
+}
