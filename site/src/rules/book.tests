@@ -54,3 +54,17 @@ test "a backup that has a phrase with and without a soft hyphen is still read" {
   book = Book { clients: [Client { id: 1, name: "North", apps: [app] }] }
   expect read_backup(json.encode(book)) == book
 }
+
+test "a backup is refused if two clients have the same name" {
+  other = Client { id: 1, name: "North", apps: [App { id: 1, name: "Drift" }] }
+  strict = Client {
+    id: 2,
+    name: "NORTH",
+    banned: split("free"),
+    apps: [App { id: 2, name: "Tempo" }],
+  }
+
+  expect read_backup(json.encode(Book { clients: [other, strict] })) is none
+  expect read_backup(json.encode(Book { clients: [other, Client { ..strict, name: "South" }] }))
+    is not none
+}
