@@ -73,8 +73,36 @@ pub fn Book.put_app(edit self, app: App, client_name: Str, spare_id: Int) {
   @drop_empty_clients()
 }
 
+// These have each id, name and text that the page looks something up by.
+spec fn has_distinct_clients(book: Book) -> Bool {
+  every i, a in book.clients {
+    every j, b in book.clients {
+      i == j or (a.id != b.id and unicode.name_key(a.name) != unicode.name_key(b.name))
+    }
+  }
+}
+
+spec fn has_distinct_parts(app: App) -> Bool {
+  (every i, a in app.listings {
+    every j, b in app.listings { i == j or a.id != b.id }
+  })
+    and (every i, a in app.markets {
+      every j, b in app.markets { i == j or a.id != b.id }
+    })
+    and (every i, a in app.phrases {
+      every j, b in app.phrases { i == j or a.wording.text != b.wording.text }
+    })
+}
+
 // Reads a backup. It's refused if it has two of something that the page couldn't tell apart.
 pub fn read_backup(text: Str) -> Book? {
+  claim if result is some(found) {
+    every_app = found.clients.flat_map(client => client.apps)
+    has_distinct_clients(found) and every i, app in every_app {
+      has_distinct_parts(app) and every j, other in every_app { i == j or app.id != other.id }
+    }
+  }
+
   book = try json.try_decode<Book>(text)
   all = book.clients.flat_map(client => client.apps)
   is_sound = are_unique(book.clients.map(it => it.id))
