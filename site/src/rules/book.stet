@@ -106,6 +106,7 @@ pub fn read_backup(text: Str) -> Book? {
   book = try json.try_decode<Book>(text)
   all = book.clients.flat_map(client => client.apps)
   is_sound = are_unique(book.clients.map(it => it.id))
+    and are_unique(book.clients.map(it => unicode.name_key(it.name)))
     and are_unique(all.map(it => it.id))
     and all.all(has_unique_parts)
   if is_sound { book } else { none }
