@@ -24,3 +24,7 @@ test "a soft hyphen makes neither a second phrase, nor the same one as a space" 
   add_entries(edit app, read_list("kosten\u{ad}los, 3").entries, 50, [us])
   expect app.phrases == [phrase("kosten los", 7), phrase("kostenlos", 3)]
 }
+
+test "a score after a Chinese comma is a score" {
+  expect read_list("睡眠，80").entries == [Entry { wording: Wording("睡眠"), score: 80 }]
+}
