@@ -28,3 +28,13 @@ test "a soft hyphen makes neither a second phrase, nor the same one as a space" 
 test "a score after a Chinese comma is a score" {
   expect read_list("睡眠，80").entries == [Entry { wording: Wording("睡眠"), score: 80 }]
 }
+
+test "a score never becomes a word, whichever keyboard or spreadsheet set it off" (score: Score) {
+  for mark in "\t,;，、､；،؛".chars {
+    for text in ["top 40", "睡眠 音楽", "نوم"] {
+      entry = Entry { wording: Wording(text), score }
+      list = read_list("{text}{mark}{score}\n{text} {mark} {score}\n{text}{mark}x{mark}{score}")
+      expect list.entries == [entry, entry] and list.unreadable_lines == [3]
+    }
+  }
+}
