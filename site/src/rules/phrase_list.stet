@@ -21,13 +21,22 @@ pub fn read_list(text: Str) -> PhraseList {
 }
 
 fn read_entry(line: Str) -> Entry? {
-  (text, rest) = if line.has('\t') { line.cut('\t') } else { line.cut(',') }
+  (text, rest) = if line.has('\t') { line.cut('\t') } else { cut_at_comma(line) }
   wording = Wording(unicode.trim(text))
   if wording.words.is_empty() { return none }
 
   digits = unicode.trim(rest else "")
   if digits.is_empty() { return Entry { wording, score: none } }
   Entry { wording, score: try Score.of(try digits.to_int()) }
+}
+
+// Each script has its own comma, and many countries' spreadsheets write a semicolon for one.
+fn cut_at_comma(line: Str) -> (Str, Str?) {
+  for char in line.chars {
+    if ",，、､،;；؛".contains("{char}") { return line.cut_text("{char}") }
+  }
+
+  (line, none)
 }
 
 // A phrase that the app already has gains the markets, and keeps its score unless it's given one.
