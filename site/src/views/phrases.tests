@@ -1,4 +1,4 @@
-import test_tabs { css, open_tab, role }
+import test_tabs { css, open_tab, role, wait }
 import ./steps { rows }
 
 with test_tabs
@@ -31,4 +31,11 @@ test "the export has a row for each phrase, and a column for each market" {
   expect lines.size == 9 and lines[0].ends_with("Phrase,Score,Canada,France")
   expect lines[1] == "grocery list,90,Split between listings,Not wanted"
   expect lines[6] == `meal prep,50,Open needs prep,"Open needs meal, prep"`
+}
+
+test "the keyboard can find out how to mend a split phrase" {
+  tab = open_tab("/?app=3&section=phrases")
+  tab.press_in("Edit grocery list", "tab")
+  wait(1s)
+  expect tab.texts(role(:tooltip)) == ["Listings never combine. Add list to English (Canada)."]
 }
