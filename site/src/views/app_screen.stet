@@ -61,7 +61,10 @@ view Figures(client: Client, app: App) {
 
   <dl class="figures">
     <div><dt>"Value covered"</dt><dd>"{@tally.percent()}%"</dd></div>
-    <div data-tip="A phrase earns its score in each market where it's wanted and covered.">
+    <div
+      tabindex="0"
+      data-tip="A phrase earns its score in each market where it's wanted and covered."
+    >
       <dt>"Points"</dt>
       <dd>
         "{@tally.covered_points.with_commas()} "

@@ -98,6 +98,7 @@ view StandingCell(found: Standing) {
   <span
     class="standing"
     data-tip={advice_for(found)}
+    tabindex={if advice_for(found) is not none { 0 }}
     class.covered={found is :covered(_)}
     class.apart={found is :split(_)}
     class.blocked={found is :blocked(_)}

@@ -16,11 +16,14 @@ pub view Workbench(client: Client, app: App, edit listing_id: Int?) {
 
   <div class="row languages" role="group" aria-label="Languages">
     for listing in app.listings {
-      <button aria-pressed={listing.id == @shown?.id} on.click={@listing_id = listing.id}>
+      needs_fixing = summary.fields_to_fix(app, listing, client.banned) > 0
+      <button
+        aria-pressed={listing.id == @shown?.id}
+        data-tip={if needs_fixing { "Has a field to fix" }}
+        on.click={@listing_id = listing.id}
+      >
         {listing.language}
-        if summary.fields_to_fix(app, listing, client.banned) > 0 {
-          <span class="flag" data-tip="Has a field to fix"></span>
-        }
+        if needs_fixing { <span class="flag"></span> }
       </button>
     }
     <button class="ghost" on.click={@is_adding = true}>
