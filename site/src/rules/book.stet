@@ -38,8 +38,20 @@ spec fn keeps_the_bans(before: Book, after: Book) -> Bool {
   }
 }
 
+// Every app but this one is unchanged, and is still under the same client's bans.
+spec fn keeps_the_other_apps(before: Book, after: Book, app_id: Int) -> Bool {
+  every was in before.clients {
+    every app in was.apps {
+      app.id == app_id or any it in after.clients {
+        it.id == was.id and it.banned == was.banned and it.apps.has(app)
+      }
+    }
+  }
+}
+
 pub fn Book.remove_app(edit self, id: Int) {
   claim keeps_the_bans(old self, self)
+  claim keeps_the_other_apps(old self, self, id)
 
   for edit client in @clients { client.apps.retain(app => app.id != id) }
   @drop_empty_clients()
@@ -53,6 +65,7 @@ fn Book.drop_empty_clients(edit self) {
 // Files an app under the client that has this name. If there's none, one is added with `spare_id`.
 pub fn Book.put_app(edit self, app: App, client_name: Str, spare_id: Int) {
   claim keeps_the_bans(old self, self)
+  claim keeps_the_other_apps(old self, self, app.id)
 
   if @client_named(client_name) is none {
     @clients.push(Client { id: spare_id, name: client_name })

@@ -21,7 +21,7 @@ const columns = [
 ]
 
 fn row_for(app: App, market: Market) -> MarketRow {
-  tally = summary.tally(app, coverage.targets(app).filter(target => target.market == market))
+  tally = summary.tally(app, coverage.targets(App { ..app, markets: [market] }))
   MarketRow {
     id: market.id,
     name: market.name,
