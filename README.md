@@ -7,6 +7,13 @@ A consultancy's register of apps, their store listings and the search phrases th
     stet prove
     stet release        # writes site/dist, to be served at the top of a site
 
+## Questions for the owner
+
+- **How far should a ban reach?** It's on a whole word, accents included. So a ban on "wifi" allows "Wi-Fi", one on "δωρεάν" allows "ΔΩΡΕΑΝ", and one on "무료" allows "무료앱". Plurals, compounds and Arabic with its vowel marks have to be banned separately too. Ignoring accents or matching parts of words would catch these, but would also block innocent words.
+- **Should a ban or a keyword keep its punctuation?** "men's" is saved as "men" and "s", and "c++" as "c", which is also what Copy gives. A ban on "Candy Crush" bans each word, and one with no letters or digits, such as "$$$", isn't kept. The alternative is to keep each entry as typed.
+- **Should case follow a listing's language?** The Turkish "Işık" is read and saved as "işık", so it doesn't cover "ışık", and "FUSSBALL" doesn't cover "fußball". Bans do catch both. Doing better needs a language that's picked from a list.
+- **Should a ban overrule a pin?** For now a keyword that has both stays, and its listing gets no proposals.
+
 ## Using it
 
 It opens with three made-up apps. Open one, or add your own.
@@ -16,7 +23,7 @@ It opens with three made-up apps. Open one, or add your own.
 - **Markets** says which listings count where.
 - **Banned words** belong to the client, and apply to all of its apps.
 
-Ctrl+Z undoes up to 100 changes, until you reload or another tab saves. The book is kept only in this browser, which has room for about 5 MB, so download it now and then from **Backups**.
+Ctrl+Z undoes up to 100 changes, until you reload or another tab saves. An open form takes in another tab's changes to the fields that you haven't edited. If both edit one field, the later save wins. The book is kept only in this browser, which has room for about 5 MB, so download it now and then from **Backups**.
 
 ## The rules, and how they're kept
 
@@ -29,9 +36,11 @@ The rules are in site/src/rules. These are **proved**, for every call that retur
 - A proposal's preview is of the listing that it offers. Only one that's labeled as a trade loses a phrase that has no banned word (advice.stet). †
 - Given the listings before and after a change, its preview has every phrase and market that's lost or gained, and no others (coverage.stet).
 - Removing a word takes just that copy of it, from just that listing (listings.stet, apps.stet). Its preview lists a loss exactly when the phrase needs the listing's last copy, and no other listing covers it in that market (coverage.stet). †
-- Pinning or unpinning a word changes nothing else. Editing or deleting a market changes no listing's words or pins, and moving or deleting an app drops no client's bans (listings.stet, apps.stet, book.stet).
+- Pinning or unpinning a word changes nothing else. Editing or deleting a market changes no listing's words or pins, and moving or deleting an app drops no client's bans and changes no other app (listings.stet, apps.stet, book.stet).
+- Adding a list of phrases leaves the app with each of them, adds none whose words it already has, and changes no other phrase (phrase_list.stet).
+- A backup that's accepted has no two clients with one name, no two clients or apps with one id, and in each app no two listings or markets with one id, or phrases with one text (book.stet).
 
-† What's said of losses here supposes that the listing is one of the app's, and the only one with its id. Ids are random, and a backup that repeats one is refused, which is only tested.
+† What's said of losses here supposes that the listing is one of the app's, and the only one with its id. That's proved of a restored backup. A new listing's id is random, and isn't checked.
 
 Three of those proofs hold because the code's answer is **checked on every call**:
 
@@ -43,6 +52,7 @@ These are **only tested**:
 
 - Splitting text into words, which all of those proofs start from, and the punctuation that's left when one is removed.
 - How far a ban reaches outside ASCII. A ban is proved to catch its own word, and bans that are all ASCII to catch no other ASCII word.
+- Reading a pasted list and saving its scores, and that a sound backup is accepted.
 - That a useful proposal is found. The search is a heuristic for one listing at a time, and may miss the best field.
 - That a cleanup finds the repeated, unused and stranded words.
 - Each word's verdict, and all the totals. model.tests compares the verdicts, the points and the previews with a plain model, over generated runs of proposals, cleanups and removals.
@@ -52,11 +62,13 @@ These are **only tested**:
 ## Where the brief is silent
 
 - **If a keyword is both pinned and banned,** or the pinned ones alone are over the limit, no keyword field could keep every rule. So nothing is proposed for that listing, and the page says why. A cleanup keeps the word, and it stays flagged.
-- A word is a run of letters and digits, so "wi-fi" is two and "c++" is "c". A soft hyphen doesn't split a word, though it counts as a character. Other invisible characters do split one. Case doesn't matter, but accents and plurals do. A listing's three fields combine, in any order.
-- A ban is on a whole word. Chinese, Japanese and Thai are only split at spaces and punctuation, so type a phrase's words apart. In those scripts a ban also catches any run that contains it.
+- A word is a run of letters and digits, so "wi-fi" is two and "c++" is "c". Words are compared in lower case, and accents and plurals matter. A listing's three fields combine, in any order.
+- An invisible character, such as a soft hyphen or a joiner, doesn't split a word. It counts toward a title's length, and is dropped from a keyword. The exceptions do split one: a zero-width space in a script that has no spaces, and a non-joiner in Arabic script.
+- A ban is on a whole word, in any case or width. Chinese, Japanese, Thai, Lao, Khmer and Burmese are only split at spaces and punctuation, so type a phrase's words apart. In those scripts a ban also catches any run that contains it.
+- In a pasted list, a score follows a tab, a comma or a semicolon, including the Chinese, Japanese and Arabic ones.
 - Limits start at 30, 30 and 100, and each app can have its own. They count Unicode code points, including commas. Keywords are saved in lower case, with only commas between.
 - You can record a field that's too long or has a banned word, since that may be what the client has. It's flagged as a field to fix.
-- A proposal keeps unused keywords where there's room. It only gives up an earning word that isn't banned in an offer that's labeled as a trade. A longer title or subtitle is only offered when the keywords can gain nothing without one.
+- A proposal keeps unused keywords where there's room. It only gives up an earning word that isn't banned in an offer that's labeled as a trade. A longer title or subtitle is only offered when the keywords can gain nothing without a trade.
 
 ## Stet's parts
 
