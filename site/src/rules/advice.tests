@@ -89,3 +89,13 @@ test "a banned word isn't proposed in another form, or inside a run of Lao" {
   expect offered(app, Limits {}).size == 1
   expect offered(app, Limits {}, banned: ban).is_empty()
 }
+
+test "a possessive is proposed whole, with a straight apostrophe and a small s" {
+  drift = listing(1, "Drift", "rain", subtitle: "Sleep")
+  app = app_of([drift], [phrase("children’s stories", 9)])
+  expect offered(app, Limits { keywords: each(23, 100) }) == ["keywords children's,stories,rain 9"]
+
+  pinned = App { ..app, listings: [Listing { ..drift, pinned: split("rain") }] }
+  expect offered(pinned, Limits { keywords: 4, subtitle: each(24, 30) })
+    == ["subtitle Sleep Children's Stories 9"]
+}

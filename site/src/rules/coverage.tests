@@ -36,3 +36,19 @@ test "a field's length is in characters, and includes its commas" {
   spanish = listing(1, "Sueño", "niño, bebé")
   expect Field.all.map(field => spanish.length_of(field)) == [5, 0, 9]
 }
+
+test "a possessive is covered only by the same possessive" {
+  wanted = phrase("women's health", 9)
+  expect not covers(listing(1, "Men's Health", "", subtitle: "For Women"), wanted)
+  expect not covers(listing(1, "Health", "women,womens,s"), wanted)
+
+  curly = listing(1, "Women’s Health", "")
+  expect covers(curly, wanted) and not covers(curly, phrase(each("women", "womens"), 9))
+  expect curly.without(:title, 0).title.text == "Health"
+  expect curly.without(:title, 1).title.text == "Women’s"
+}
+
+test "any other apostrophe separates words" {
+  expect covers(listing(1, "L'application météo", ""), phrase("application météo", 9))
+  expect covers(listing(1, "Kids' Games", ""), phrase("kids games", 9))
+}

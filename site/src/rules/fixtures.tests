@@ -1,5 +1,6 @@
 // Short ways to build apps in tests.
 import ./apps { App, Market, Phrase, Score }
+import ./book { Book, Client }
 import ./coverage { Target }
 import ./listings { Listing }
 import ./words { Word, Wording, split }
@@ -35,6 +36,10 @@ pub fn phrase(text: Str, score: Score, markets: [Int] = [us]) -> Phrase {
 pub fn app_of(listings: [Listing], phrases: [Phrase]) -> App {
   markets = [Market { id: us, name: "US" }, Market { id: mexico, name: "Mexico" }]
   App { id: 1, name: "Drift", markets, listings, phrases }
+}
+
+pub fn book_of(app: App, banned: Str = "") -> Book {
+  Book { clients: [Client { id: 1, name: "North", banned: split(banned), apps: [app] }] }
 }
 
 pub fn named(targets: [Target]) -> List<Text> {

@@ -1,6 +1,17 @@
-import test_tabs { css, open_tab }
+import test_tabs { BrowserTab, css, open_tab }
+import ../rules/fixtures { app_of, listing, phrase }
+import ./steps { open_app, rows }
 
 with test_tabs
+
+fn ban(tab: BrowserTab, text: Str) {
+  tab.type("Words to ban", text)
+  tab.press("enter")
+}
+
+fn listed(tab: BrowserTab) -> List<Text> {
+  tab.texts(css(".bans .chip")).map(chip => chip.replace(" ×", ""))
+}
 
 test "a ban is found in each of the client's apps, and kept out of their proposals" {
   tab = open_tab("/?app=1&section=bans")
@@ -56,4 +67,25 @@ test "a client can be renamed, but not to another's name" {
   tab.type("Client name", "Aurora")
   tab.click("Save")
   expect tab.is_visible("Banned by Aurora")
+}
+
+test "a ban on a possessive is one ban, and a ban on a word catches its possessive" {
+  phrases = [
+    phrase("children's stories", 9), phrase("McDonald's menu", 8), phrase("Calm's stories", 7),
+  ]
+  tab = open_app(app_of([listing(1, "Drift", "")], phrases))
+  tab.click("Banned words")
+  ban(tab, "McDonald’s")
+  ban(tab, "calm")
+  expect listed(tab) == ["mcdonald's", "calm"]
+
+  tab.reload()
+  tab.click("Phrases")
+  expect rows(tab) == [
+    "children's stories | 9 | None | Open needs children's, stories | –",
+    "McDonald's menu | 8 | None | Blocked by the ban on “mcdonald's” | –",
+    "Calm's stories | 7 | None | Blocked by the ban on “calm's” | –",
+  ]
+  tab.click("Listings")
+  expect tab.texts(css(".proposed")) == ["children's,stories"]
 }

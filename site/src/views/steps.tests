@@ -1,5 +1,16 @@
 // What the page tests share.
-import test_tabs { BrowserTab, css }
+import json
+import test_tabs { BrowserTab, css, open_tab }
+import ../rules/apps { App }
+import ../rules/fixtures { book_of }
+
+// Opens the page on this app, in a browser where it's already saved.
+pub fn open_app(app: App, banned: Str = "") -> BrowserTab {
+  tab = open_tab("/?app={app.id}")
+  tab.store(:unsent, "keyword-book", json.encode(book_of(app, banned)))
+  tab.reload()
+  tab
+}
 
 // The table's rows, each with the cells that have text joined by bars.
 pub fn rows(tab: BrowserTab) -> List<Text> {
