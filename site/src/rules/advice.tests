@@ -99,3 +99,12 @@ test "a possessive is proposed whole, with a straight apostrophe and a small s" 
   expect offered(pinned, Limits { keywords: 4, subtitle: each(24, 30) })
     == ["subtitle Sleep Children's Stories 9"]
 }
+
+test "no longer title or subtitle has a banned possessive, whatever it's run together with" {
+  possessive = each("Calm's", "CALM’S", "Ｃａｌｍ＇ｓ")
+  neighbor = each("", "'", "アプリ", "睡眠", "เพลง", "ℹ️")
+  text = "{neighbor}{possessive}{neighbor}"
+  app = app_of([listing(1, text, "", subtitle: text)], [phrase("rain", 9)])
+  expect offered(app, Limits { keywords: 1 }, banned: "zen's") == ["subtitle {text} Rain 9"]
+  expect offered(app, Limits { keywords: 1 }, banned: each("calm", "calm's")).is_empty()
+}

@@ -168,3 +168,60 @@ test "any spelling of a ban catches every other, whatever it's run together with
 test "a ban that's only a tatweel catches no other word" {
   expect not split("睡眠 مجـاني #️⃣free").any(word => is_banned(word, split("\u{640}")))
 }
+
+// Texts are built from these, so that the words they should have are known without reading them.
+table Run  | typed: Str | saved: Str | is_one_letter: Bool {
+  name     | "McDonald" | "mcdonald" | false
+  two      | "LL"       | "ll"       | false
+  greek    | "ΟΔΟΣ"     | "οδος"     | false
+  digit    | "9"        | "9"        | false
+  mixed    | "s5"       | "s5"       | false
+  small    | "t"        | "t"        | true
+  capital  | "S"        | "s"        | true
+  accented | "A\u{300}" | "à"        | true
+}
+
+table Joint  | typed: Str      | is_apostrophe: Bool {
+  straight   | "'"             | true
+  curly      | "’"             | true
+  hyphenated | "\u{ad}'\u{ad}" | true
+  doubled    | "''"            | false
+  closing    | "' "            | false
+  opening    | " '"            | false
+  filled     | "'\u{3164}"     | false
+  dash       | "-"             | false
+}
+
+test "an apostrophe is in a word just where one last letter follows it" (
+  first: Run,
+  others: List<(Joint, Run)>,
+  outer: Joint?,
+) {
+  var text: Text = first.typed, expected: Text = first.saved, has_ending = false
+  for (joint, run) in others {
+    has_ending = joint.is_apostrophe and run.is_one_letter and not has_ending
+    text.add("{joint.typed}{run.typed}")
+    expected.add(if has_ending { "'{run.saved}" } else { ",{run.saved}" })
+  }
+
+  quoted = "{outer?.typed else ""}{text}{outer?.typed else ""}"
+  expect split(quoted).join(",") == expected and split(expected) == split(quoted)
+  expect pieces(quoted).map(piece => piece.text).join("") == quoted
+  expect comes_apart(quoted)
+}
+
+test "a ban catches its word with any ending, and a ban with an ending catches only that" {
+  endings = ["", "'s", "'t"]
+  (row, ban_ending) = (each(0..spellings.size), endings[each(0..endings.size)])
+  for ban in spellings[row] {
+    for other_row, others in spellings {
+      for other in others {
+        for ending in endings {
+          typed = "{other}{ending.replace("'", "’").upper_ascii()}"
+          expect split(typed).any(word => is_banned(word, split("{ban}{ban_ending}")))
+            == (other_row == row and (ban_ending == "" or ban_ending == ending))
+        }
+      }
+    }
+  }
+}
