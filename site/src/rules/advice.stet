@@ -6,7 +6,7 @@ import ./listings { Field, Listing }
 import ./packing
 import ./proposals { Approach, Obstacle, are_pins_allowed, is_allowed, propose }
 import ./waste
-import ./words { Word, Wording, has_no_ban, is_banned }
+import ./words { Word, Wording, banned_in, has_no_ban }
 
 // `listing` is the listing as it would be with a new `field`.
 pub data Offer { field: Field, listing: Listing, effect: Effect, is_trade: Bool = false }
@@ -139,8 +139,7 @@ fn longer_wording(app: App, before: Listing, banned: [Word], field: Field) -> Wo
   limit = app.limits.on_field(field)
   wording = try lengthened(before.text_of(field), proposals.needs(app, before, banned), limit)
   if wording.text.char_count() > limit { return none }
-  if wording.words.any(word => is_banned(word, banned)) { return none }
-  if words.split(words.visible(wording.text)).any(word => is_banned(word, banned)) { return none }
+  if not banned_in(wording, banned).is_empty() { return none }
 
   // The longer text is split afresh, so check that each old word, pinned or not, is still there.
   if not before.words_in(field).all(word => wording.words.has(word)) { return none }

@@ -6,16 +6,31 @@ const zero_width_non_joiner: Char = '\u{200c}'
 const tatweel: Char = '\u{640}'
 const keycap: Char = '\u{20e3}'
 
-// A run of letters and digits, in lower case and with its accents composed. So two spellings of the
-// same word are always equal, even if one came from a file that was edited by hand.
+// A run of letters and digits, and perhaps an ending: a straight apostrophe and one letter. It's in
+// lower case, with its accents composed. So two spellings of the same word are always equal, even
+// if one came from a file that was edited by hand.
 pub type Word = Text where is_word(it), "must be one word, in lower case"
 
 // A stretch of text as it was typed: either one word, or what stands between two words.
 pub data Piece { text: Text, word: Word? }
 
 fn is_word(text: Str) -> Bool {
+  if is_plain_word(text) { return true }
+  (stem, some(ending)) = text.cut('\'') else return false
+  is_plain_word(stem) and is_plain_word(ending) and is_one_letter(ending)
+}
+
+fn is_plain_word(text: Str) -> Bool {
   not text.is_empty() and text.chars.all(is_word_char) and normalized(text) == text
 }
+
+// Not every accent can be composed with its letter.
+fn is_one_letter(text: Str) -> Bool {
+  bare = unicode.split_suffix_where(text, is_mark).0
+  bare.char_count() == 1 and bare.chars.all(unicode.is_letter)
+}
+
+fn is_mark(char: Char) -> Bool { unicode.mark_category(char) is not none }
 
 // Unicode counts the invisible selector that follows many emoji as a mark, like an accent.
 fn is_word_char(char: Char) -> Bool {
@@ -58,7 +73,25 @@ pub fn pieces(text: Str) -> List<Piece> {
     was_in_word = is_in_word
   }
 
-  runs.map(run => Piece { text: run, word: Word.of(normalized(visible(run))) })
+  var all = List<Piece>()
+  for run in runs {
+    all.push(Piece { text: run, word: Word.of(normalized(visible(run))) })
+    if all is [.., stem, gap, ending] and as_one_word(stem, gap.text, ending) is some(whole) {
+      all.truncate(all.size - 3)
+      all.push(whole)
+    }
+  }
+
+  all
+}
+
+// Joins a word, an apostrophe and one last letter, as in "children's".
+fn as_one_word(stem: Piece, gap: Str, ending: Piece) -> Piece? {
+  rest = try (gap.strip_prefix("'") else gap.strip_prefix("’"))
+  if not rest.chars.all(char => is_hidden_in(stem.text, char, ending.text)) { return none }
+
+  word = try Word.of("{try stem.word}'{try ending.word}")
+  Piece { text: "{stem.text}{gap}{ending.text}", word }
 }
 
 pub fn split(text: Str) -> List<Word> { pieces(text).filter_map(piece => piece.word) }
@@ -122,17 +155,18 @@ pub Wording is StandIn {
   fn from_stand_in(take text: Text) -> Wording? { Wording(text) }
 }
 
-// A ban is on a whole word, so a ban on "free" allows "freedom". But scripts like Chinese and Thai
-// run their words together, so there a ban also catches any run that has the word in it.
+// A ban is on a whole word, with any ending, so a ban on "free" catches "free's" and allows
+// "freedom". But scripts like Chinese and Thai run their words together, so there a ban also
+// catches any run that has the word in it.
 pub fn is_banned(word: Word, banned: [Word]) -> Bool {
-  claim if banned.has(word) { result }
+  spec is_listed = any ban in banned { ban == word or ban == word.cut('\'').0 }
+  claim if is_listed { result }
 
   // Several rules let off a phrase that has a banned word, so a ban mustn't reach too far.
-  claim if word.is_ascii() and (every ban in banned { ban.is_ascii() }) {
-    result == banned.has(word)
-  }
+  claim if word.is_ascii() and (every ban in banned { ban.is_ascii() }) { result == is_listed }
 
-  banned.any(ban => catches(ban, word))
+  (stem, ending) = word.cut('\'')
+  banned.any(ban => catches(ban, word) or (ending is not none and catches(ban, stem)))
 }
 
 fn catches(ban: Str, word: Str) -> Bool {
@@ -154,13 +188,27 @@ pub spec fn has_no_ban(words: [Word], banned: [Word]) -> Bool {
   every word in words { not is_banned(word, banned) }
 }
 
+// The banned words that a reader would see in a title or a subtitle, even those that it's split in
+// the middle of: at an invisible break, or at an apostrophe whose "s" runs on, as in
+// "Calm'sアプリ".
+pub fn banned_in(wording: Wording, banned: [Word]) -> List<Word> {
+  claim every word in result { is_banned(word, banned) }
+  claim every word in wording.words + split(visible(wording.text)) {
+    if is_banned(word, banned) { result.has(word) }
+  }
+
+  seen = visible(wording.text)
+  parts = unicode.split_where(seen, char => is_unspaced(char) or char == 'ℹ')
+  with_endings = split(unicode.nfkc(parts.join(" "))).filter(word => word.has('\''))
+  distinct((wording.words + split(seen) + with_endings).filter(word => is_banned(word, banned)))
+}
+
 // Lower case alone can't tell that FUSSBALL is fußball, that IŞIK is ışık, or that ＦＲＥＥ is
 // free. A tatweel only stretches an Arabic word.
 fn folded(text: Str) -> Text { unicode.upper(unicode.nfkc(text)).replace("{tatweel}", "") }
 
-fn has_unspaced_script(word: Str) -> Bool {
-  if word.is_ascii() { return false }
-  word.chars.any(
-    char => unicode.script(char) is :han | :hiragana | :katakana | :thai | :lao | :khmer | :myanmar
-  )
+fn has_unspaced_script(word: Str) -> Bool { not word.is_ascii() and word.chars.any(is_unspaced) }
+
+fn is_unspaced(char: Char) -> Bool {
+  unicode.script(char) is :han | :hiragana | :katakana | :thai | :lao | :khmer | :myanmar
 }

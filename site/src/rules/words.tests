@@ -27,8 +27,9 @@ test "words that are joined by commas read back as the same words" (text: Text) 
 }
 
 test "only one word in lower case is a Word" {
-  expect Word.of("rain") is not none
+  expect Word.of(each("rain", "rain's")) is not none
   expect Word.of(each("", "Rain", "rain,fan", "rain ")) is none
+  expect Word.of(each("rain’s", "rain'S", "rain'", "'s", "l'eau", "5'9", "a'b'c")) is none
 }
 
 test "a ban is on a whole word, except in scripts that have no spaces" {
@@ -123,6 +124,11 @@ test "a word reads the same with any of Unicode's invisible characters in it" {
 // A saved phrase has to have a word, or its book can't be read.
 test "joining two texts invisibly never leaves them without a word" (a: Text, b: Text) {
   expect split("{a}\u{200d}{b}").is_empty() == split("{a} {b}").is_empty()
+}
+
+test "an apostrophe never loses a word, or changes its letters" (a: Text, char: Char) {
+  joined = split("{a}’{char}").join(" ")
+  expect joined.replace("'", " ") == split("{a} {char}").join(" ").replace("'", " ")
 }
 
 test "an invisible character does end a word where that's its job" {
