@@ -1,5 +1,6 @@
 import ./fixtures { app_of, listing, named, phrase }
 import ./listings { Limit, Limits }
+import ./standings
 import ./words { split }
 
 fn offered(app: App, limits: Limits, banned: Str = "") -> List<Text> {
@@ -107,4 +108,15 @@ test "no longer title or subtitle has a banned possessive, whatever it's run tog
   app = app_of([listing(1, text, "", subtitle: text)], [phrase("rain", 9)])
   expect offered(app, Limits { keywords: 1 }, banned: "zen's") == ["subtitle {text} Rain 9"]
   expect offered(app, Limits { keywords: 1 }, banned: each("calm", "calm's")).is_empty()
+}
+
+test "a ban holds in Greek capitals and inside a Korean word, but other accents matter" {
+  (texts, banned) = (["ΔΩΡΕΑΝ ΥΠΝΟΣ", "무료앱", "수면", "año"], "δωρεάν 무료 ano")
+  app = app_of([listing(1, "Drift", "")], texts.map(text => phrase(text, 9)))
+  expect offered(app, Limits {}, banned) == ["keywords 수면,año 18"]
+
+  found = app.phrases.map(it => standings.standing(app, split(banned), it, app.markets[0]))
+  expect found.map(standings.label) == ["Blocked", "Blocked", "Open", "Open"]
+  expect waste.judge(app, listing(1, "Drift ΔΩΡΕΑΝ", ""), split(banned)).map(it => it.verdict)
+    == [:unused, :banned]
 }
