@@ -148,13 +148,15 @@ test "an invisible character does end a word where that's its job" {
 const spellings: List<List<Text>> = [
   ["free", "FREE", "Ｆｒｅｅ", "𝐟𝐫𝐞𝐞", "fr\u{2060}ee"],
   ["fußball", "FUSSBALL"],
+  ["δωρεάν", "ΔΩΡΕΑΝ", "δωρεὰν"],
+  ["무료", "\u{1106}\u{116e}료"],
   ["ゲーム", "ｹﾞｰﾑ", "ケ\u{3099}ーム"],
   ["مجاني", "مجـــاني", "ﻣﺠﺎﻧﻲ"],
 ]
 
-// What a word can be run together with: each script that has no spaces, and emoji.
+// What a word can be run together with: each script that has no spaces, Korean, and emoji.
 const neighbors: List<Text> = [
-  "", "睡眠", "ねむり", "アプリ", "เพลง", "ເພງ", "ចម្រៀង", "သီချင်း", "☁️", "#️⃣", "ℹ️",
+  "", "睡眠", "ねむり", "アプリ", "เพลง", "ເພງ", "ចម្រៀង", "သီချင်း", "앱", "☁️", "#️⃣", "ℹ️",
 ]
 
 test "any spelling of a ban catches every other, whatever it's run together with" {
@@ -230,4 +232,41 @@ test "a ban catches its word with any ending, and a ban with an ending catches o
       }
     }
   }
+}
+
+test "a ban ignores the accents of every Greek letter, and of no other" {
+  set_time_limit(120s)
+
+  for code in 0xc0..0x2000 {
+    // İ is only the capital of i, and an iota that's written below another letter is no accent.
+    char = Char(code)
+    bare =
+      unicode.split_where(unicode.nfd("{char}"), it => is_mark(it) and it != '\u{345}').join("")
+    if not unicode.is_letter(char) or char == 'İ' or bare == unicode.nfd("{char}") { continue }
+
+    (accented, plain) = (split("δ{char}ν")[0], split("δ{bare}ν")[0])
+    is_greek = unicode.script(char) == :greek
+    expect is_banned(accented, [plain]) == is_greek and is_banned(plain, [accented]) == is_greek
+    expect accented != plain
+  }
+}
+
+// 료 is the start of 룐, and the last three are bare letters, which Unicode can make a syllable of.
+const hangul: List<Text> = ["무", "료", "룐", "앱", "ㅂ", "ㅠ", "ㄳ"]
+type HangulPlace = Int where 0 <= it < 7
+
+test "a ban catches every Korean word that contains it" (
+  before: List<HangulPlace>,
+  first: HangulPlace,
+  second: HangulPlace,
+  after: List<HangulPlace>,
+) {
+  ban = "{hangul[first]}{hangul[second]}"
+  text = "{before.map(at => hangul[at]).join("")}{ban}{after.map(at => hangul[at]).join("")}"
+  expect is_banned(split(text)[0], split(ban))
+}
+
+test "a Korean ban needs its whole syllables, and Korean is still split only at spaces" {
+  expect not split("무룐 무 료 무앱료").any(word => is_banned(word, split("무료")))
+  expect split("무료\u{200b}앱 수면").join(",") == "무료앱,수면"
 }
