@@ -9,7 +9,7 @@ A consultancy's register of apps, their store listings and the search phrases th
 
 ## Questions for the owner
 
-- **How far should a ban reach?** It's on a whole word, accents included. So a ban on "wifi" allows "Wi-Fi", one on "δωρεάν" allows "ΔΩΡΕΑΝ", and one on "무료" allows "무료앱". Plurals, compounds and Arabic with its vowel marks have to be banned separately too. Ignoring accents or matching parts of words would catch these, but would also block innocent words.
+- **How far should a ban reach?** It's on a whole word, accents included. So a ban on "wifi" allows "Wi-Fi". Plurals, compounds and Arabic with its vowel marks have to be banned separately too. Ignoring accents or matching parts of words would catch these, but would also block innocent words.
 - **Should a ban or a keyword keep its punctuation?** "c++" is saved as "c", which is also what Copy gives. A ban on "Candy Crush" bans each word, and one with no letters or digits, such as "$$$", isn't kept. The alternative is to keep each entry as typed.
 - **Should case follow a listing's language?** The Turkish "Işık" is read and saved as "işık", so it doesn't cover "ışık", and "FUSSBALL" doesn't cover "fußball". Bans do catch both. Doing better needs a language that's picked from a list.
 - **Should a ban overrule a pin?** For now a keyword that has both stays, and its listing gets no proposals.
@@ -66,7 +66,7 @@ These are **only tested**:
 - An apostrophe and one last letter are part of the word before them, as in "children's" and "don't". So "children's", "children" and "childrens" all differ. Any other apostrophe splits: "l'application" is two words, and so is "rock'n'roll", which is "rock'n" and "roll". A word has one such ending at most.
 - ' and ’ are the same, and count as one character. Keywords, pins and bans are saved with the straight one. Titles, subtitles and phrases stay as typed.
 - An invisible character, such as a soft hyphen or a joiner, doesn't split a word. It counts toward a title's length, and is dropped from a keyword. The exceptions do split one: a zero-width space in a script that has no spaces, and a non-joiner in Arabic script.
-- A ban is on a whole word, in any case or width. Chinese, Japanese, Thai, Lao, Khmer and Burmese are only split at spaces and punctuation, so type a phrase's words apart. In those scripts a ban also catches any run that contains it.
+- A ban is on a whole word, in any case or width. It ignores accents on Greek letters, and on no others. Chinese, Japanese, Thai, Lao, Khmer and Burmese are only split at spaces and punctuation, so type a phrase's words apart. In those scripts, and in Korean, a ban also catches any run that contains it.
 - A ban on "calm" also catches "Calm's", or the word with any other such ending. A ban on "McDonald's" is on that word alone, and allows "McDonald".
 - In a pasted list, a score follows a tab, a comma or a semicolon, including the Chinese, Japanese and Arabic ones.
 - Limits start at 30, 30 and 100, and each app can have its own. They count Unicode code points, including commas. Keywords are saved in lower case, with only commas between.

@@ -103,7 +103,7 @@ test "a possessive is proposed whole, with a straight apostrophe and a small s" 
 
 test "no longer title or subtitle has a banned possessive, whatever it's run together with" {
   possessive = each("Calm's", "CALM’S", "Ｃａｌｍ＇ｓ")
-  neighbor = each("", "'", "アプリ", "睡眠", "เพลง", "ℹ️")
+  neighbor = each("", "'", "アプリ", "睡眠", "เพลง", "앱", "ℹ️")
   text = "{neighbor}{possessive}{neighbor}"
   app = app_of([listing(1, text, "", subtitle: text)], [phrase("rain", 9)])
   expect offered(app, Limits { keywords: 1 }, banned: "zen's") == ["subtitle {text} Rain 9"]

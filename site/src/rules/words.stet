@@ -156,7 +156,7 @@ pub Wording is StandIn {
 }
 
 // A ban is on a whole word, with any ending, so a ban on "free" catches "free's" and allows
-// "freedom". But scripts like Chinese and Thai run their words together, so there a ban also
+// "freedom". But Chinese, Korean, Thai and others run their words together, so there a ban also
 // catches any run that has the word in it.
 pub fn is_banned(word: Word, banned: [Word]) -> Bool {
   spec is_listed = any ban in banned { ban == word or ban == word.cut('\'').0 }
@@ -173,9 +173,12 @@ fn catches(ban: Str, word: Str) -> Bool {
   if ban == word { return true }
   if ban.is_ascii() and word.is_ascii() { return false }
 
+  // Folding can merge a bare Korean letter into the syllable before it, and so hide the ban.
+  if word.contains(ban) and word.chars.any(is_korean) { return true }
+
   wanted = folded(ban)
   if wanted.is_empty() { return false }
-  if has_unspaced_script(word) { return folded(word).contains(wanted) }
+  if word.chars.any(runs_together) { return folded(word).contains(wanted) }
 
   // Unicode counts these two emoji as parts of a word.
   folded(word) == wanted
@@ -198,14 +201,37 @@ pub fn banned_in(wording: Wording, banned: [Word]) -> List<Word> {
   }
 
   seen = visible(wording.text)
-  parts = unicode.split_where(seen, char => is_unspaced(char) or char == 'ℹ')
+  parts = unicode.split_where(seen, char => runs_together(char) or char == 'ℹ')
   with_endings = split(unicode.nfkc(parts.join(" "))).filter(word => word.has('\''))
   distinct((wording.words + split(seen) + with_endings).filter(word => is_banned(word, banned)))
 }
 
 // Lower case alone can't tell that FUSSBALL is fußball, that IŞIK is ışık, or that ＦＲＥＥ is
 // free. A tatweel only stretches an Arabic word.
-fn folded(text: Str) -> Text { unicode.upper(unicode.nfkc(text)).replace("{tatweel}", "") }
+fn folded(text: Str) -> Text {
+  without_greek_accents(unicode.upper(unicode.nfkc(text)).replace("{tatweel}", ""))
+}
+
+// Greek drops its accents when it's written in capitals.
+fn without_greek_accents(text: Str) -> Text {
+  var bare = "", is_greek = false
+  for char in text.chars {
+    if is_greek and unicode.mark_category(char) == :nonspacing_mark { continue }
+    is_greek = unicode.script(char) == :greek
+    if is_greek {
+      bare.add(unicode.trim_where(unicode.nfd("{char}"), is_mark))
+    } else {
+      bare.push_char(char)
+    }
+  }
+
+  bare
+}
+
+// Korean has spaces, but leaves them out of compounds.
+fn runs_together(char: Char) -> Bool { is_unspaced(char) or is_korean(char) }
+
+fn is_korean(char: Char) -> Bool { unicode.script(char) == :hangul }
 
 fn has_unspaced_script(word: Str) -> Bool { not word.is_ascii() and word.chars.any(is_unspaced) }
 
