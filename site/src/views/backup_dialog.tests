@@ -1,5 +1,8 @@
+import json
 import test_tabs { css, open_tab }
-import ./steps { rows }
+import ../rules/apps { App, Market }
+import ../rules/fixtures { book_of, listing, phrase }
+import ./steps { figures, open_app, rows }
 
 with test_tabs
 
@@ -59,4 +62,27 @@ test "a backup that's chosen with the button is asked about, and can be chosen a
   tab.type(css("input[type=file]"), "book.json")
   tab.click("Replace the book")
   expect tab.count(css("tbody a")) == 0
+}
+
+test "a search that a book has twice counts once, whether it's restored or already saved" {
+  app = App {
+    id: 1,
+    name: "Drift",
+    markets: [Market { id: 1, name: "US" }, Market { id: 2, name: "UK" }],
+    listings: [listing(1, "Drift", "", [1, 2], subtitle: "Rain Sounds")],
+    phrases: [phrase("rain sounds", 50, [1]), phrase("Rain Sounds", 70, [1, 2])],
+  }
+
+  is_restored = each(true, false)
+  tab = if is_restored { open_tab("/") } else { open_app(app) }
+  if is_restored {
+    tab.add_file("book.json", "application/json", json.encode(book_of(app)).bytes)
+    tab.click("Backups")
+    tab.type(css("input[type=file]"), "book.json")
+    tab.click("Replace the book")
+  }
+
+  tab.visit("/?app=1&section=phrases")
+  expect figures(tab).contains("140 of 140")
+  expect rows(tab) == ["rain sounds | 70 | Full | Covered by Language 1 | Covered by Language 1"]
 }
