@@ -80,8 +80,14 @@ pub fn App.remove_market(edit self, id: Int) {
   for edit phrase in @phrases { phrase.market_ids.retain(other => other != id) }
 }
 
-// Two phrases are the same search if they have the same words in the same order. An older book may
-// have one twice, with and without an invisible character, so the same text is looked for first.
+// Two phrases are the same search if they have the same words in the same order.
+pub spec fn has_each_search_once(phrases: [Phrase]) -> Bool {
+  every i, a in phrases {
+    every j, b in phrases { i == j or a.wording.words != b.wording.words }
+  }
+}
+
+// An older book may have a search twice, so the same text is looked for first.
 fn App.place_of(self, wording: Wording) -> Size? {
   claim match result {
     some(at) => at < @phrases.size and @phrases[at].wording.words == wording.words
@@ -96,6 +102,8 @@ pub fn App.phrase(self, wording: Wording) -> Phrase? { @phrases[try @place_of(wo
 
 // Puts a phrase in place of the one with this wording, or at the end if there's none.
 pub fn App.put_phrase(edit self, wording: Wording, phrase: Phrase) {
+  claim if has_each_search_once(old @phrases) { has_each_search_once(@phrases) }
+
   if @place_of(wording) is some(at) { @phrases[at] = phrase } else { @phrases.push(phrase) }
 }
 

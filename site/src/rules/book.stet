@@ -1,7 +1,7 @@
 // The whole register: the consultancy's clients, and their apps.
 import json { Json }
 import unicode
-import ./apps { App }
+import ./apps { App, has_each_search_once }
 import ./words { Word }
 
 // A client's bans apply to all of its apps.
@@ -86,7 +86,7 @@ pub fn Book.put_app(edit self, app: App, client_name: Str, spare_id: Int) {
   @drop_empty_clients()
 }
 
-// These have each id, name and text that the page looks something up by.
+// These have each id, name and search that the page looks something up by.
 spec fn has_distinct_clients(book: Book) -> Bool {
   every i, a in book.clients {
     every j, b in book.clients {
@@ -102,9 +102,7 @@ spec fn has_distinct_parts(app: App) -> Bool {
     and (every i, a in app.markets {
       every j, b in app.markets { i == j or a.id != b.id }
     })
-    and (every i, a in app.phrases {
-      every j, b in app.phrases { i == j or a.wording.text != b.wording.text }
-    })
+    and has_each_search_once(app.phrases)
 }
 
 // Reads a backup. It's refused if it has two of something that the page couldn't tell apart.

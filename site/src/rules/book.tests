@@ -1,5 +1,5 @@
-import ./apps { Market }
-import ./fixtures { app_of, listing, mexico, phrase, us }
+import ./apps { Market, Phrase }
+import ./fixtures { Sketch, app_of, book_of, listing, mexico, phrase, us }
 import ./words { split }
 
 fn outline(book: Book) -> List<Text> {
@@ -67,4 +67,26 @@ test "a backup is refused if two clients have the same name" {
   expect read_backup(json.encode(Book { clients: [other, strict] })) is none
   expect read_backup(json.encode(Book { clients: [other, Client { ..strict, name: "South" }] }))
     is not none
+}
+
+test "each search is read once, with its first wording, best score and every market" (
+  sketch: Sketch,
+  score: u8,
+) {
+  var app = sketch.app()
+  app.phrases += app.phrases.reversed()
+    .map(it => phrase("{it.wording.text.upper_ascii()}!", Int(score) + 1, [mexico]))
+
+  var expected = List<Phrase>()
+  for first in app.phrases {
+    if expected.any(it => it.wording.words == first.wording.words) { continue }
+    twins = app.phrases.filter(it => it.wording.words == first.wording.words)
+    best = twins.map(it => it.score).max() else panic("a phrase is its own twin")
+    markets = [us, mexico].filter(id => twins.any(it => it.market_ids.has(id)))
+    expected.push(phrase(first.wording.text, best, markets))
+  }
+
+  var found = read_backup(json.encode(book_of(app, "free"))) else panic("it was refused")
+  for edit it in found.clients[0].apps[0].phrases { it.market_ids.sort() }
+  expect found == book_of(App { ..app, phrases: expected }, "free")
 }
