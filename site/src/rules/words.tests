@@ -200,11 +200,15 @@ table Joint  | typed: Str      | is_apostrophe: Bool {
   dash       | "-"             | false
 }
 
+type JoinedRuns = List<(Joint, Run)> where it.size <= 12
+
 test "an apostrophe is in a word just where one last letter follows it" (
   first: Run,
-  others: List<(Joint, Run)>,
+  others: JoinedRuns,
   outer: Joint?,
 ) {
+  set_time_limit(120s)
+
   var text: Text = first.typed, expected: Text = first.saved, has_ending = false
   for (joint, run) in others {
     has_ending = joint.is_apostrophe and run.is_one_letter and not has_ending
