@@ -38,7 +38,8 @@ The rules are in site/src/rules. These are **proved**, for every call that retur
 - Removing a word takes just that copy of it, from just that listing (listings.stet, apps.stet). Its preview lists a loss exactly when the phrase needs the listing's last copy, and no other listing covers it in that market (coverage.stet). †
 - Pinning or unpinning a word changes nothing else. Editing or deleting a market changes no listing's words or pins, and moving or deleting an app drops no client's bans and changes no other app (listings.stet, apps.stet, book.stet).
 - Adding a list of phrases leaves the app with each of them, adds none whose words it already has, and changes no other phrase (phrase_list.stet).
-- A backup that's accepted has no two clients with one name, no two clients or apps with one id, and in each app no two listings or markets with one id, or phrases with one text (book.stet).
+- **No app counts one search twice.** That holds of a book that's opened or restored, and adding a list of phrases or editing one keeps it so. Merging phrases loses no search, score or market. Opening a book changes nothing but its phrases (apps.stet, book.stet, phrase_list.stet).
+- A backup that's accepted has no two clients with one name, no two clients or apps with one id, and in each app no two listings or markets with one id (book.stet).
 
 † What's said of losses here supposes that the listing is one of the app's, and the only one with its id. That's proved of a restored backup. A new listing's id is random, and isn't checked.
 
@@ -53,6 +54,7 @@ These are **only tested**:
 - Splitting text into words, which all of those proofs start from, and the punctuation that's left when one is removed.
 - How far a ban reaches outside ASCII. A ban is proved to catch its own word, with or without an ending such as "'s", and bans that are all ASCII to catch no other ASCII word.
 - Reading a pasted list and saving its scores, and that a sound backup is accepted.
+- That a merged phrase has the first one's wording, and no higher score or other market than theirs.
 - That a useful proposal is found. The search is a heuristic for one listing at a time, and may miss the best field.
 - That a cleanup finds the repeated, unused and stranded words.
 - Each word's verdict, and all the totals. model.tests compares the verdicts, the points and the previews with a plain model, over generated runs of proposals, cleanups and removals.
@@ -68,6 +70,7 @@ These are **only tested**:
 - An invisible character, such as a soft hyphen or a joiner, doesn't split a word. It counts toward a title's length, and is dropped from a keyword. The exceptions do split one: a zero-width space in a script that has no spaces, and a non-joiner in Arabic script.
 - A ban is on a whole word, in any case or width. It ignores accents on Greek letters, and on no others. Chinese, Japanese, Thai, Lao, Khmer and Burmese are only split at spaces and punctuation, so type a phrase's words apart. In those scripts, and in Korean, a ban also catches any run that contains it.
 - A ban on "calm" also catches "Calm's", or the word with any other such ending. A ban on "McDonald's" is on that word alone, and allows "McDonald".
+- Phrases with the same words in the same order are one search. When a book is opened or restored they become one, with the first one's wording, the highest score and all of their markets.
 - In a pasted list, a score follows a tab, a comma or a semicolon, including the Chinese, Japanese and Arabic ones.
 - Limits start at 30, 30 and 100, and each app can have its own. They count Unicode code points, including commas. Keywords are saved in lower case, with only commas between.
 - You can record a field that's too long or has a banned word, since that may be what the client has. It's flagged as a field to fix.

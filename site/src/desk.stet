@@ -3,7 +3,7 @@ import storage
 import extra/undo
 import ./example { example_book }
 import ./rules/apps { App, Market, Phrase }
-import ./rules/book { Book, Client }
+import ./rules/book { Book, Client, read_book }
 import ./rules/listings { Listing }
 import ./rules/words { Wording }
 
@@ -15,8 +15,13 @@ const undo_steps = 100
 var history = undo.History<Book>.new(undo_steps)
 
 // Once another tab has saved, an undo here would erase its work.
-live slot =
-  storage.slot(storage_key, example_book(), area: :unsent, on.outside_change: @history.clear())
+live slot = storage.slot(
+  storage_key,
+  example_book(),
+  from_text: read_book,
+  area: :unsent,
+  on.outside_change: @history.clear(),
+)
 
 pub live book = @slot.value
 pub live is_example = @book == example_book()

@@ -1,7 +1,7 @@
 // An app, with its markets, its listings and the phrases that it should be found by.
 import json { Json }
 import ./listings { Limits, Listing }
-import ./words { Wording }
+import ./words { Word, Wording }
 
 pub type Score = Int where 1 <= it <= 1_000_000, "Enter a whole number from 1 to 1,000,000."
 
@@ -87,24 +87,54 @@ pub spec fn has_each_search_once(phrases: [Phrase]) -> Bool {
   }
 }
 
-// An older book may have a search twice, so the same text is looked for first.
+spec fn takes_in(whole: Phrase, part: Phrase) -> Bool {
+  whole.wording.words == part.wording.words
+    and whole.score >= part.score
+    and every id in part.market_ids { whole.market_ids.has(id) }
+}
+
+// Makes one phrase of those that are the same search, with the first one's wording.
+pub fn merged(phrases: [Phrase]) -> List<Phrase> {
+  claim has_each_search_once(result)
+
+  // No search is dropped, or loses score or a market.
+  claim every was in phrases {
+    any it in result { takes_in(it, was) }
+  }
+
+  var firsts = Map<List<Word>, Phrase>()
+  for at, phrase in phrases {
+    invariant every search, it in firsts { it.wording.words == search }
+    invariant every was in phrases[..at] {
+      firsts.get(was.wording.words) is some(it) and takes_in(it, was)
+    }
+
+    edit first = firsts.get_or_insert(phrase.wording.words, phrase)
+    first.score = max(first.score, phrase.score)
+    first.market_ids += phrase.market_ids.filter(id => not first.market_ids.has(id))
+  }
+
+  firsts.values()
+}
+
 fn App.place_of(self, wording: Wording) -> Size? {
   claim match result {
     some(at) => at < @phrases.size and @phrases[at].wording.words == wording.words
     none => every it in @phrases { it.wording.words != wording.words }
   }
 
-  @phrases.find_where(it => it.wording == wording)
-    else @phrases.find_where(it => it.wording.words == wording.words)
+  @phrases.find_where(it => it.wording.words == wording.words)
 }
 
 pub fn App.phrase(self, wording: Wording) -> Phrase? { @phrases[try @place_of(wording)] }
 
-// Puts a phrase in place of the one with this wording, or at the end if there's none.
+// Puts a phrase in place of the one with this wording, or at the end if there's none. If it's been
+// reworded into a search that another tab has just added, the two become one.
 pub fn App.put_phrase(edit self, wording: Wording, phrase: Phrase) {
   claim if has_each_search_once(old @phrases) { has_each_search_once(@phrases) }
 
   if @place_of(wording) is some(at) { @phrases[at] = phrase } else { @phrases.push(phrase) }
+  if phrase.wording.words != wording.words { @phrases = merged(@phrases) }
 }
 
 pub fn App.remove_phrase(edit self, wording: Wording) {

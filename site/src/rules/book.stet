@@ -1,7 +1,7 @@
 // The whole register: the consultancy's clients, and their apps.
 import json { Json }
 import unicode
-import ./apps { App, has_each_search_once }
+import ./apps { App, has_each_search_once, merged }
 import ./words { Word }
 
 // A client's bans apply to all of its apps.
@@ -105,6 +105,37 @@ spec fn has_distinct_parts(app: App) -> Bool {
     and has_each_search_once(app.phrases)
 }
 
+// Reads a saved book. An older one may have a search twice in one app, and those become one.
+pub fn read_book(text: Str) -> Book? {
+  claim if result is some(found) {
+    every client in found.clients {
+      every app in client.apps { has_each_search_once(app.phrases) }
+    }
+  }
+
+  // Merging turns no book away, and costs none a keyword, a pin or a ban.
+  claim match json.try_decode<Book>(text) {
+    some(saved) => result is some(found) and differ_only_in_phrases(saved, found)
+    none => result is none
+  }
+
+  var book = try json.try_decode<Book>(text)
+  for edit client in book.clients {
+    for edit app in client.apps { app.phrases = merged(app.phrases) }
+  }
+
+  book
+}
+
+spec fn differ_only_in_phrases(before: Book, after: Book) -> Bool {
+  after.clients.size == before.clients.size and every i, was in before.clients {
+    now = after.clients[i]
+    now == Client { ..was, apps: now.apps }
+      and now.apps.size == was.apps.size
+      and every j, app in was.apps { now.apps[j] == App { ..app, phrases: now.apps[j].phrases } }
+  }
+}
+
 // Reads a backup. It's refused if it has two of something that the page couldn't tell apart.
 pub fn read_backup(text: Str) -> Book? {
   claim if result is some(found) {
@@ -114,7 +145,7 @@ pub fn read_backup(text: Str) -> Book? {
     }
   }
 
-  book = try json.try_decode<Book>(text)
+  book = try read_book(text)
   all = book.clients.flat_map(client => client.apps)
   is_sound = are_unique(book.clients.map(it => it.id))
     and are_unique(book.clients.map(it => unicode.name_key(it.name)))
@@ -124,9 +155,7 @@ pub fn read_backup(text: Str) -> Book? {
 }
 
 fn has_unique_parts(app: App) -> Bool {
-  are_unique(app.markets.map(it => it.id))
-    and are_unique(app.listings.map(it => it.id))
-    and are_unique(app.phrases.map(it => it.wording.text))
+  are_unique(app.markets.map(it => it.id)) and are_unique(app.listings.map(it => it.id))
 }
 
 fn are_unique<T: Key + Copy>(values: [T]) -> Bool { Set.of(values).size == values.size }

@@ -51,7 +51,21 @@ test "a client outlasts their last app only if they have bans" {
 
 test "a backup that has a phrase with and without a soft hyphen is still read" {
   app = app_of([], [phrase("kosten\u{ad}los", 5), phrase("kostenlos", 5)])
-  book = Book { clients: [Client { id: 1, name: "North", apps: [app] }] }
+  expect read_backup(json.encode(book_of(app))) == book_of(app_of([], [app.phrases[0]]))
+}
+
+test "phrases are merged only within an app, and if their words are in the same order" {
+  app = app_of([], [phrase("rain sounds", 50), phrase("sounds rain", 70)])
+  var book = book_of(app)
+  book.clients[0].apps.push(App { ..app, id: 2 })
+  expected = copy book
+  book.clients[0].apps[1].phrases.push(phrase("rain sounds", 20))
+  expect read_backup(json.encode(book)) == expected
+}
+
+test "a book that was saved in halves opens with all of its keywords, pins and bans" {
+  halves = listing(1, "Men’s Health", "women,s,rain,rain", pinned: "men s women")
+  book = book_of(app_of([halves], [phrase("women's health", 9)]), "mcdonald s")
   expect read_backup(json.encode(book)) == book
 }
 
@@ -65,6 +79,7 @@ test "a backup is refused if two clients have the same name" {
   }
 
   expect read_backup(json.encode(Book { clients: [other, strict] })) is none
+  expect read_book(json.encode(Book { clients: [other, strict] })) is not none
   expect read_backup(json.encode(Book { clients: [other, Client { ..strict, name: "South" }] }))
     is not none
 }

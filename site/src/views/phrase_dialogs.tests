@@ -42,15 +42,27 @@ test "a deleted phrase no longer counts" {
   expect rows(tab).size == 7 and figures(tab).starts_with("66% | 395 of 595")
 }
 
-test "of twin phrases in an older book, just the one that's pressed is edited or deleted" {
+test "twin phrases in an older book are edited and deleted as one" {
   tab = open_tab(larder)
   older = json.encode(example_book()).replace("meal prep", "gro\u{ad}cery list")
   tab.store(:unsent, "keyword-book", older)
-  tab.click(css("tbody tr:nth-child(6) .phrase"))
+  expect figures(tab).contains("395 of 685")
+  tab.click("Edit grocery list")
   tab.type("Value score", "99")
   tab.click("Save")
-  expect figures(tab).contains("395 of 793")
-  tab.click(css("tbody tr:nth-child(1) .phrase"))
+  expect figures(tab).contains("395 of 703")
+  tab.click("Edit grocery list")
   tab.click("Delete")
-  expect figures(tab).contains("395 of 595")
+  tab.reload()
+  expect figures(tab).contains("395 of 505")
+}
+
+test "a phrase that's reworded into one that another tab has just saved counts once" {
+  tab = open_tab(larder)
+  tab.click("Edit grocery list")
+  tab.type("Words", "Soup")
+  newer = json.encode(example_book()).replace("meal prep", "soup")
+  tab.store(:unsent, "keyword-book", newer, is_heard: false)
+  tab.click("Save")
+  expect rows(tab).size == 7 and figures(tab).contains("395 of 685")
 }
