@@ -89,3 +89,12 @@ test "a ban on a possessive is one ban, and a ban on a word catches its possessi
   tab.click("Listings")
   expect tab.texts(css(".proposed")) == ["children's,stories"]
 }
+
+test "a ban with no letter or digit is refused, and the page says why" {
+  tab = open_tab("/?app=1&section=bans")
+  ban(tab, "$$$")
+  expect tab.texts(css(".bans .alert")) == ["“$$$” wasn't banned. A ban needs a letter or a digit."]
+  expect listed(tab) == ["free", "cure", "best"] and tab.is_disabled("Undo")
+  ban(tab, "5")
+  expect tab.count(css(".bans .alert")) == 0 and listed(tab) == ["free", "cure", "best", "5"]
+}
