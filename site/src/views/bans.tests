@@ -98,3 +98,22 @@ test "a ban with no letter or digit is refused, and the page says why" {
   ban(tab, "5")
   expect tab.count(css(".bans .alert")) == 0 and listed(tab) == ["free", "cure", "best", "5"]
 }
+
+test "whatever is entered as a ban is listed or refused, and a refusal costs no other ban" {
+  set_time_limit(120s)
+
+  (entry, saved) =
+    each(("'", ""), ("❤️", ""), ("+ +", ""), ("\u{200b}", ""), ("c++", "c"), ("$5", "5"))
+  (is_correction, beside) = (each(false, true), each("", "zen"))
+  tab = open_tab("/?app=1&section=bans")
+  if is_correction { tab.press_in("Words to ban", "backspace") }
+  tab.type("Words to ban", entry)
+  tab.paste("Words to ban", ",{beside}")
+  tab.press("enter")
+
+  is_refused = saved == ""
+  corrected = if is_correction and not is_refused { "" } else { "best" }
+  expected: List<Text> = ["free", "cure", corrected, saved, beside]
+  expect listed(tab) == expected.filter(it => it != "")
+  expect tab.texts(css(".bans .alert")).any(text => text.contains("“{entry}”")) == is_refused
+}
