@@ -10,7 +10,7 @@ A consultancy's register of apps, their store listings and the search phrases th
 ## Questions for the owner
 
 - **How far should a ban reach?** It's on a whole word, accents included. So a ban on "wifi" allows "Wi-Fi". Plurals, compounds and Arabic with its vowel marks have to be banned separately too. Ignoring accents or matching parts of words would catch these, but would also block innocent words.
-- **Should a ban or a keyword keep its punctuation?** "c++" is saved as "c", which is also what Copy gives. A ban on "Candy Crush" bans each word, and one with no letters or digits, such as "$$$", isn't kept. The alternative is to keep each entry as typed.
+- **Should a ban or a keyword keep its punctuation?** "c++" is saved as "c", which is also what Copy gives. A ban on "Candy Crush" bans each word. The alternative is to keep each entry as typed.
 - **Should case follow a listing's language?** The Turkish "Işık" is read and saved as "işık", so it doesn't cover "ışık", and "FUSSBALL" doesn't cover "fußball". Bans do catch both. Doing better needs a language that's picked from a list.
 - **Should a ban overrule a pin?** For now a keyword that has both stays, and its listing gets no proposals.
 
@@ -70,6 +70,7 @@ These are **only tested**:
 - An invisible character, such as a soft hyphen or a joiner, doesn't split a word. It counts toward a title's length, and is dropped from a keyword. The exceptions do split one: a zero-width space in a script that has no spaces, and a non-joiner in Arabic script.
 - A ban is on a whole word, in any case or width. It ignores accents on Greek letters, and on no others. Chinese, Japanese, Thai, Lao, Khmer and Burmese are only split at spaces and punctuation, so type a phrase's words apart. In those scripts, and in Korean, a ban also catches any run that contains it.
 - A ban on "calm" also catches "Calm's", or the word with any other such ending. A ban on "McDonald's" is on that word alone, and allows "McDonald".
+- A ban needs a letter or a digit, so "$$$" is refused with a warning. Others that were entered with it are saved, and a ban that it was meant to correct stays.
 - Phrases with the same words in the same order are one search. When a book is opened or restored they become one, with the first one's wording, the highest score and all of their markets.
 - In a pasted list, a score follows a tab, a comma or a semicolon, including the Chinese, Japanese and Arabic ones.
 - Limits start at 30, 30 and 100, and each app can have its own. They count Unicode code points, including commas. Keywords are saved in lower case, with only commas between.

@@ -58,6 +58,9 @@ dialog .columns { --column-width: 11rem; --gap: 1rem }
 textarea.letters { font-family: var(--font-letters) }
 textarea.tall { min-height: 9rem }
 
+/* The field of bans tells a screen reader that each entry was added, even one that's refused. */
+.bans:has(.alert) [role="status"] { display: none }
+
 main > .alert { max-width: none; margin-bottom: 1.25rem }
 h1, h2 { overflow-wrap: anywhere }
 

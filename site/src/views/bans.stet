@@ -25,14 +25,20 @@ fn uses_of_bans(client: Client) -> List<Use> {
   found
 }
 
-fn save_bans(client_id: Int, chosen: [Option]) {
-  banned = distinct(chosen.flat_map(option => split(option.value)))
-  desk.change_client(client_id, client => client.banned = copy banned)
-}
-
 pub view Bans(client: Client) {
   var is_renaming = false
+  var refused: List<Text> = []
   live found = uses_of_bans(client)
+
+  fn save_bans(chosen: [Option]) {
+    entries = chosen.map(option => option.value)
+    @refused = entries.filter(entry => split(entry).is_empty())
+
+    // What's refused may be the correction of an older ban, which then has to stay.
+    kept = if @refused.is_empty() { [] } else { client.banned }
+    banned = distinct(kept + entries.flat_map(entry => split(entry)))
+    desk.change_client(client.id, it => it.banned = copy banned)
+  }
 
   <div class="columns bans">
     <section class="panel stack">
@@ -48,8 +54,13 @@ pub view Bans(client: Client) {
         allows_custom
         options={[]}
         chosen={distinct(client.banned).map(word => Option { value: word, label: word })}
-        on.change={save_bans(client.id, value)}
+        on.change={save_bans(value)}
       />
+      for i, entry in @refused key i {
+        <p class="alert warning" role="alert">
+          "“{entry}” wasn't banned. A ban needs a letter or a digit."
+        </p>
+      }
       <button class="link" on.click={@is_renaming = true}>"Rename this client"</button>
     </section>
     <section class="panel stack">

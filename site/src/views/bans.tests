@@ -103,7 +103,7 @@ test "whatever is entered as a ban is listed or refused, and a refusal costs no 
   set_time_limit(120s)
 
   (entry, saved) =
-    each(("'", ""), ("❤️", ""), ("+ +", ""), ("\u{200b}", ""), ("c++", "c"), ("$5", "5"))
+    each(("'", ""), ("❤️", ""), ("+ +", ""), ("\u{200b}$", ""), ("c++", "c"), ("$5", "5"))
   (is_correction, beside) = (each(false, true), each("", "zen"))
   tab = open_tab("/?app=1&section=bans")
   if is_correction { tab.press_in("Words to ban", "backspace") }
@@ -116,4 +116,10 @@ test "whatever is entered as a ban is listed or refused, and a refusal costs no 
   expected: List<Text> = ["free", "cure", corrected, saved, beside]
   expect listed(tab) == expected.filter(it => it != "")
   expect tab.texts(css(".bans .alert")).any(text => text.contains("“{entry}”")) == is_refused
+}
+
+test "an entry that looks blank isn't one, and changes nothing" {
+  tab = open_tab("/?app=1&section=bans")
+  ban(tab, each(" ", "\u{200b}"))
+  expect tab.count(css(".bans .alert")) == 0 and listed(tab) == ["free", "cure", "best"]
 }
