@@ -7,13 +7,6 @@ A consultancy's register of apps, their store listings and the search phrases th
     stet prove
     stet release        # writes site/dist, to be served at the top of a site
 
-## Questions for the owner
-
-- **How far should a ban reach?** It's on a whole word, accents included. So a ban on "wifi" allows "Wi-Fi". Plurals, compounds and Arabic with its vowel marks have to be banned separately too. Ignoring accents or matching parts of words would catch these, but would also block innocent words.
-- **Should a ban or a keyword keep its punctuation?** "c++" is saved as "c", which is also what Copy gives. A ban on "Candy Crush" bans each word. The alternative is to keep each entry as typed.
-- **Should case follow a listing's language?** The Turkish "Işık" is read and saved as "işık", so it doesn't cover "ışık", and "FUSSBALL" doesn't cover "fußball". Bans do catch both. Doing better needs a language that's picked from a list.
-- **Should a ban overrule a pin?** For now a keyword that has both stays, and its listing gets no proposals.
-
 ## Using it
 
 It opens with three made-up apps. Open one, or add your own.
@@ -23,7 +16,7 @@ It opens with three made-up apps. Open one, or add your own.
 - **Markets** says which listings count where.
 - **Banned words** belong to the client, and apply to all of its apps.
 
-Ctrl+Z undoes up to 100 changes, until you reload or another tab saves. An open form takes in another tab's changes to the fields that you haven't edited. If both edit one field, the later save wins. The book is kept only in this browser, which has room for about 5 MB, so download it now and then from **Backups**.
+Ctrl+Z undoes up to 100 changes, until you reload or another tab saves. An open form takes in another tab's changes to the fields that you haven't edited. The book is kept only in this browser, which has room for about 5 MB, so download it now and then from **Backups**.
 
 ## The rules, and how they're kept
 
@@ -63,8 +56,8 @@ These are **only tested**:
 
 ## Where the brief is silent
 
-- **If a keyword is both pinned and banned,** or the pinned ones alone are over the limit, no keyword field could keep every rule. So nothing is proposed for that listing, and the page says why. A cleanup keeps the word, and it stays flagged.
-- A word is a run of letters and digits, so "wi-fi" is two and "c++" is "c". Words are compared in lower case, and accents and plurals matter. A listing's three fields combine, in any order.
+- If the pinned keywords alone are over the limit, nothing is proposed for that listing, and the page says why.
+- A word is a run of letters and digits. Words are compared in lower case, and accents and plurals matter. A listing's three fields combine, in any order.
 - An apostrophe and one last letter are part of the word before them, as in "children's" and "don't". So "children's", "children" and "childrens" all differ. Any other apostrophe splits: "l'application" is two words, and so is "rock'n'roll", which is "rock'n" and "roll". A word has one such ending at most.
 - ' and ’ are the same, and count as one character. Keywords, pins and bans are saved with the straight one. Titles, subtitles and phrases stay as typed.
 - An invisible character, such as a soft hyphen or a joiner, doesn't split a word. It counts toward a title's length, and is dropped from a keyword. The exceptions do split one: a zero-width space in a script that has no spaces, and a non-joiner in Arabic script.
@@ -74,8 +67,20 @@ These are **only tested**:
 - Phrases with the same words in the same order are one search. When a book is opened or restored they become one, with the first one's wording, the highest score and all of their markets.
 - In a pasted list, a score follows a tab, a comma or a semicolon, including the Chinese, Japanese and Arabic ones.
 - Limits start at 30, 30 and 100, and each app can have its own. They count Unicode code points, including commas. Keywords are saved in lower case, with only commas between.
-- You can record a field that's too long or has a banned word, since that may be what the client has. It's flagged as a field to fix.
+- You can record a field that's too long or has a banned word, since that may be what the client has. It's flagged as a field to fix. No proposal repairs a title or a subtitle, so a note beside the proposals names the field, with its banned words or the characters that it's over.
+- A phrase that would be "Still open" for a listing, but has a banned word, is listed apart as blocked.
+- Where no phrase is wanted in any market that a listing counts in, a cleanup removes nothing from it as unused or stranded, and says why. Repeated and banned keywords still go.
 - A proposal keeps unused keywords where there's room. It only gives up an earning word that isn't banned in an offer that's labeled as a trade. A longer title or subtitle is only offered when the keywords can gain nothing without a trade.
+
+## Limits
+
+- "Wi-Fi" is two words, which a ban on "wifi" allows. Plurals, compounds and Arabic with its vowel marks are banned separately, and a ban of several words bans each.
+- Punctuation other than a word's own apostrophe isn't kept, so "c++" is "c". Invisible characters are read as above, so "free" and "trial" with only a zero-width space between them are one word.
+- Case doesn't follow a listing's language. "Işık" is read as "işık", so it doesn't cover "ışık", and "FUSSBALL" doesn't cover "fußball". Bans do catch both.
+- A ban doesn't overrule a pin. A keyword that has both survives a cleanup and stays flagged. Nothing is proposed for its listing, and the page says why.
+- If two tabs edit one field, the later save wins.
+- Keywords, pins and bans that are already saved in halves, such as "men" and "s", are retyped by hand.
+- The page is served at the top of a site.
 
 ## Stet's parts
 
