@@ -2,7 +2,7 @@
 import unicode
 import ./apps { App }
 import ./coverage { Effect, effect_of_rewording }
-import ./listings { Field, Listing }
+import ./listings { Field, Limit, Listing }
 import ./packing
 import ./proposals { Approach, Obstacle, are_pins_allowed, is_allowed, propose }
 import ./waste
@@ -13,6 +13,9 @@ pub data Offer { field: Field, listing: Listing, effect: Effect, is_trade: Bool 
 
 // `obstacle` says why no keyword field at all can be proposed.
 pub data Advice { offers: List<Offer> = [], obstacle: Obstacle? = none }
+
+// Why a title or a subtitle has to be fixed by hand, since a proposal only ever adds to one.
+pub type Flaw = banned_words(List<Word>) | over(characters: Int)
 
 // Two words with only an invisible break between them look like one, which may be banned.
 spec fn is_free_of_bans(wording: Wording, banned: [Word]) -> Bool {
@@ -92,6 +95,25 @@ pub fn advise(app: App, listing: Listing, banned: [Word]) -> Advice {
   Advice { offers }
 }
 
+pub fn flaws(wording: Wording, limit: Limit, banned: [Word]) -> List<Flaw> {
+  claim if result.is_empty() {
+    wording.text.char_count() <= limit and is_free_of_bans(wording, banned)
+  }
+
+  claim every flaw in result {
+    match flaw {
+      :banned_words(caught) => not caught.is_empty() and caught == banned_in(wording, banned)
+      :over(characters) => characters > 0 and wording.text.char_count() == limit + characters
+    }
+  }
+
+  (caught, length) = (banned_in(wording, banned), wording.text.char_count())
+  var found = List<Flaw>()
+  if not caught.is_empty() { found.push(:banned_words(caught)) }
+  if length > limit { found.push(:over(length - limit)) }
+  found
+}
+
 fn keyword_offer(app: App, before: Listing, banned: [Word], approach: Approach) -> Offer {
   claim if succeeds { keeps_the_rules(result, app, banned) }
   claim if succeeds { keeps_the_pins(result, before) }
@@ -138,8 +160,7 @@ fn longer_wording(app: App, before: Listing, banned: [Word], field: Field) -> Wo
 
   limit = app.limits.on_field(field)
   wording = try lengthened(before.text_of(field), proposals.needs(app, before, banned), limit)
-  if wording.text.char_count() > limit { return none }
-  if not banned_in(wording, banned).is_empty() { return none }
+  if not flaws(wording, limit, banned).is_empty() { return none }
 
   // The longer text is split afresh, so check that each old word, pinned or not, is still there.
   if not before.words_in(field).all(word => wording.words.has(word)) { return none }

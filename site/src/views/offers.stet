@@ -2,10 +2,10 @@
 import icons { Icon }
 import widgets/toasts
 import ../desk
-import ../rules/advice { Offer, advise }
+import ../rules/advice { Flaw, Offer, advise, flaws }
 import ../rules/apps { App }
 import ../rules/book { Client }
-import ../rules/listings { Listing }
+import ../rules/listings { Field, Listing }
 import ../rules/proposals { Obstacle }
 import ../rules/words
 import ./effects { EffectPreview }
@@ -15,6 +15,11 @@ pub view Offers(client: Client, app: App, listing: Listing) {
   live found = advise(app, listing, client.banned)
 
   <section class="stack offers" aria-label="Proposals" tabindex="-1">
+    <FixByHand field={:title} found={flaws(listing.title, app.limits.title, client.banned)}/>
+    <FixByHand
+      field={:subtitle}
+      found={flaws(listing.subtitle, app.limits.subtitle, client.banned)}
+    />
     for i, offer in @found.offers key i {
       <OfferCard app={app} before={listing} offer={offer} is_first={i == 0}/>
     }
@@ -39,6 +44,21 @@ fn explained(obstacle: Obstacle, limit: Int) -> Text {
   match obstacle {
     :pinned_and_banned(word) => "“{word}” is both pinned and banned. Unpin it, or lift the ban."
     :no_room(length) => "The pinned words alone take {length} of {limit} characters. Unpin some."
+  }
+}
+
+view FixByHand(field: Field, found: [Flaw]) {
+  if found.is_empty() { return }
+  <p class="alert warning by-hand">
+    "Fix the {field.name} by hand. It {found.map(described).join(", and ")}."
+  </p>
+}
+
+fn described(flaw: Flaw) -> Text {
+  match flaw {
+    :banned_words([word]) => "has the banned word “{word}”"
+    :banned_words(caught) => "has the banned words “{caught.join("”, “")}”"
+    :over(characters) => "is {characters.with_noun("character", "characters")} over"
   }
 }
 

@@ -1,5 +1,7 @@
 import test_tabs { css, open_tab }
-import ./steps { figures, keywords }
+import ../rules/fixtures { app_of, listing, phrase }
+import ../rules/listings { Limits }
+import ./steps { figures, keywords, open_app }
 
 with test_tabs
 
@@ -106,4 +108,40 @@ test "a proposal is for the listing that's shown, and saving it leaves the other
   expect tab.texts(css(".sheet h2")) == ["French"] and proposed == [keywords(tab)]
   tab.click("English (Canada)")
   expect keywords(tab) == "weekly,dinner,meal,yummy,kitchen"
+}
+
+const fixes = ".offers .by-hand"
+
+test "where there's nothing to propose, a field that needs fixing by hand is named" {
+  drift = listing(1, "Drift Free", "rain", subtitle: "Sleep")
+  tab = open_app(app_of([drift], [phrase("rain", 9), phrase("best rain", 8)]), "free best")
+  title = "Fix the title by hand. It has the banned word “free”."
+  expect tab.texts(css(fixes)) == [title] and tab.is_visible("Nothing to propose")
+
+  tab.click("App settings")
+  tab.type("Subtitle limit", "3")
+  tab.click("Save")
+  subtitle = "Fix the subtitle by hand. It is 2 characters over."
+  expect tab.texts(css(fixes)) == [title, subtitle]
+
+  tab.click("free in title, banned")
+  tab.click("Remove word")
+  expect tab.texts(css(fixes)) == [subtitle]
+}
+
+test "a field's flaws are all given beside an offer or an obstacle, and a full field has none" {
+  pinned = each("", "free")
+  drift = listing(1, "Drift", "free", subtitle: "Calm’s Free free", pinned: pinned)
+  app = App { ..app_of([drift], []), limits: Limits { title: 5, subtitle: 15 } }
+  tab = open_app(app, "free calm")
+  expect tab.count(css(".offer")) == if pinned == "" { 1 } else { 0 }
+  expect tab.texts(css(fixes)) == [
+    "Fix the subtitle by hand. It has the banned words “calm's”, “free”, and is 1 character over.",
+  ]
+}
+
+test "a banned word that keeps a title from being proposed is named, even if it's split" {
+  (title, ban) = each(("無\u{200b}料", "無料"), ("McDonald'sアプリ", "mcdonald's"))
+  tab = open_app(app_of([listing(1, title, "")], []), ban)
+  expect tab.texts(css(fixes)) == ["Fix the title by hand. It has the banned word “{ban}”."]
 }
