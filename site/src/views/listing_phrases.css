@@ -7,4 +7,5 @@ mark { padding: 0; background: none; color: inherit; text-decoration: underline 
 .shelf-covered li { border-color: transparent; background: var(--good-tint); color: var(--good) }
 .shelf-covered li small { color: inherit }
 .shelf-open mark { color: var(--bad); font-weight: 600 }
-.shelf-elsewhere li { color: var(--muted-foreground) }
+.shelf-blocked mark { color: var(--bad); text-decoration: line-through }
+.shelf-blocked li, .shelf-elsewhere li { color: var(--muted-foreground) }

@@ -1,21 +1,23 @@
 // The phrases that are wanted where one listing counts, and which of them it covers.
 import ../rules/apps { App, Phrase }
-import ../rules/coverage { covers, is_up_to, is_wanted_of }
+import ../rules/coverage { covers, is_up_to, is_wanted_of, missing_words }
 import ../rules/listings { Listing }
-import ../rules/words
+import ../rules/words { Word, is_banned }
 
 table Shelf | label: Str {
   covered   | "Covered by this listing"
   open      | "Still open"
+  blocked   | "Blocked by a ban"
   elsewhere | "Covered by other listings"
 }
 
-fn shelf_of(phrase: Phrase, app: App, listing: Listing) -> Shelf {
+fn shelf_of(phrase: Phrase, app: App, listing: Listing, banned: [Word]) -> Shelf {
   if covers(listing, phrase) { return :covered }
-  if app.markets.any(market => is_up_to(listing, app, phrase, market)) { :open } else { :elsewhere }
+  if not app.markets.any(market => is_up_to(listing, app, phrase, market)) { return :elsewhere }
+  if phrase.wording.words.any(word => is_banned(word, banned)) { :blocked } else { :open }
 }
 
-pub view ListingPhrases(app: App, listing: Listing) {
+pub view ListingPhrases(app: App, listing: Listing, banned: [Word]) {
   live wanted = app.phrases.filter(it => is_wanted_of(listing, app, it)).sorted_by(it => -it.score)
 
   <section class="panel stack" aria-label="This listing's phrases">
@@ -23,16 +25,25 @@ pub view ListingPhrases(app: App, listing: Listing) {
       <p class="muted">"No phrase is wanted in a market where this listing counts."</p>
     }
     for shelf in Shelf.all {
-      phrases = @wanted.filter(phrase => shelf_of(phrase, app, listing) == shelf)
+      phrases = @wanted.filter(phrase => shelf_of(phrase, app, listing, banned) == shelf)
       if phrases.is_empty() { continue }
       <div class="shelf-{shelf.name}">
         <h3>
           "{shelf.label} ({phrases.size}) "
-          if shelf != :covered { <small>"The marked words are missing here."</small> }
+          if shelf == :blocked {
+            <small>"The marked words are banned."</small>
+          } else if shelf != :covered {
+            <small>"The marked words are missing here."</small>
+          }
         </h3>
         <ul>
           for phrase in phrases key phrase.wording.text {
-            <Chip phrase={phrase} listing={listing}/>
+            marked = if shelf == :blocked {
+              phrase.wording.words.filter(word => is_banned(word, banned))
+            } else {
+              missing_words(listing, phrase)
+            }
+            <Chip phrase={phrase} marked={marked}/>
           }
         </ul>
       </div>
@@ -40,10 +51,10 @@ pub view ListingPhrases(app: App, listing: Listing) {
   </section>
 }
 
-view Chip(phrase: Phrase, listing: Listing) {
+view Chip(phrase: Phrase, marked: [Word]) {
   <li dir="auto">
     for i, piece in words.pieces(phrase.wording.text) key i {
-      if piece.word is some(word) and not listing.holds(word) {
+      if piece.word is some(word) and marked.has(word) {
         <mark>{piece.text}</mark>
       } else {
         {piece.text}

@@ -50,7 +50,7 @@ pub view Workbench(client: Client, app: App, edit listing_id: Int?) {
     <div class="bench">
       <Sheet key={listing.id} client={client} app={app} listing={listing}/>
       <Offers client={client} app={app} listing={listing}/>
-      <ListingPhrases app={app} listing={listing}/>
+      <ListingPhrases app={app} listing={listing} banned={client.banned}/>
     </div>
   } else {
     <div class="empty">
