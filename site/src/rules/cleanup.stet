@@ -31,6 +31,23 @@ spec fn keeps_its_phrases(app: App, before: Listing, after: Listing, banned: [Wo
   }
 }
 
+// Until it has one, all of a listing's words look unused, and a cleanup would empty its keywords.
+pub fn has_wanted_phrase(app: App, listing: Listing) -> Bool {
+  app.phrases.any(phrase => is_wanted_of(listing, app, phrase))
+}
+
+// A listing that no phrase is wanted of still holds each of its words, unless that's banned.
+spec fn spares_an_untracked_listing(
+  app: App,
+  before: Listing,
+  after: Listing,
+  banned: [Word],
+) -> Bool {
+  if every phrase in app.phrases { not is_wanted_of(before, app, phrase) } {
+    every word in before.keywords { after.holds(word) or is_banned(word, banned) }
+  }
+}
+
 pub fn cleaned(app: App, banned: [Word], sweep: Sweep) -> List<Listing> {
   claim result.size == app.listings.size
 
@@ -54,6 +71,9 @@ pub fn cleaned(app: App, banned: [Word], sweep: Sweep) -> List<Listing> {
   }
 
   claim every i, before in app.listings { keeps_its_phrases(app, before, result[i], banned) }
+  claim every i, before in app.listings {
+    spares_an_untracked_listing(app, before, result[i], banned)
+  }
 
   // Each listing is cleaned by itself, so this says that together they cost no market a phrase.
   claim every target in coverage.effect(app, result).lost {
@@ -74,11 +94,18 @@ fn cleaned_listing(app: App, listing: Listing, banned: [Word], sweep: Sweep) -> 
   }
 
   claim keeps_its_phrases(app, listing, result, banned)
+  claim spares_an_untracked_listing(app, listing, result, banned)
+
+  kinds = if has_wanted_phrase(app, listing) {
+    sweep
+  } else {
+    Sweep { ..sweep, unused: false, stranded: false }
+  }
 
   candidates = if sweep.repeated { distinct(listing.keywords) } else { listing.keywords }
   keywords = candidates.filter(word => {
     listing.pinned.has(word)
-      or not sweep.takes(verdict(app, listing, banned, word, listing.shows(word)))
+      or not kinds.takes(verdict(app, listing, banned, word, listing.shows(word)))
   })
 
   prove every word in listing.keywords {

@@ -37,3 +37,8 @@ test "with no bans, a cleanup loses nothing, and a second finds nothing" (
   expect coverage.effect(app, once).lost.is_empty()
   expect cleaned(App { ..app, listings: once }, [], sweep) == once
 }
+
+test "a listing that no phrase is wanted of loses only its repeated and banned keywords" {
+  app = app_of([listing(1, "Schlaf", "regen,schlaf,gratis,meer,regen")], [])
+  expect cleaned(app, split("gratis"), everything)[0].text_of(:keywords) == "regen,meer"
+}

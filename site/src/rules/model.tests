@@ -64,6 +64,29 @@ fn plain_verdict(app: App, at: Size, ban: Str) -> Verdict {
   if not covered.is_empty() { :backup } else if served.is_empty() { :unused } else { :stranded }
 }
 
+// The keywords that a cleanup leaves in the first listing.
+fn plain_cleanup(app: App, sweep: Sweep, ban: Str) -> Text {
+  listing = app.listings[0]
+  is_tracked = wanted(app).any(it => listing.market_ids.has(it.market.id))
+  start = words_of(listing).size - listing.keywords.size
+  var kept = List<Text>()
+  for at, word in listing.keywords {
+    first = listing.keywords.find(word) else panic("it's one of them")
+    is_swept = match plain_verdict(app, start + first, ban) {
+      :banned => sweep.banned
+      :repeated => sweep.repeated
+      :unused => sweep.unused and is_tracked
+      :stranded => sweep.stranded and is_tracked
+      else => false
+    }
+
+    if sweep.repeated and first < at { continue }
+    if listing.pinned.has(word) or not is_swept { kept.push(word) }
+  }
+
+  kept.join(",")
+}
+
 fn expect_fair_offer(app: App, offer: Offer, ban: Str) {
   (text, limit) = match offer.field {
     :title => (offer.listing.title.text, app.limits.title)
@@ -109,6 +132,7 @@ test "previews, verdicts, totals and pins agree with the model, step after step"
       }
       :clean(sweep) => {
         after = cleaned(app, banned, sweep)
+        expect after[0].keywords.join(",") == plain_cleanup(app, sweep, ban)
         expect coverage.effect(app, after) == plain_effect(app, after)
         expect plain_effect(app, after).lost.all(it => sweep.banned and needs(it, ban))
         app.listings = after

@@ -5,7 +5,7 @@ import widgets/toasts
 import ../desk
 import ../rules/apps { App }
 import ../rules/book { Client }
-import ../rules/cleanup { Sweep, cleaned }
+import ../rules/cleanup { Sweep, cleaned, has_wanted_phrase }
 import ../rules/coverage
 import ../rules/listings { Listing }
 import ../rules/waste { Verdict }
@@ -37,7 +37,14 @@ pub view CleanupDialog(client: Client, app: App, on.close) {
         <Kind verdict={:stranded} is_on={edit @sweep.stranded}/>
       </div>
       <dl class="swept">
-        for i, before in app.listings { <Swept before={before} after={@after[i]}/> }
+        for i, before in app.listings {
+          <Swept before={before} after={@after[i]}/>
+          if not has_wanted_phrase(app, before) {
+            <dd class="spared muted">
+              "No phrase is wanted in a market where this listing counts, so none of its words is removed as unused or stranded."
+            </dd>
+          }
+        }
       </dl>
       <EffectPreview effect={coverage.effect(app, @after)}/>
       <footer>

@@ -1,5 +1,6 @@
 import test_tabs { css, open_tab }
-import ./steps { figures, keywords }
+import ../rules/fixtures { app_of, listing, mexico, phrase }
+import ./steps { figures, keywords, open_app }
 
 with test_tabs
 
@@ -37,4 +38,18 @@ test "a word that another tab pins while the preview is open survives" {
   pinner.click("Pin")
   cleaner.click("Free 27 characters")  // 13 of them are English, and 14 French.
   expect keywords(pinner) == "weekly,dinner,yummy"
+}
+
+test "a cleanup spares a listing that counts nowhere that a phrase is wanted, and says why" {
+  has_market = each(false, true)
+  markets: List<Int> = if has_market { [mexico] } else { [] }
+  listings = [listing(1, "Drift", "rain,zen"), listing(2, "Drift", "regen,meer,regen", markets)]
+  tab = open_app(app_of(listings, [phrase("rain", 9)]))
+  tab.click("Clean up all")
+  tab.click("Stranded words")
+  expect tab.texts(css(".swept del")) == ["zen", "regen"] and tab.count(css(".spared")) == 1
+  expect tab.has_text(css(".swept dd:last-child"), "No phrase is wanted in a market")
+  tab.click("Free 10 characters")
+  tab.click("Language 2")
+  expect keywords(tab) == "regen,meer"
 }
