@@ -165,26 +165,26 @@ pub fn is_banned(word: Word, banned: [Word]) -> Bool {
   // Several rules let off a phrase that has a banned word, so a ban mustn't reach too far.
   claim if word.is_ascii() and (every ban in banned { ban.is_ascii() }) { result == is_listed }
 
-  (stem, ending) = word.cut('\'')
-  banned.any(ban => catches(ban, word) or (ending is not none and catches(ban, stem)))
+  stem = word.cut('\'').0
+  if banned.any(ban => ban == word or ban == stem) { return true }
+  if word.is_ascii() and banned.all(ban => ban.is_ascii()) { return false }
+  reads_as_a_ban(word, banned) or (stem != word and reads_as_a_ban(stem, banned))
 }
 
-fn catches(ban: Str, word: Str) -> Bool {
-  if ban == word { return true }
-  if ban.is_ascii() and word.is_ascii() { return false }
-
+// Whether a word is a ban that's spelled another way, or run together with something else.
+fn reads_as_a_ban(word: Str, banned: [Word]) -> Bool {
   // Folding can merge a bare Korean letter into the syllable before it, and so hide the ban.
-  if word.contains(ban) and word.chars.any(is_korean) { return true }
-
-  wanted = folded(ban)
-  if wanted.is_empty() { return false }
-  if word.chars.any(runs_together) { return folded(word).contains(wanted) }
+  if word.chars.any(is_korean) and banned.any(ban => word.contains(ban)) { return true }
 
   // Unicode counts these two emoji as parts of a word.
-  folded(word) == wanted
-    or unicode
-      .split_where(word, char => char == keycap or char == 'ℹ')
-      .any(it => folded(it) == wanted)
+  parts = unicode.split_where(word, char => char == keycap or char == 'ℹ').map(it => folded(it))
+  (whole, is_run) = (folded(word), word.chars.any(runs_together))
+  banned.any(ban => {
+    if ban.is_ascii() and word.is_ascii() { return false }
+    wanted = folded(ban)
+    if wanted.is_empty() { return false }
+    if is_run { whole.contains(wanted) } else { whole == wanted or parts.has(wanted) }
+  })
 }
 
 pub spec fn has_no_ban(words: [Word], banned: [Word]) -> Bool {
@@ -214,19 +214,19 @@ fn folded(text: Str) -> Text {
 
 // Greek drops its accents when it's written in capitals.
 fn without_greek_accents(text: Str) -> Text {
-  var bare = "", is_greek = false
-  for char in text.chars {
-    if is_greek and unicode.mark_category(char) == :nonspacing_mark { continue }
-    is_greek = unicode.script(char) == :greek
-    if is_greek {
-      bare.add(unicode.trim_where(unicode.nfd("{char}"), is_mark))
-    } else {
-      bare.push_char(char)
-    }
+  if text.is_ascii() or not text.chars.any(is_greek) { return text }
+
+  var bare = "", is_after_greek = false
+  for char in unicode.nfd(text).chars {
+    if is_after_greek and unicode.mark_category(char) == :nonspacing_mark { continue }
+    is_after_greek = is_greek(char)
+    bare.push_char(char)
   }
 
-  bare
+  unicode.nfc(bare)
 }
+
+fn is_greek(char: Char) -> Bool { unicode.script(char) == :greek }
 
 // Korean has spaces, but leaves them out of compounds.
 fn runs_together(char: Char) -> Bool { is_unspaced(char) or is_korean(char) }

@@ -19,13 +19,14 @@ fn shelf_of(phrase: Phrase, app: App, listing: Listing, banned: [Word]) -> Shelf
 
 pub view ListingPhrases(app: App, listing: Listing, banned: [Word]) {
   live wanted = app.phrases.filter(it => is_wanted_of(listing, app, it)).sorted_by(it => -it.score)
+  live shelved = @wanted.map(phrase => (shelf_of(phrase, app, listing, banned), phrase))
 
   <section class="panel stack" aria-label="This listing's phrases">
     if @wanted.is_empty() {
       <p class="muted">"No phrase is wanted in a market where this listing counts."</p>
     }
     for shelf in Shelf.all {
-      phrases = @wanted.filter(phrase => shelf_of(phrase, app, listing, banned) == shelf)
+      phrases = @shelved.filter_map(((place, phrase)) => if place == shelf { phrase } else { none })
       if phrases.is_empty() { continue }
       <div class="shelf-{shelf.name}">
         <h3>
