@@ -22,9 +22,11 @@ Ctrl+Z undoes up to 100 changes, until you reload or another tab saves. An open 
 
 The rules are in site/src/rules. These are **proved**, for every call that returns:
 
-- **No proposed field exceeds its limit or includes a banned word.** That covers keywords, subtitles and titles. Keywords that break either rule always get a repair, unless the pinned ones alone break it (advice.stet, proposals.stet).
+- **No proposed field exceeds its limit or includes a banned word,** with or without a possessive ending. That covers keywords, subtitles and titles. Keywords that break either rule always get a repair, unless the pinned ones alone break it (advice.stet, proposals.stet).
 - **Words from different listings never combine.** A phrase is covered in a market exactly when one listing that counts there holds all of its words. The listing that's named as covering it is such a one. One that's named as lacking words counts there too, and lacks just those (coverage.stet, standings.stet).
 - **Pinned words survive every bulk cleanup,** which changes nothing but keywords, and adds no word. It never costs a market a phrase, or a listing one that's wanted where it counts, unless that phrase has a banned word (cleanup.stet).
+- Where no phrase is wanted in any market that a listing counts in, it still holds each of its words after a cleanup, unless that's banned (cleanup.stet).
+- A title or subtitle that's too long or has a banned word is always found to need fixing. Any count of characters over is right, and any word that's named is banned (advice.stet).
 - A proposal changes only the field that it offers, so the listing keeps its pins and its markets. Each pinned word stays in its title, subtitle or keywords (advice.stet).
 - A proposal's preview is of the listing that it offers. Only one that's labeled as a trade loses a phrase that has no banned word (advice.stet). †
 - Given the listings before and after a change, its preview has every phrase and market that's lost or gained, and no others (coverage.stet).
@@ -51,7 +53,8 @@ These are **only tested**:
 - That a useful proposal is found. The search is a heuristic for one listing at a time, and may miss the best field.
 - That a cleanup finds the repeated, unused and stranded words.
 - Each word's verdict, and all the totals. model.tests compares the verdicts, the points and the previews with a plain model, over generated runs of proposals, cleanups and removals.
-- Whether a phrase that isn't covered is split or open, which listing is the closest, and the phrases that are one word away.
+- Whether a phrase that isn't covered is split or open, which listing is the closest, the phrases that are one word away, and those that a listing shows as blocked.
+- That a field which is both too long and has a banned word is given both reasons.
 - Everything that the page draws and saves, and that it hands the right app, listing and bans to the rules.
 
 ## Where the brief is silent
@@ -76,6 +79,7 @@ These are **only tested**:
 
 - "Wi-Fi" is two words, which a ban on "wifi" allows. Plurals, compounds and Arabic with its vowel marks are banned separately, and a ban of several words bans each.
 - Punctuation other than a word's own apostrophe isn't kept, so "c++" is "c". Invisible characters are read as above, so "free" and "trial" with only a zero-width space between them are one word.
+- A banned word can be split in the middle: by an invisible break, or where its "'s" runs on, as in "McDonald'sアプリ". A title or subtitle that has one is never proposed, and the note beside the proposals names it. Everywhere else its halves are two words that aren't banned.
 - Case doesn't follow a listing's language. "Işık" is read as "işık", so it doesn't cover "ışık", and "FUSSBALL" doesn't cover "fußball". Bans do catch both.
 - A ban doesn't overrule a pin. A keyword that has both survives a cleanup and stays flagged. Nothing is proposed for its listing, and the page says why.
 - If two tabs edit one field, the later save wins.
