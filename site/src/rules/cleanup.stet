@@ -1,6 +1,6 @@
 // The bulk cleanup, which sweeps wasted words out of all of an app's keyword fields.
 import ./apps { App }
-import ./coverage { covers, is_wanted_of }
+import ./coverage { counts_in, covers, is_wanted_of }
 import ./listings { Listing }
 import ./waste { Verdict, is_helping, verdict }
 import ./words { Word, distinct, has_no_ban, is_banned }
@@ -80,7 +80,18 @@ pub fn cleaned(app: App, banned: [Word], sweep: Sweep) -> List<Listing> {
     not has_no_ban(target.phrase.wording.words, banned)
   }
 
-  app.listings.map(listing => cleaned_listing(app, listing, banned, sweep))
+  after = app.listings.map(listing => cleaned_listing(app, listing, banned, sweep))
+
+  // A market only loses a phrase if each listing that covered it there does.
+  prove every target in coverage.effect(app, after).lost {
+    every i, before in app.listings {
+      if counts_in(before, target.market) and covers(before, target.phrase) {
+        is_wanted_of(before, app, target.phrase) and not covers(after[i], target.phrase)
+      }
+    }
+  }
+
+  after
 }
 
 fn cleaned_listing(app: App, listing: Listing, banned: [Word], sweep: Sweep) -> Listing {
