@@ -11,12 +11,32 @@ A consultancy's register of apps, their store listings and the search phrases th
 
 It opens with three made-up apps. Open one, or add your own.
 
-- **Listings** draws each field with a box for each character, and colors each word by what it earns. Press a word to pin it, ban it, or see every phrase and market that removing it would lose. Proposals for the leftover space are alongside. **Clean up all** sweeps the waste out of all the app's keyword fields.
+- **Listings** draws each field with a box for each character, and colors each word by what it earns. Press a word to pin it, ban it, or see every phrase and market that removing it would lose. Proposals for the leftover space are alongside. **Clean up all** sweeps the waste out of all the app's keyword fields. All of that works on a listing's draft, and **Edit what's live** records what the store has.
+- **Changes** sets each draft against its live version. Tick the listings to release, see what that would lose and gain, download a change sheet for the client, and mark them as live once they're in the store.
 - **Phrases** sets every phrase against every market. Paste in a list with your own scores, or export the table. A phrase earns its score, as points, in each market where it's wanted and covered.
 - **Markets** says which listings count where.
 - **Banned words** belong to the client, and apply to all of its apps.
 
 Ctrl+Z undoes up to 100 changes, until you reload or another tab saves. An open form takes in another tab's changes to the fields that you haven't edited. The book is kept only in this browser, which has room for about 5 MB, so download it now and then from **Backups**.
+
+## Live and draft
+
+These must always hold:
+
+- No change sheet asks for a field that exceeds its limit or includes a banned word.
+- Marking a release live loses and gains just what its preview showed. Words never combine across listings, or across one listing's two versions.
+- Work on a draft never changes what's live.
+
+And this is how it works:
+
+- A listing's **live version** is its three fields as they are in the store. A new listing, or one from an older book, has none, and covers nothing live. Backups keep it, and deleting the listing deletes it too.
+- Today's markets, phrases, limits and bans apply to both versions. The figures, proposals and cleanups outside Changes use drafts alone, but a ban's "Still in use" lists live fields too.
+- A title or subtitle is changed if its text differs at all, and keywords are unless only their order differs. With no live version, each field that isn't empty is changed.
+- A listing is **Not live** if it has no live version, **Changed** if a field is, and otherwise **Live**. The register counts those that aren't Live, and each of them has a tick in Changes.
+- The **release** is the ticked listings' drafts, with the others' live versions. Each loss names every unticked listing whose draft would cover it in that market.
+- The **change sheet** has a row for each changed field of a ticked listing, then the lost and the gained phrases, highest first, and then both totals. It's refused while a field that it would list is too long or has a banned word.
+- **Mark as live** and **Edit what's live** record facts, so limits and bans don't stop them.
+- **Back to live** puts one live field back into the draft. It first shows what the drafts would lose and gain, and which pinned words would go.
 
 ## The rules, and how they're kept
 
@@ -70,6 +90,7 @@ These are **only tested**:
 - Phrases with the same words in the same order are one search. When a book is opened or restored they become one, with the first one's wording, the highest score and all of their markets.
 - In a pasted list, a score follows a tab, a comma or a semicolon, including the Chinese, Japanese and Arabic ones.
 - Limits start at 30, 30 and 100, and each app can have its own. They count Unicode code points, including commas. Keywords are saved in lower case, with only commas between.
+- Where removing a word leaves two of `, : ; & | - –` with at most spaces between, the first goes, and so does one that's left at either end. Only the marks next to the removed word are tidied.
 - You can record a field that's too long or has a banned word, since that may be what the client has. It's flagged as a field to fix. No proposal repairs a title or a subtitle, so a note beside the proposals names the field, with its banned words or the characters that it's over.
 - A phrase that would be "Still open" for a listing, but has a banned word, is listed apart as blocked.
 - Where no phrase is wanted in any market that a listing counts in, a cleanup removes nothing from it as unused or stranded, and says why. Repeated and banned keywords still go.
