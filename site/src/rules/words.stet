@@ -141,13 +141,37 @@ pub fn Wording.without(self, position: Size) -> Wording {
   panic("taking out one word changed another")
 }
 
-// Of the spaces on both sides of a gap, the later stays, since it may belong to a colon.
+// Joins the two sides of a gap. Of the separators around it only the last stays, and none does at
+// either end of the text.
 fn closed_up(before: Str, after: Str) -> Text {
+  (head, left) = unicode.split_suffix_where(before, is_separator_or_space)
+  (right, tail) = unicode.split_prefix_where(after, is_separator_or_space)
+  if visible(head).is_empty() or visible(tail).is_empty() { return unicode.trim("{head}{tail}") }
+
+  are_both_marked = left.chars.any(is_separator) and right.chars.any(is_separator)
+  gap: Text = if are_both_marked { right } else { with_one_space(left, right) }
+  unicode.trim("{head}{from_last_separator(gap)}{tail}")
+}
+
+// Of the spaces on both sides of a gap, the later stays, since it may belong to a colon.
+fn with_one_space(before: Str, after: Str) -> Text {
   head = unicode.split_suffix_where(before, char => char.is_space()).0
   space_after = unicode.split_prefix_where(after, char => char.is_space()).0
-  joined = if space_after.is_empty() { "{before}{after}" } else { "{head}{after}" }
-  unicode.trim(joined)
+  if space_after.is_empty() { "{before}{after}" } else { "{head}{after}" }
 }
+
+// Keeps a gap's last separator, with the spaces on both sides of it.
+fn from_last_separator(gap: Str) -> Str {
+  var seen = 0
+  unicode.split_suffix_where(gap, char => {
+    if is_separator(char) { seen += 1 }
+    seen < 2
+  }).1
+}
+
+fn is_separator(char: Char) -> Bool { char is ',' | ':' | ';' | '&' | '|' | '-' | '–' }
+
+fn is_separator_or_space(char: Char) -> Bool { is_separator(char) or char.is_space() }
 
 pub Wording is StandIn {
   fn stand_in(self) -> Text { @text }

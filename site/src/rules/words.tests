@@ -76,11 +76,46 @@ test "a word can be taken out from between any separators, in any script" {
   expect comes_apart("{word}{gap}{word}{gap}Rain{gap}{word}")
 }
 
-test "taking a word out closes its gap, and keeps the punctuation" {
+test "taking a word out closes its gap, and leaves no separator stranded" {
   wording = Wording("Wi-Fi: Sleep & Rain")
   expect List.filled_by(4, at => wording.without(at).text)
-    == ["-Fi: Sleep & Rain", "Wi-: Sleep & Rain", "Wi-Fi: & Rain", "Wi-Fi: Sleep &"]
+    == ["Fi: Sleep & Rain", "Wi: Sleep & Rain", "Wi-Fi & Rain", "Wi-Fi: Sleep"]
   expect Wording("Rain").without(0).text == ""
+}
+
+fn removing(word: Str, text: Str) -> Text {
+  position = split(text).find(split(word)[0]) else panic("the text has the word")
+  Wording(text).without(position).text
+}
+
+test removing {
+  "Waves", "Rain, Waves & Stories"      => "Rain & Stories"
+  "Waves", "Rain, Waves, Wind"          => "Rain, Wind"
+  "Sleep", "Drift: Sleep"               => "Drift"
+  "Drift", "Drift: Sleep"               => "Sleep"
+  "Sleep", "Drift: Sleep Sounds"        => "Drift: Sounds"
+  "Waves", "Rain & Waves, Wind"         => "Rain, Wind"
+  "Waves", "Rain, & Waves Stories"      => "Rain & Stories"
+  "Menu", "Larder\u{a0}: Menu"          => "Larder"
+  "Menu", "Larder, Menu\u{a0}: Recette" => "Larder\u{a0}: Recette"
+  "Drift", "\u{200e}Drift: Sleep"       => "\u{200e}Sleep"
+  "Rain", "- Rain -"                    => ""
+  "Waves", "Rain. Waves! Wind"          => "Rain. ! Wind"
+  "Waves", "-Rain -- Wind Waves Sea:"   => "-Rain -- Wind Sea:"
+}
+
+test "of any two separators that a removal brings together, the second stays as it was typed" {
+  marks = [",", ":", ";", "&", "|", "-", "–"]
+  for first in marks {
+    for second in marks {
+      for (a, b) in [("", ""), ("", " "), (" ", " "), ("\u{a0}", "  ")] {
+        (left, right) = ("{a}{first}{b}", "{a}{second}{b}")
+        expect removing("Waves", "Rain{left}Waves{right}Wind") == "Rain{right}Wind"
+        expect removing("Waves", "Rain{left}Waves") == "Rain"
+        expect removing("Waves", "Waves{right}Wind") == "Wind"
+      }
+    }
+  }
 }
 
 test "taking out a word keeps the no-break space before a French colon" {
