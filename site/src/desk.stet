@@ -4,7 +4,7 @@ import extra/undo
 import ./example { example_book }
 import ./rules/apps { App, Market, Phrase }
 import ./rules/book { Book, Client, read_book }
-import ./rules/listings { Listing }
+import ./rules/listings { Listing, Version }
 import ./rules/words { Wording }
 
 const storage_key = "keyword-book"
@@ -59,7 +59,11 @@ pub fn save_app(app: App, client_name: Str, spare_id: Int) {
 pub fn delete_app(id: Int) { change(saved => saved.remove_app(id)) }
 
 pub fn save_listing(app_id: Int, listing: Listing) {
-  change_app(app_id, app => app.listings = app.listings_with(listing))
+  change_app(app_id, app => app.save_draft(listing))
+}
+
+pub fn save_live(app_id: Int, listing_id: Int, version: Version) {
+  change_app(app_id, app => app.set_live(listing_id, version))
 }
 
 pub fn delete_listing(app_id: Int, id: Int) {

@@ -1,6 +1,6 @@
 // An app, with its markets, its listings and the phrases that it should be found by.
 import json { Json }
-import ./listings { Limits, Listing }
+import ./listings { Limits, Listing, Version }
 import ./words { Word, Wording }
 
 pub type Score = Int where 1 <= it <= 1_000_000, "Enter a whole number from 1 to 1,000,000."
@@ -43,6 +43,28 @@ pub fn App.listings_with(self, changed: Listing) -> List<Listing> {
   var all = copy @listings
   all[at] = changed
   all
+}
+
+// Saves all of a listing but its live version, whatever the draft's own copy of that says.
+pub fn App.save_draft(edit self, draft: Listing) {
+  claim any it in @listings { it == Listing { ..draft, live_version: it.live_version } }
+
+  // No live version changes or goes, and a new listing has none.
+  claim @listings.size >= (old @listings).size
+    and every i, it in @listings { it.live_version == (old @listings).get(i)?.live_version }
+
+  @listings = @listings_with(Listing { ..draft, live_version: @listing(draft.id)?.live_version })
+}
+
+pub fn App.set_live(edit self, listing_id: Int, version: Version) {
+  claim @listings.size == (old @listings).size and every i, was in old @listings {
+    @listings[i]
+      == if was.id == listing_id { Listing { ..was, live_version: version } } else { was }
+  }
+
+  for edit listing in @listings {
+    if listing.id == listing_id { listing.live_version = copy version }
+  }
 }
 
 // Each listing has the same words and pins, and counts in the same markets apart from this one.

@@ -2,7 +2,7 @@
 import ./apps { App, Market, Phrase, Score }
 import ./book { Book, Client }
 import ./coverage { Target }
-import ./listings { Listing }
+import ./listings { Listing, Version }
 import ./words { Word, Wording, split }
 
 pub const us = 1
@@ -36,6 +36,38 @@ pub fn phrase(text: Str, score: Score, markets: [Int] = [us]) -> Phrase {
 pub fn app_of(listings: [Listing], phrases: [Phrase]) -> App {
   markets = [Market { id: us, name: "US" }, Market { id: mexico, name: "Mexico" }]
   App { id: 1, name: "Drift", markets, listings, phrases }
+}
+
+// A draft, with another listing's fields as its live version.
+pub fn live_as(draft: Listing, was: Listing) -> Listing {
+  version = Version { title: was.title, subtitle: was.subtitle, keywords: was.keywords }
+  Listing { ..draft, live_version: version }
+}
+
+// An app with two listings that aren't live, which cover 290 of its 400 points.
+pub fn two_listings() -> App {
+  english = listing(1, "Drift", "white,noise,rain", subtitle: "Sleep Sounds")
+  spanish = listing(2, "Drift", "lluvia", [us, mexico], subtitle: "Sonidos")
+  app_of(
+    [Listing { ..english, language: "English" }, Listing { ..spanish, language: "Spanish" }],
+    [
+      phrase("ocean sounds", 40),
+      phrase("white noise", 90),
+      phrase("rain sounds", 80),
+      phrase("brown noise", 70),
+      phrase("sonidos lluvia", 60, [us, mexico]),
+    ],
+  )
+}
+
+// The same app once both listings are live, and their drafts have been given these keywords.
+pub fn new_drafts(english: Str = "rain,ocean", spanish: Str = "lluvia,white,brown,noise") -> App {
+  var app = two_listings()
+  for edit it in app.listings {
+    it = live_as(Listing { ..it, keywords: split(if it.id == 1 { english } else { spanish }) }, it)
+  }
+
+  app
 }
 
 pub fn book_of(app: App, banned: Str = "") -> Book {

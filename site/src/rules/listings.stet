@@ -21,6 +21,10 @@ pub fn Limits.on_field(self, field: Field) -> Limit {
   }
 }
 
+// A listing's three fields at one time.
+pub data Version is Json { title: Wording, subtitle: Wording, keywords: List<Word> }
+
+// A listing's own three fields are its draft.
 pub data Listing is Json {
   key id: Int,
   language: Text,
@@ -30,7 +34,16 @@ pub data Listing is Json {
   pinned: List<Word> = [],
   // The markets in which this listing counts.
   market_ids: List<Int> = [],
+  // What the store has, if that's been recorded.
+  live_version: Version? = none,
 }
+
+pub fn Listing.with_fields(self, version: Version) -> Listing {
+  Listing { ..self, title: version.title, subtitle: version.subtitle, keywords: version.keywords }
+}
+
+// The listing with its live fields in place of the draft's, so that any rule can judge them.
+pub fn Listing.as_live(self) -> Listing? { @with_fields(try @live_version) }
 
 // A keyword field as it's pasted into the store.
 pub fn keyword_text(keywords: [Word]) -> Text { keywords.join(",") }
@@ -48,6 +61,8 @@ pub fn Listing.text_of(self, field: Field) -> Text {
     :keywords => keyword_text(@keywords)
   }
 }
+
+pub fn Listing.live_text_of(self, field: Field) -> Text { @as_live()?.text_of(field) else "" }
 
 pub fn Listing.words_in(self, field: Field) -> [Word] {
   match field {

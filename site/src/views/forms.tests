@@ -53,6 +53,11 @@ const all_forms: List<Form> = [
     ],
   },
   Form {
+    address: "/?app=3",
+    opener: "Edit what's live",
+    edits: [:enter("Title", "Pantry"), :enter("Subtitle", "Soups"), :enter("Keywords", "stew")],
+  },
+  Form {
     address: "/?app=3&section=phrases",
     opener: "Edit meal prep",
     edits: [

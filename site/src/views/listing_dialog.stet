@@ -1,11 +1,11 @@
-// Adds or edits a listing, and previews the effect while it's typed.
+// Adds a listing or edits its draft, with a preview while it's typed, or records what's live.
 import unicode
 import widgets/toasts
 import ../desk
 import ../rules/apps { App }
 import ../rules/book { Client }
 import ../rules/coverage
-import ../rules/listings { Field, Listing }
+import ../rules/listings { Field, Listing, Version }
 import ../rules/words { Wording, distinct, is_banned, split }
 import ./effects { EffectPreview }
 import ./forms { Follow, FormDialog, MarketPicker, is_same_name, new_id }
@@ -29,6 +29,7 @@ pub view ListingDialog(client: Client, app: App, saved: Listing?, on.saved: Int,
     keywords: split(@keywords),
     pinned: saved?.pinned else [],
     market_ids: @market_ids,
+    live_version: saved?.live_version,
   }
 
   live is_taken = app.listings.any(it => it.id != @id and is_same_name(it.language, @language))
@@ -67,25 +68,14 @@ pub view ListingDialog(client: Client, app: App, saved: Listing?, on.saved: Int,
     if @is_taken {
       <p class="alert warning">"This app already has a listing in that language."</p>
     }
-    <div class="columns">
-      <label>
-        "Title"
-        <input aria-label="Title" dir="auto" value={edit @title}/>
-        <FieldNote client={client} app={app} listing={@draft} field={:title}/>
-      </label>
-      <label>
-        "Subtitle"
-        <input aria-label="Subtitle" dir="auto" value={edit @subtitle}/>
-        <FieldNote client={client} app={app} listing={@draft} field={:subtitle}/>
-      </label>
-    </div>
-    <label>
-      <span>
-        "Keywords " <span class="muted">"(saved as single words, with only commas between)"</span>
-      </span>
-      <textarea aria-label="Keywords" class="letters" dir="auto" value={edit @keywords}></textarea>
-      <FieldNote client={client} app={app} listing={@draft} field={:keywords}/>
-    </label>
+    <FieldInputs
+      client={client}
+      app={app}
+      typed={@draft}
+      title={edit @title}
+      subtitle={edit @subtitle}
+      keywords={edit @keywords}
+    />
     <MarketPicker label="Counts in" markets={app.markets} ids={edit @market_ids}/>
     if not @lost_pins.is_empty() {
       <p class="alert warning">"This removes what you pinned: {@lost_pins.join(", ")}."</p>
@@ -97,6 +87,68 @@ pub view ListingDialog(client: Client, app: App, saved: Listing?, on.saved: Int,
 // An app's first listing is the one that every market falls back on.
 fn first_markets(app: App) -> List<Int> {
   if app.listings.is_empty() { app.markets.map(market => market.id) } else { [] }
+}
+
+pub view LiveDialog(client: Client, app: App, listing: Listing, on.close) {
+  var title = listing.live_text_of(:title)
+  var subtitle = listing.live_text_of(:subtitle)
+  var keywords = listing.live_text_of(:keywords)
+
+  live version = Version {
+    title: Wording(unicode.trim(@title)),
+    subtitle: Wording(unicode.trim(@subtitle)),
+    keywords: split(@keywords),
+  }
+
+  <Follow field={edit @title} saved={listing.live_text_of(:title)}/>
+  <Follow field={edit @subtitle} saved={listing.live_text_of(:subtitle)}/>
+  <Follow field={edit @keywords} saved={listing.live_text_of(:keywords)}/>
+  <FormDialog
+    title="What's live in {listing.language}"
+    can_save
+    on.save={desk.save_live(app.id, listing.id, @version)}
+    on.close={on.close()}
+  >
+    <p class="muted">"Type the fields as they are in the store. The draft stays as it is."</p>
+    <FieldInputs
+      client={client}
+      app={app}
+      typed={listing.with_fields(@version)}
+      title={edit @title}
+      subtitle={edit @subtitle}
+      keywords={edit @keywords}
+    />
+  </FormDialog>
+}
+
+// `typed` has the three fields as they would be saved.
+view FieldInputs(
+  client: Client,
+  app: App,
+  typed: Listing,
+  edit title: Text,
+  edit subtitle: Text,
+  edit keywords: Text,
+) {
+  <div class="columns">
+    <label>
+      "Title"
+      <input aria-label="Title" dir="auto" value={edit @title}/>
+      <FieldNote client={client} app={app} listing={typed} field={:title}/>
+    </label>
+    <label>
+      "Subtitle"
+      <input aria-label="Subtitle" dir="auto" value={edit @subtitle}/>
+      <FieldNote client={client} app={app} listing={typed} field={:subtitle}/>
+    </label>
+  </div>
+  <label>
+    <span>
+      "Keywords " <span class="muted">"(saved as single words, with only commas between)"</span>
+    </span>
+    <textarea aria-label="Keywords" class="letters" dir="auto" value={edit @keywords}></textarea>
+    <FieldNote client={client} app={app} listing={typed} field={:keywords}/>
+  </label>
 }
 
 view FieldNote(client: Client, app: App, listing: Listing, field: Field) {
@@ -121,6 +173,9 @@ view DeleteListing(app: App, id: Int, on.close) {
     on.save={delete()}
     on.close={on.close()}
   >
+    if app.listing(id)?.live_version is not none {
+      <p class="alert warning">"This deletes both its draft and its live version."</p>
+    }
     <EffectPreview effect={coverage.effect(app, app.listings.filter(it => it.id != id))}/>
   </FormDialog>
 }

@@ -1,5 +1,6 @@
-import test_tabs { css, open_tab, role }
-import ./steps { figures, keywords }
+import test_tabs { BrowserTab, css, open_tab, role }
+import ../rules/fixtures { new_drafts, two_listings }
+import ./steps { figures, keywords, open_app, save_fields, statuses }
 
 with test_tabs
 
@@ -85,4 +86,63 @@ test "backing out of a deletion, by button or by key, keeps all that was typed" 
   if each(true, false) { tab.click("Cancel") } else { tab.press("escape") }
   expect tab.is_visible("Edit the listing") and not tab.is_visible("Remove: Canada")
   expect labels.all(label => tab.value(label) == "New {label}")
+}
+
+fn live_fields(tab: BrowserTab) -> Text {
+  tab.click("Edit what's live")
+  typed = ["Title", "Subtitle", "Keywords"].map(label => tab.value(label)).join(" | ")
+  tab.click("Cancel")
+  typed
+}
+
+test "what's live is typed apart from the draft, and no work on the draft changes it" {
+  set_time_limit(120s)
+
+  tab = open_app(two_listings())
+  expect statuses(tab) == ["Not live"] and live_fields(tab) == " |  | "
+  save_fields(tab, "Edit what's live", "Drift", "Sleep Sounds", "Ocean, Rain")
+  expect statuses(tab) == ["Changed"] and keywords(tab) == "white,noise,rain"
+  expect figures(tab).contains("290 of 400")
+
+  recorded = "Drift | Sleep Sounds | ocean,rain"
+  tab.click("Use these keywords")
+  expect keywords(tab).contains("brown") and live_fields(tab) == recorded
+  save_fields(tab, "Edit listing", "Doze", "Sounds", "rain,rain,ocean")
+  expect keywords(tab) == "rain,rain,ocean" and live_fields(tab) == recorded
+  tab.click("Clean up all")
+  tab.click("Free 5 characters")
+  expect keywords(tab) == "rain,ocean" and live_fields(tab) == recorded
+  tab.click("ocean in keywords, earning")
+  tab.click("Remove word")
+  tab.reload()
+  expect keywords(tab) == "rain" and live_fields(tab) == recorded
+  tab.click("Spanish")
+  expect statuses(tab) == ["Not live"]
+}
+
+test "neither a limit nor a ban stops what's live from being recorded" {
+  tab = open_app(two_listings(), banned: "free")
+  save_fields(tab, "Edit what's live", "x".repeat(31), "Free", "free")
+  expect live_fields(tab) == "{"x".repeat(31)} | Free | free"
+  expect tab.count(css(".flag, .word.banned")) == 0
+}
+
+test "a draft that's saved keeps the live version that another tab recorded meanwhile" {
+  editor = open_app(two_listings())
+  other = open_tab("/?app=1")
+  editor.click("Edit listing")
+  editor.type("Keywords", "fan")
+  save_fields(other, "Edit what's live", "Drift", "Sleep Sounds", "fan")
+  editor.click("Save")
+  expect statuses(other) == ["Live"] and live_fields(editor) == "Drift | Sleep Sounds | fan"
+}
+
+test "deleting a listing says that its live version goes too" {
+  is_live = each(true, false)
+  tab = open_app(if is_live { new_drafts() } else { two_listings() })
+  tab.click("Edit listing")
+  tab.click("Delete")
+  expect tab.is_visible("This deletes both its draft and its live version.") == is_live
+  tab.click("Delete listing")
+  expect not (tab.stored(:unsent, "keyword-book") else "").contains("Sleep Sounds")
 }

@@ -1,10 +1,21 @@
 // Small pieces that several screens draw.
 import unicode
+import ../rules/changes { Status }
 
 pub view CoverageBar(percent: Int) {
   <span class="coverage-bar">
     <span class="track"><span style.width="{percent}%"></span></span>
     "{percent}%"
+  </span>
+}
+
+pub view StatusBadge(status: Status) {
+  <span
+    class="badge live-status"
+    class.success={status == :is_live}
+    class.warning={status == :changed}
+  >
+    {status.label}
   </span>
 }
 

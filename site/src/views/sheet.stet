@@ -3,14 +3,17 @@ import icons { Icon }
 import widgets/toasts
 import ../rules/apps { App }
 import ../rules/book { Client }
+import ../rules/changes { status }
 import ../rules/listings { Field, Listing }
 import ../rules/waste { Judged }
 import ./strip { Counter, Legend, Strip }
 import ./word_card { WordCard }
-import ./listing_dialog { ListingDialog }
+import ./listing_dialog { ListingDialog, LiveDialog }
+import ./parts { StatusBadge }
 
 pub view Sheet(client: Client, app: App, listing: Listing) {
   var is_editing = false
+  var is_editing_live = false
   var pressed: Judged? = none
   live judged = waste.judge(app, listing, client.banned)
 
@@ -27,13 +30,16 @@ pub view Sheet(client: Client, app: App, listing: Listing) {
     on.keydown.escape={@pressed = none}
   >
     <header class="row">
-      <hgroup>
-        <h2>{listing.language}</h2>
-        <p class="reach">{reach(app, listing, @judged)}</p>
-      </hgroup>
-      <button class="end" on.click={@is_editing = true}>
-        <Icon name={icons.pencil}/>"Edit listing"
-      </button>
+      <div class="about">
+        <div class="row"><h2>{listing.language}</h2><StatusBadge status={status(listing)}/></div>
+        <p class="reach muted">{reach(app, listing, @judged)}</p>
+      </div>
+      <div class="row">
+        <button on.click={@is_editing = true}><Icon name={icons.pencil}/>"Edit listing"</button>
+        <button class="ghost" on.click={@is_editing_live = true}>
+          <Icon name={icons.store}/>"Edit what's live"
+        </button>
+      </div>
     </header>
     for field in Field.all {
       limit = app.limits.on_field(field)
@@ -82,6 +88,15 @@ pub view Sheet(client: Client, app: App, listing: Listing) {
       app={app}
       saved={copy listing}
       on.close={@is_editing = false}
+    />
+  }
+  if @is_editing_live {
+    <LiveDialog
+      key={listing.id}
+      client={client}
+      app={app}
+      listing={listing}
+      on.close={@is_editing_live = false}
     />
   }
 }

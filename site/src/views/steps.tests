@@ -32,3 +32,14 @@ pub fn words_drawn(tab: BrowserTab, selector: Str) -> Text {
 }
 
 pub fn keywords(tab: BrowserTab) -> Text { words_drawn(tab, ".field-keywords .word") }
+
+pub fn statuses(tab: BrowserTab) -> List<Text> { tab.texts(css(".live-status")) }
+
+// Opens a dialog on the listing that's shown, and saves these three fields.
+pub fn save_fields(tab: BrowserTab, opener: Str, title: Str, subtitle: Str, keywords: Str) {
+  tab.click(opener)
+  tab.type("Title", title)
+  tab.type("Subtitle", subtitle)
+  tab.type("Keywords", keywords)
+  tab.click("Save")
+}
