@@ -1,4 +1,5 @@
 // How a listing's draft differs from what's live.
+import ./apps { App }
 import ./listings { Field, Listing }
 
 pub table Status | label: Str {
@@ -24,3 +25,6 @@ pub fn status(listing: Listing) -> Status {
   if listing.live_version is none { return :not_live }
   if Field.all.any(field => is_changed(listing, field)) { :changed } else { :is_live }
 }
+
+// The listings that aren't Live, in the page's order.
+pub fn pending(app: App) -> List<Listing> { app.listings.filter(it => status(it) != :is_live) }

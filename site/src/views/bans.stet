@@ -2,8 +2,9 @@
 import unicode
 import widgets/combobox { MultiSelect, Option }
 import ../desk
+import ../rules/apps { App }
 import ../rules/book { Client }
-import ../rules/listings { Field }
+import ../rules/listings { Field, Listing }
 import ../rules/words { Word, distinct, is_banned, split }
 import ./forms { Follow, FormDialog, is_filled }
 import ./places
@@ -14,15 +15,22 @@ fn uses_of_bans(client: Client) -> List<Use> {
   var found = List<Use>()
   for app in client.apps {
     for listing in app.listings {
-      for field in Field.all {
-        place = "{app.name}, {listing.language}, {field.name}"
-        caught = distinct(listing.words_in(field)).filter(word => is_banned(word, client.banned))
-        found += caught.map(word => Use { word, place, app_id: app.id, listing_id: listing.id })
+      found += uses_in(app, listing, client.banned, mark: "")
+      if listing.as_live() is some(was) {
+        found += uses_in(app, was, client.banned, mark: " (live)")
       }
     }
   }
 
   found
+}
+
+fn uses_in(app: App, listing: Listing, banned: [Word], mark: Str) -> List<Use> {
+  Field.all.flat_map(field => {
+    place = "{app.name}, {listing.language}, {field.name}{mark}"
+    caught = distinct(listing.words_in(field)).filter(word => is_banned(word, banned))
+    caught.map(word => Use { word, place, app_id: app.id, listing_id: listing.id })
+  })
 }
 
 pub view Bans(client: Client) {

@@ -1,5 +1,5 @@
 import test_tabs { BrowserTab, css, open_tab }
-import ../rules/fixtures { app_of, listing, phrase }
+import ../rules/fixtures { app_of, listing, new_drafts, phrase }
 import ./steps { open_app, rows }
 
 with test_tabs
@@ -122,4 +122,16 @@ test "an entry that looks blank isn't one, and changes nothing" {
   tab = open_tab("/?app=1&section=bans")
   ban(tab, each(" ", "\u{200b}"))
   expect tab.count(css(".bans .alert")) == 0 and listed(tab) == ["free", "cure", "best"]
+}
+
+test "a ban is found in live fields too, which are marked as live" {
+  tab = open_app(new_drafts())
+  tab.click("Banned words")
+  ban(tab, "white")
+  expect tab.texts(css(".uses li"))
+    == ["white Drift, English, keywords (live)", "white Drift, Spanish, keywords"]
+  tab.click("Remove: white")
+  ban(tab, "sonidos")
+  expect tab.texts(css(".uses a"))
+    == ["Drift, Spanish, subtitle", "Drift, Spanish, subtitle (live)"]
 }

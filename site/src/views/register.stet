@@ -5,6 +5,7 @@ import extra/data_table { column }
 import ../desk
 import ../rules/apps { App }
 import ../rules/book { Book, Client }
+import ../rules/changes { pending }
 import ../rules/coverage
 import ../rules/summary
 import ./parts { AppIcon, CoverageBar }
@@ -22,6 +23,7 @@ pub data AppRow {
   percent: Int,
   wasted: Int,
   to_fix: Int,
+  pending: Int,
 }
 
 pub AppRow is fields.Fields
@@ -34,6 +36,7 @@ const columns = [
   column("phrases", "Phrases"),
   column("wasted", "Wasted characters"),
   column("to_fix", "Fields to fix"),
+  column("pending", "Changed or not live"),
 ]
 
 fn row_for(client: Client, app: App) -> AppRow {
@@ -46,6 +49,7 @@ fn row_for(client: Client, app: App) -> AppRow {
     percent: summary.tally(app, coverage.targets(app)).percent(),
     wasted: summary.wasted_characters(app, client.banned),
     to_fix: app.listings.sum(listing => summary.fields_to_fix(app, listing, client.banned)),
+    pending: pending(app).size,
   }
 }
 

@@ -1,5 +1,6 @@
 import test_tabs { css, open_tab }
-import ./steps { rows }
+import ../rules/fixtures { listing, new_drafts }
+import ./steps { open_app, rows }
 
 with test_tabs
 
@@ -8,7 +9,7 @@ with test_tabs
 test "the register sums up each app" {
   tab = open_tab("/")
   expect tab.texts(css("tbody a")) == ["Drift", "Tempo", "Larder"]
-  expect rows(tab)[2] == "L Larder | Pantry Labs | 56% | 2 | 8 | 75 | 1"
+  expect rows(tab)[2] == "L Larder | Pantry Labs | 56% | 2 | 8 | 75 | 1 | 2"
 }
 
 test "the best near misses come first, and each leads to its listing" {
@@ -21,5 +22,13 @@ test "the best near misses come first, and each leads to its listing" {
 
 // Drift's listings waste 51, 27, 31 and 34 characters. Its only fault is the banned word "free".
 test "a banned word counts as waste, and as a field to fix" {
-  expect rows(open_tab("/"))[0] == "D Drift | Northlight Studio | 76% | 4 | 18 | 143 | 1"
+  expect rows(open_tab("/"))[0] == "D Drift | Northlight Studio | 76% | 4 | 18 | 143 | 1 | 4"
+}
+
+test "the register counts the listings that are changed or not live" {
+  var app = new_drafts(english: "rain,noise,white")
+  app.listings.push(listing(3, "", ""))
+  tab = open_app(app)
+  tab.visit("/")
+  expect tab.texts(css("tbody td:last-child")) == ["2"]
 }
