@@ -1,6 +1,7 @@
 // How a listing's draft differs from what's live.
 import ./apps { App }
 import ./listings { Field, Listing }
+import ./words { Word, distinct }
 
 pub table Status | label: Str {
   not_live       | "Not live"
@@ -21,9 +22,25 @@ pub fn is_changed(listing: Listing, field: Field) -> Bool {
   listing.text_of(field) != was.text_of(field)
 }
 
+pub fn changed_fields(listing: Listing) -> List<Field> {
+  Field.all.filter(field => is_changed(listing, field))
+}
+
+// The words that a field's draft adds and drops. Each is there once, in its own field's order.
+pub data WordChanges { added: List<Word>, dropped: List<Word> }
+
+pub fn word_changes(listing: Listing, field: Field) -> WordChanges {
+  now = listing.words_in(field)
+  was: List<Word> = if listing.as_live() is some(it) { it.words_in(field) } else { [] }
+  WordChanges {
+    added: distinct(now.filter(word => not was.has(word))),
+    dropped: distinct(was.filter(word => not now.has(word))),
+  }
+}
+
 pub fn status(listing: Listing) -> Status {
   if listing.live_version is none { return :not_live }
-  if Field.all.any(field => is_changed(listing, field)) { :changed } else { :is_live }
+  if changed_fields(listing).is_empty() { :is_live } else { :changed }
 }
 
 // The listings that aren't Live, in the page's order.

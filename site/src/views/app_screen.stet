@@ -8,6 +8,7 @@ import ../rules/summary
 import ./parts { AppIcon }
 import ./places { Section }
 import ./workbench { Workbench }
+import ./changes { Changes }
 import ./markets { Markets }
 import ./phrases { Phrases }
 import ./app_dialog { AppDialog }
@@ -48,6 +49,7 @@ pub view AppScreen(client: Client, app: App, edit section: Section, edit listing
     <tabs.Panel id="sections" class="stack">
       match @section {
         :listings => <Workbench client={client} app={app} listing_id={edit @listing_id}/>
+        :changes => <Changes app={app}/>
         :phrases => <Phrases client={client} app={app}/>
         :markets => <Markets app={app}/>
         :bans => <Bans client={client}/>

@@ -2,6 +2,7 @@
 
 pub table Section | label: Str {
   listings        | "Listings"
+  changes         | "Changes"
   phrases         | "Phrases"
   markets         | "Markets"
   bans            | "Banned words"

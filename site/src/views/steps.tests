@@ -43,3 +43,9 @@ pub fn save_fields(tab: BrowserTab, opener: Str, title: Str, subtitle: Str, keyw
   tab.type("Keywords", keywords)
   tab.click("Save")
 }
+
+pub fn open_changes(app: App, banned: Str = "") -> BrowserTab {
+  tab = open_app(app, banned)
+  tab.click("Changes")
+  tab
+}

@@ -1,0 +1,15 @@
+.listing { --gap: 0.8rem }
+.change { display: grid; gap: 0.4rem; padding-top: 0.7rem; border-top: 1px solid var(--border) }
+h3 { font-family: var(--font-sans); font-size: 0.9rem }
+
+dl { display: grid; grid-template-columns: 3.6rem minmax(0, 1fr); align-items: baseline; gap: 0.35rem 0.6rem; margin: 0 }
+dt { color: var(--muted-foreground); font-size: 0.78rem; font-weight: 400 }
+dd { margin: 0; font-size: 0.85rem; overflow-wrap: anywhere }
+
+/* A change may be no more than a space, so each one is drawn. */
+.text { padding: 0.3rem 0.5rem; border-radius: 0.4rem; background: var(--paper); font-family: var(--font-letters); white-space: pre-wrap }
+
+.words { display: flex; flex-wrap: wrap; gap: 0.25rem; font-family: var(--font-letters) }
+ins, del { padding: 0 0.3rem; border-radius: 3px }
+ins { background: var(--good-tint); color: var(--good); text-decoration: none }
+del { background: var(--bad-tint); color: var(--bad) }
