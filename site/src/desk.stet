@@ -5,6 +5,7 @@ import ./example { example_book }
 import ./rules/apps { App, Market, Phrase }
 import ./rules/book { Book, Client, read_book }
 import ./rules/listings { Listing, Version }
+import ./rules/releases { marked_live }
 import ./rules/words { Wording }
 
 const storage_key = "keyword-book"
@@ -64,6 +65,10 @@ pub fn save_listing(app_id: Int, listing: Listing) {
 
 pub fn save_live(app_id: Int, listing_id: Int, version: Version) {
   change_app(app_id, app => app.set_live(listing_id, version))
+}
+
+pub fn mark_live(app_id: Int, ticked: [Int]) {
+  change_app(app_id, app => app = marked_live(app, ticked))
 }
 
 pub fn delete_listing(app_id: Int, id: Int) {
