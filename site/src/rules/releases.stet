@@ -84,8 +84,8 @@ fn points_in(app: App, market: Market) -> Int {
 }
 
 // The languages of the unticked listings whose drafts would make up for a loss.
-pub fn would_cover(app: App, ticked: [Int], lost: Target) -> List<Text> {
-  app.listings
-    .filter(it => not ticked.has(it.id) and counts_in(it, lost.market) and covers(it, lost.phrase))
+pub fn would_cover(unticked: [Listing], lost: Target) -> List<Text> {
+  unticked
+    .filter(it => counts_in(it, lost.market) and covers(it, lost.phrase))
     .map(it => it.language)
 }

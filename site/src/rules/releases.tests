@@ -32,5 +32,5 @@ test "a loss names each unticked listing whose draft would cover it in that mark
   ]
   lost = preview(app, [1]).effect.lost
   expect named(lost) == ["white noise in US"]
-  expect would_cover(app, [1], lost[0]) == ["Spanish", "Language 5"]
+  expect would_cover(app.listings[1..], lost[0]) == ["Spanish", "Language 5"]
 }

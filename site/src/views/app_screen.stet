@@ -3,6 +3,7 @@ import icons { Icon }
 import widgets/tabs
 import ../rules/apps { App }
 import ../rules/book { Client }
+import ../rules/changes as rules
 import ../rules/coverage
 import ../rules/summary
 import ./parts { AppIcon }
@@ -16,6 +17,17 @@ import ./bans { Bans }
 
 pub view AppScreen(client: Client, app: App, edit section: Section, edit listing_id: Int?) {
   var is_editing = false
+
+  // The ticks of Changes are kept here, to outlast a visit to another section.
+  var unticked: List<Int> = []
+  live pending_ids = rules.pending(app).map(listing => listing.id)
+
+  // A listing that has been Live starts with a tick when it's changed again.
+  task forget_ticks {
+    restart on @pending_ids
+
+    @unticked.retain(id => @pending_ids.has(id))
+  }
 
   <title>"{app.name} · Keyword Book"</title>
   <header>
@@ -49,7 +61,7 @@ pub view AppScreen(client: Client, app: App, edit section: Section, edit listing
     <tabs.Panel id="sections" class="stack">
       match @section {
         :listings => <Workbench client={client} app={app} listing_id={edit @listing_id}/>
-        :changes => <Changes app={app}/>
+        :changes => <Changes app={app} unticked={edit @unticked}/>
         :phrases => <Phrases client={client} app={app}/>
         :markets => <Markets app={app}/>
         :bans => <Bans client={client}/>

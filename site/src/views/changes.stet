@@ -1,28 +1,58 @@
 // Each of an app's drafts against what's live.
 import ../rules/apps { App }
-import ../rules/changes { changed_fields, status, word_changes }
+import ../rules/changes { changed_fields, pending, status, word_changes }
 import ../rules/listings { Field, Listing }
 import ../rules/words
 import ./parts { StatusBadge }
+import ./release { ReleasePanel }
 import ./strip { Counter }
 
-pub view Changes(app: App) {
+pub view Changes(app: App, edit unticked: List<Int>) {
+  live ticked = pending(app).map(listing => listing.id).filter(id => not @unticked.has(id))
+
+  fn set_ticked(id: Int, is_ticked: Bool) {
+    @unticked.retain(other => other != id)
+    if not is_ticked { @unticked.push(id) }
+  }
+
   if app.listings.is_empty() {
     <div class="empty">"No listings yet, so there's nothing to release."</div>
     return
   }
 
-  <div class="stack">
-    for listing in app.listings {
-      <ListingChanges app={app} listing={listing}/>
-    }
+  <div class="changes">
+    <div class="stack">
+      for listing in app.listings {
+        <ListingChanges
+          app={app}
+          listing={listing}
+          is_ticked={@ticked.has(listing.id)}
+          on.tick={set_ticked(listing.id, value)}
+        />
+      }
+    </div>
+    <ReleasePanel app={app} ticked={@ticked}/>
   </div>
 }
 
-view ListingChanges(app: App, listing: Listing) {
+view ListingChanges(app: App, listing: Listing, is_ticked: Bool, on.tick: Bool) {
   <section class="panel stack listing" aria-label={listing.language}>
     <header class="row">
-      <h2>{listing.language}</h2>
+      <h2>
+        if status(listing) == :is_live {
+          {listing.language}
+        } else {
+          <label>
+            <input
+              type="checkbox"
+              aria-label="Release {listing.language}"
+              checked={is_ticked}
+              on.change={on.tick(checked)}
+            />
+            {listing.language}
+          </label>
+        }
+      </h2>
       <StatusBadge status={status(listing)}/>
     </header>
     for field in changed_fields(listing) {

@@ -1,0 +1,5 @@
+.release { outline: none }
+
+.totals { display: grid; grid-template-columns: 1fr 1fr; gap: 1rem; margin: 0; padding: 0.7rem 0.9rem; border-radius: 0.6rem; background: var(--paper) }
+dt { color: var(--muted-foreground); font-size: 0.78rem }
+dd { margin: 0; font-family: var(--font-heading); font-size: 1.6rem; font-weight: 700; line-height: 1.2 }

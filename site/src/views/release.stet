@@ -1,0 +1,66 @@
+// What releasing the ticked listings would do, and the buttons that carry it out.
+import fields
+import icons { Icon }
+import extra/data_table { column }
+import widgets/toasts
+import ../desk
+import ../rules/apps { App }
+import ../rules/changes { pending }
+import ../rules/releases { preview }
+import ./effects { ReleaseEffect }
+
+pub data PointsRow { id: Int, market: Text, before: Int, after: Int }
+pub PointsRow is fields.Fields
+
+const columns = [column("market", "Market"), column("before", "Live"), column("after", "After")]
+
+pub view ReleasePanel(app: App, ticked: [Int]) {
+  live release = preview(app, ticked)
+  live rows = @release.markets.map(it => PointsRow {
+    id: it.market.id,
+    market: it.market.name,
+    before: it.before,
+    after: it.after,
+  })
+
+  live table = data_table.table(@rows, row => "{row.id}", columns, is_paged: false)
+
+  fn mark_live() {
+    toasts.show("Marked {ticked.size.with_noun("listing", "listings")} as live.", kind: :success)
+    desk.mark_live(app.id, ticked)
+  }
+
+  <section class="panel stack release" aria-label="The release" tabindex="-1">
+    <hgroup>
+      <h2>"The release"</h2>
+      <p>
+        if pending(app).is_empty() {
+          "Every listing is live, so there's nothing to release."
+        } else if ticked.is_empty() {
+          "Tick the listings to release."
+        } else {
+          "The ticked listings' drafts, with the others' live versions."
+        }
+      </p>
+    </hgroup>
+    <dl class="totals">
+      <div><dt>"Points live"</dt><dd>{@release.points_before().with_commas()}</dd></div>
+      <div><dt>"After the release"</dt><dd>{@release.points_after().with_commas()}</dd></div>
+    </dl>
+    <div class="row">
+      <button disabled={ticked.is_empty()} on.click={mark_live()}>
+        <Icon name={icons.store}/>"Mark as live"
+      </button>
+    </div>
+    <ReleaseEffect
+      effect={@release.effect}
+      unticked={app.listings.filter(it => not ticked.has(it.id))}
+    />
+    <data_table.Table
+      table={@table}
+      label="Points by market"
+      empty="No markets yet."
+      cards={false}
+    />
+  </section>
+}
