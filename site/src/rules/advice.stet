@@ -2,7 +2,7 @@
 import unicode
 import ./apps { App }
 import ./coverage { Effect, effect_of_rewording }
-import ./listings { Field, Limit, Listing }
+import ./listings { Field, Limit, Limits, Listing }
 import ./packing
 import ./proposals { Approach, Obstacle, are_pins_allowed, is_allowed, propose }
 import ./waste
@@ -23,15 +23,18 @@ spec fn is_free_of_bans(wording: Wording, banned: [Word]) -> Bool {
 }
 
 // Each field is named here, since the code could look up the wrong text or the wrong limit.
-spec fn keeps_the_rules(offer: Offer, app: App, banned: [Word]) -> Bool {
-  (after, limits) = (offer.listing, app.limits)
-  match offer.field {
-    :title => after.title.text.char_count() <= limits.title and is_free_of_bans(after.title, banned)
-    :subtitle => after.subtitle.text.char_count() <= limits.subtitle
-      and is_free_of_bans(after.subtitle, banned)
-    :keywords => after.keywords.join(",").char_count() <= limits.keywords
-      and has_no_ban(after.keywords, banned)
+pub spec fn is_fit_to_send(listing: Listing, field: Field, limits: Limits, banned: [Word]) -> Bool {
+  match field {
+    :title => listing.title.text.char_count() <= limits.title and is_free_of_bans(listing.title, banned)
+    :subtitle => listing.subtitle.text.char_count() <= limits.subtitle
+      and is_free_of_bans(listing.subtitle, banned)
+    :keywords => listing.keywords.join(",").char_count() <= limits.keywords
+      and has_no_ban(listing.keywords, banned)
   }
+}
+
+spec fn keeps_the_rules(offer: Offer, app: App, banned: [Word]) -> Bool {
+  is_fit_to_send(offer.listing, offer.field, app.limits, banned)
 }
 
 // A pinned word stays in each field that has it.

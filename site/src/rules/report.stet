@@ -5,7 +5,7 @@ import ./standings { detail, label, standing }
 import ./words { Word }
 
 // Excel needs this to read the file as UTF-8.
-const byte_order_mark = "\u{feff}"
+pub const byte_order_mark = "\u{feff}"
 
 pub fn coverage_csv(app: App, banned: [Word]) -> Text {
   var writer = csv.Writer.for_people(',')

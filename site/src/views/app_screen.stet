@@ -61,7 +61,7 @@ pub view AppScreen(client: Client, app: App, edit section: Section, edit listing
     <tabs.Panel id="sections" class="stack">
       match @section {
         :listings => <Workbench client={client} app={app} listing_id={edit @listing_id}/>
-        :changes => <Changes app={app} unticked={edit @unticked}/>
+        :changes => <Changes client={client} app={app} unticked={edit @unticked}/>
         :phrases => <Phrases client={client} app={app}/>
         :markets => <Markets app={app}/>
         :bans => <Bans client={client}/>

@@ -1,5 +1,6 @@
 // Each of an app's drafts against what's live.
 import ../rules/apps { App }
+import ../rules/book { Client }
 import ../rules/changes { changed_fields, pending, status, word_changes }
 import ../rules/listings { Field, Listing }
 import ../rules/words
@@ -7,7 +8,7 @@ import ./parts { StatusBadge }
 import ./release { ReleasePanel }
 import ./strip { Counter }
 
-pub view Changes(app: App, edit unticked: List<Int>) {
+pub view Changes(client: Client, app: App, edit unticked: List<Int>) {
   live ticked = pending(app).map(listing => listing.id).filter(id => not @unticked.has(id))
 
   fn set_ticked(id: Int, is_ticked: Bool) {
@@ -31,7 +32,7 @@ pub view Changes(app: App, edit unticked: List<Int>) {
         />
       }
     </div>
-    <ReleasePanel app={app} ticked={@ticked}/>
+    <ReleasePanel client={client} app={app} ticked={@ticked}/>
   </div>
 }
 

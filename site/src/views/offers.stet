@@ -54,7 +54,7 @@ view FixByHand(field: Field, found: [Flaw]) {
   </p>
 }
 
-fn described(flaw: Flaw) -> Text {
+pub fn described(flaw: Flaw) -> Text {
   match flaw {
     :banned_words([word]) => "has the banned word “{word}”"
     :banned_words(caught) => "has the banned words “{caught.join("”, “")}”"

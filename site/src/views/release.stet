@@ -1,20 +1,24 @@
 // What releasing the ticked listings would do, and the buttons that carry it out.
+import browser
 import fields
 import icons { Icon }
 import extra/data_table { column }
 import widgets/toasts
 import ../desk
 import ../rules/apps { App }
+import ../rules/book { Client }
+import ../rules/change_sheet { faults, sheet_csv }
 import ../rules/changes { pending }
 import ../rules/releases { preview }
 import ./effects { ReleaseEffect }
+import ./offers { described }
 
 pub data PointsRow { id: Int, market: Text, before: Int, after: Int }
 pub PointsRow is fields.Fields
 
 const columns = [column("market", "Market"), column("before", "Live"), column("after", "After")]
 
-pub view ReleasePanel(app: App, ticked: [Int]) {
+pub view ReleasePanel(client: Client, app: App, ticked: [Int]) {
   live release = preview(app, ticked)
   live rows = @release.markets.map(it => PointsRow {
     id: it.market.id,
@@ -24,6 +28,12 @@ pub view ReleasePanel(app: App, ticked: [Int]) {
   })
 
   live table = data_table.table(@rows, row => "{row.id}", columns, is_paged: false)
+  live refusals = faults(app, client.banned, ticked)
+
+  fn download() {
+    sheet = sheet_csv(app, client.banned, ticked) else return
+    Files.download(File([sheet], "{app.name} change sheet.csv"))
+  }
 
   fn mark_live() {
     toasts.show("Marked {ticked.size.with_noun("listing", "listings")} as live.", kind: :success)
@@ -47,7 +57,26 @@ pub view ReleasePanel(app: App, ticked: [Int]) {
       <div><dt>"Points live"</dt><dd>{@release.points_before().with_commas()}</dd></div>
       <div><dt>"After the release"</dt><dd>{@release.points_after().with_commas()}</dd></div>
     </dl>
+    if not @refusals.is_empty() {
+      <div class="alert warning refusal" role="alert">
+        <b>"The change sheet can't be downloaded."</b>
+        <ul>
+          for i, it in @refusals key i {
+            <li>
+              "{it.request.listing.language}: the {it.request.field.name} field {it.flaws.map(described).join(", and ")}."
+            </li>
+          }
+        </ul>
+      </div>
+    }
     <div class="row">
+      <button
+        class="primary"
+        disabled={ticked.is_empty() or not @refusals.is_empty()}
+        on.click={download()}
+      >
+        <Icon name={icons.download}/>"Download change sheet"
+      </button>
       <button disabled={ticked.is_empty()} on.click={mark_live()}>
         <Icon name={icons.store}/>"Mark as live"
       </button>

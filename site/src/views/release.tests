@@ -1,5 +1,7 @@
 import test_tabs { BrowserTab, css, open_tab }
+import ../rules/apps { App }
 import ../rules/fixtures { listing, mexico, new_drafts, two_listings }
+import ../rules/listings { Limits }
 import ./steps { figures, open_app, open_changes, rows, save_fields, statuses }
 
 with test_tabs
@@ -50,7 +52,7 @@ test "an older book isn't live until it's marked, which outlasts a reload and a 
   tab.click("Mark as live")
   tab.reload()
   expect statuses(tab) == ["Live", "Live"] and tab.count(css("[type=checkbox]")) == 0
-  expect tab.is_disabled("Mark as live")
+  expect tab.is_disabled("Mark as live") and tab.is_disabled("Download change sheet")
 
   tab.click("Backups")
   tab.click("Download a backup")
@@ -129,4 +131,48 @@ test "a release follows the drafts that another tab saves, and marks what it the
   expect points(tab).starts_with("290 | 200;") and gained(tab).is_empty()
   tab.click("Mark as live")
   expect points(tab).starts_with("200 | 200;") and statuses(other) == ["Live"]
+}
+
+test "a ban refuses the sheet until its listing is unticked, and never stops Mark as live" {
+  tab = open_changes(new_drafts(), banned: "brown")
+  expect tab.texts(css(".refusal li"))
+    == ["Spanish: the keywords field has the banned word “brown”."]
+  expect tab.is_disabled("Download change sheet")
+
+  is_unticked = each(true, false)
+  if is_unticked {
+    tab.click("Release Spanish")
+    tab.click("Download change sheet")
+    expect tab.downloads()[0].body.starts_with("\u{feff}")
+    text = tab.downloads()[0].text()
+    expect tab.count(css(".refusal")) == 0
+      and text.lines() == [
+        "Listing,Field,Live,New,Characters,Limit,Added,Dropped",
+        `English,Keywords,"white,noise,rain","rain,ocean",10,100,ocean,white noise`,
+        "",
+        "Change,Phrase,Market,Points",
+        "Lost,white noise,US,90",
+        "Gained,ocean sounds,US,40",
+        "",
+        "Points live,290",
+        "Points after the release,240",
+      ]
+  }
+
+  tab.click("Mark as live")
+  expect statuses(tab) == ["Live", if is_unticked { "Changed" } else { "Live" }]
+}
+
+test "a field that's too long refuses the sheet, and can still be marked as live" {
+  tab = open_changes(App { ..new_drafts(), limits: Limits { keywords: 20 } })
+  expect tab.texts(css(".refusal li")) == ["Spanish: the keywords field is 4 characters over."]
+  expect tab.is_disabled("Download change sheet")
+  tab.click("Mark as live")
+  expect statuses(tab) == ["Live", "Live"]
+}
+
+test "a banned word in an unchanged field doesn't stop the sheet" {
+  tab = open_changes(new_drafts(), banned: "sleep")
+  tab.click("Download change sheet")
+  expect tab.downloads().map(it => it.name) == ["Drift change sheet.csv"]
 }

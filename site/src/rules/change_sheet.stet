@@ -1,0 +1,118 @@
+// The spreadsheet that asks a client to make a release.
+import csv
+import ./advice { Flaw, flaws, is_fit_to_send }
+import ./apps { App }
+import ./changes { changed_fields, is_changed, word_changes }
+import ./coverage { Target }
+import ./listings { Field, Limits, Listing }
+import ./releases { preview }
+import ./report { byte_order_mark }
+import ./words { Word, distinct, is_banned }
+
+// A field that the sheet asks for.
+pub data Request { listing: Listing, field: Field }
+
+fn requests(app: App, ticked: [Int]) -> List<Request> {
+  claim every request: Request {
+    result.has(request)
+      == (app.listings.has(request.listing)
+        and ticked.has(request.listing.id)
+        and is_changed(request.listing, request.field))
+  }
+
+  var found = List<Request>()
+  for listing in app.listings {
+    if ticked.has(listing.id) {
+      found += changed_fields(listing).map(field => Request { listing, field })
+    }
+  }
+
+  found
+}
+
+fn Request.flaws(self, limits: Limits, banned: [Word]) -> List<Flaw> {
+  claim if result.is_empty() { is_fit_to_send(@listing, @field, limits, banned) }
+
+  match @field {
+    :title => flaws(@listing.title, limits.title, banned)
+    :subtitle => flaws(@listing.subtitle, limits.subtitle, banned)
+    :keywords => keyword_flaws(@listing.keywords, limits.keywords, banned)
+  }
+}
+
+fn keyword_flaws(keywords: [Word], limit: Int, banned: [Word]) -> List<Flaw> {
+  caught = distinct(keywords.filter(word => is_banned(word, banned)))
+  length = listings.keyword_length(keywords)
+  var found = List<Flaw>()
+  if not caught.is_empty() { found.push(:banned_words(caught)) }
+  if length > limit { found.push(:over(length - limit)) }
+  found
+}
+
+// A reason to refuse the sheet.
+pub data Fault { request: Request, flaws: List<Flaw> }
+
+pub fn faults(app: App, banned: [Word], ticked: [Int]) -> List<Fault> {
+  // Only a field that the sheet would list can stop it.
+  claim every fault in result {
+    ticked.has(fault.request.listing.id) and is_changed(fault.request.listing, fault.request.field)
+  }
+
+  requests(app, ticked)
+    .map(request => Fault { request, flaws: request.flaws(app.limits, banned) })
+    .filter(fault => not fault.flaws.is_empty())
+}
+
+// Returns none if the sheet is refused.
+pub fn sheet_csv(app: App, banned: [Word], ticked: [Int]) -> Text? {
+  claim (result is none) == not faults(app, banned, ticked).is_empty()
+  claim if result is not none {
+    every listing in app.listings {
+      every field: Field {
+        if ticked.has(listing.id) and is_changed(listing, field) {
+          is_fit_to_send(listing, field, app.limits, banned)
+        }
+      }
+    }
+  }
+
+  if not faults(app, banned, ticked).is_empty() { return none }
+
+  // As :words, a title such as "1-2-3" isn't read as a date.
+  var writer = csv.Writer.for_people(',', List.filled(headings.size, csv.ColumnFormat.words))
+  writer.write_row(headings)
+  for request in requests(app, ticked) { writer.write_row(request.cells(app.limits)) }
+
+  release = preview(app, ticked)
+  writer.write_row([])
+  writer.write_row(["Change", "Phrase", "Market", "Points"])
+  for target in release.effect.lost { writer.write_row(phrase_cells("Lost", target)) }
+  for target in release.effect.gained { writer.write_row(phrase_cells("Gained", target)) }
+
+  writer.write_row([])
+  writer.write_row(["Points live", "{release.points_before()}"])
+  writer.write_row(["Points after the release", "{release.points_after()}"])
+  "{byte_order_mark}{writer.take_text()}"
+}
+
+const headings: List<Text> = [
+  "Listing", "Field", "Live", "New", "Characters", "Limit", "Added", "Dropped",
+]
+
+fn Request.cells(self, limits: Limits) -> List<Text> {
+  found = word_changes(@listing, @field)
+  [
+    @listing.language,
+    @field.label,
+    @listing.live_text_of(@field),
+    @listing.text_of(@field),
+    "{@listing.length_of(@field)}",
+    "{limits.on_field(@field)}",
+    found.added.join(" "),
+    found.dropped.join(" "),
+  ]
+}
+
+fn phrase_cells(change: Str, target: Target) -> List<Text> {
+  [change, target.phrase.wording.text, target.market.name, "{target.phrase.score}"]
+}
