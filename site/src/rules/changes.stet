@@ -45,3 +45,27 @@ pub fn status(listing: Listing) -> Status {
 
 // The listings that aren't Live, in the page's order.
 pub fn pending(app: App) -> List<Listing> { app.listings.filter(it => status(it) != :is_live) }
+
+// The draft with one live field put back, or none if nothing is live.
+pub fn back_to_live(listing: Listing, field: Field) -> Listing? {
+  claim match listing.live_version {
+    none => result is none
+    some(was) => result == match field {
+      :title => Listing { ..listing, title: was.title }
+      :subtitle => Listing { ..listing, subtitle: was.subtitle }
+      :keywords => Listing { ..listing, keywords: was.keywords }
+    }
+  }
+
+  claim if result is some(after) { not is_changed(after, field) }
+
+  version = try listing.live_version
+  var after = copy listing
+  match field {
+    :title => after.title = version.title
+    :subtitle => after.subtitle = version.subtitle
+    :keywords => after.keywords = version.keywords
+  }
+
+  after
+}

@@ -91,6 +91,13 @@ pub fn Listing.set_pinned(edit self, word: Word, is_pinned: Bool) {
   if is_pinned { @pinned.push(word) }
 }
 
+// The pins on words that an edit has taken out, which go when it's saved.
+pub fn Listing.lost_pins(self) -> List<Word> { @pinned.filter(word => not @holds(word)) }
+
+pub fn Listing.without_lost_pins(self) -> Listing {
+  Listing { ..self, pinned: @pinned.filter(word => @holds(word)) }
+}
+
 pub spec fn Listing.copies_of(self, word: Word) -> Int {
   @title.words.count_of(word) + @subtitle.words.count_of(word) + @keywords.count_of(word)
 }

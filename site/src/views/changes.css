@@ -4,7 +4,7 @@
   .changes { grid-template-columns: minmax(0, 1fr) 26rem }
 }
 
-.listing { --gap: 0.8rem }
+.listing { --gap: 0.8rem; outline: none }
 h2 label { align-items: center; font: inherit }
 .change { display: grid; gap: 0.4rem; padding-top: 0.7rem; border-top: 1px solid var(--border) }
 h3 { font-family: var(--font-sans); font-size: 0.9rem }

@@ -1,9 +1,11 @@
 // Each of an app's drafts against what's live.
+import icons { Icon }
 import ../rules/apps { App }
 import ../rules/book { Client }
-import ../rules/changes { changed_fields, pending, status, word_changes }
+import ../rules/changes { back_to_live, changed_fields, pending, status, word_changes }
 import ../rules/listings { Field, Listing }
 import ../rules/words
+import ./listing_dialog { BackToLiveDialog }
 import ./parts { StatusBadge }
 import ./release { ReleasePanel }
 import ./strip { Counter }
@@ -37,7 +39,7 @@ pub view Changes(client: Client, app: App, edit unticked: List<Int>) {
 }
 
 view ListingChanges(app: App, listing: Listing, is_ticked: Bool, on.tick: Bool) {
-  <section class="panel stack listing" aria-label={listing.language}>
+  <section class="panel stack listing" aria-label={listing.language} tabindex="-1">
     <header class="row">
       <h2>
         if status(listing) == :is_live {
@@ -63,12 +65,25 @@ view ListingChanges(app: App, listing: Listing, is_ticked: Bool, on.tick: Bool) 
 }
 
 view FieldChange(app: App, listing: Listing, field: Field) {
+  var is_asking = false
   live found = word_changes(listing, field)
 
   <div class="change">
     <div class="row">
       <h3>{field.label}</h3>
       <Counter length={listing.length_of(field)} limit={app.limits.on_field(field)}/>
+      if back_to_live(listing, field) is some(draft) {
+        <button
+          class="ghost small end"
+          aria-label="Back to live: {listing.language}, {field.name}"
+          on.click={@is_asking = true}
+        >
+          <Icon name={icons.undo_2}/>"Back to live"
+        </button>
+        if @is_asking {
+          <BackToLiveDialog app={app} draft={draft} field={field} on.close={@is_asking = false}/>
+        }
+      }
     </div>
     <dl>
       <FieldText label="Live" text={listing.live_text_of(field)}/>

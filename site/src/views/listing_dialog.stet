@@ -33,14 +33,9 @@ pub view ListingDialog(client: Client, app: App, saved: Listing?, on.saved: Int,
   }
 
   live is_taken = app.listings.any(it => it.id != @id and is_same_name(it.language, @language))
-  live lost_pins = @draft.pinned.filter(word => not @draft.holds(word))
 
   fn save() {
-    desk.save_listing(app.id, Listing {
-      ..@draft,
-      pinned: @draft.pinned.filter(word => @draft.holds(word)),
-    })
-
+    desk.save_listing(app.id, @draft.without_lost_pins())
     on.saved(@id)
   }
 
@@ -77,11 +72,34 @@ pub view ListingDialog(client: Client, app: App, saved: Listing?, on.saved: Int,
       keywords={edit @keywords}
     />
     <MarketPicker label="Counts in" markets={app.markets} ids={edit @market_ids}/>
-    if not @lost_pins.is_empty() {
-      <p class="alert warning">"This removes what you pinned: {@lost_pins.join(", ")}."</p>
-    }
-    <EffectPreview effect={coverage.effect(app, app.listings_with(@draft))}/>
+    <DraftPreview app={app} draft={@draft}/>
   </FormDialog>
+}
+
+// `draft` is the listing with its live `field` put back.
+pub view BackToLiveDialog(app: App, draft: Listing, field: Field, on.close) {
+  fn save() {
+    toasts.show("Put the live {field.name} back in {draft.language}.")
+    desk.save_listing(app.id, draft.without_lost_pins())
+  }
+
+  <FormDialog
+    title="Put the live {field.name} back in {draft.language}?"
+    can_save
+    save_label="Put it back"
+    on.save={save()}
+    on.close={on.close()}
+  >
+    <p class="muted">"This changes the draft. Here is what it does to the drafts' coverage."</p>
+    <DraftPreview app={app} draft={draft}/>
+  </FormDialog>
+}
+
+view DraftPreview(app: App, draft: Listing) {
+  if not draft.lost_pins().is_empty() {
+    <p class="alert warning">"This removes what you pinned: {draft.lost_pins().join(", ")}."</p>
+  }
+  <EffectPreview effect={coverage.effect(app, app.listings_with(draft))}/>
 }
 
 // An app's first listing is the one that every market falls back on.
