@@ -68,3 +68,8 @@ h1, h2 { overflow-wrap: anywhere }
 @media (width >= 900px) {
   td.market { padding-inline-end: 0 }
 }
+
+/* The five sections just fit across a phone. */
+@media (width < 440px) {
+  [role="tablist"] { gap: 0.4rem; justify-content: space-between }
+}

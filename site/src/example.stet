@@ -1,7 +1,7 @@
 // The book that a first visit starts with. Its clients and apps are made up.
 import ./rules/apps { App, Market, Phrase, Score }
 import ./rules/book { Book, Client }
-import ./rules/listings { Listing }
+import ./rules/listings { Listing, Version }
 import ./rules/words { Wording, split }
 
 const us = Market { id: 1, name: "United States" }
@@ -27,6 +27,12 @@ fn phrase(text: Str, score: Score, markets: [Market]) -> Phrase {
   Phrase { wording: Wording(text), score, market_ids: markets.map(market => market.id) }
 }
 
+fn version(title: Str, subtitle: Str, keywords: Str) -> Version {
+  Version { title: Wording(title), subtitle: Wording(subtitle), keywords: split(keywords) }
+}
+
+// Its next release moves some words from the US listing to a new Spanish one, and that costs it
+// "white noise".
 fn drift() -> App {
   App {
     id: 1,
@@ -43,6 +49,11 @@ fn drift() -> App {
         ),
         pinned: split("northlight"),
         market_ids: [us.id],
+        live_version: version(
+          "Drift: Sleep Sounds",
+          "Rain, Waves & Wind",
+          "white,noise,sleep,baby,relax,insomnia,app,ocean,northlight,rain,sonidos,para,dormir",
+        ),
       },
       Listing {
         id: 2,
@@ -51,6 +62,11 @@ fn drift() -> App {
         subtitle: Wording("White Noise for Bedtime"),
         keywords: split("rain,free,baby,ocean,waves,stories,kip,snooze,sounds"),
         market_ids: [uk.id, mexico.id, germany.id],
+        live_version: version(
+          "Drift: Sleep Sounds",
+          "White Noise for Bedtime",
+          "rain,free,baby,ocean,waves,stories,kip,snooze,sounds",
+        ),
       },
       Listing {
         id: 3,
@@ -67,6 +83,11 @@ fn drift() -> App {
         subtitle: Wording("Regen & weißes Rauschen"),
         keywords: split("schlaf,geräusche,ruhe,regen"),
         market_ids: [germany.id],
+        live_version: version(
+          "Drift: Schlaf",
+          "Regen & weißes Rauschen",
+          "schlaf,geräusche,ruhe,regen",
+        ),
       },
     ],
     phrases: [

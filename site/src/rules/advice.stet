@@ -25,7 +25,8 @@ spec fn is_free_of_bans(wording: Wording, banned: [Word]) -> Bool {
 // Each field is named here, since the code could look up the wrong text or the wrong limit.
 pub spec fn is_fit_to_send(listing: Listing, field: Field, limits: Limits, banned: [Word]) -> Bool {
   match field {
-    :title => listing.title.text.char_count() <= limits.title and is_free_of_bans(listing.title, banned)
+    :title =>
+      listing.title.text.char_count() <= limits.title and is_free_of_bans(listing.title, banned)
     :subtitle => listing.subtitle.text.char_count() <= limits.subtitle
       and is_free_of_bans(listing.subtitle, banned)
     :keywords => listing.keywords.join(",").char_count() <= limits.keywords

@@ -17,8 +17,11 @@ test "a ban is found in each of the client's apps, and kept out of their proposa
   tab = open_tab("/?app=1&section=bans")
   tab.type("Words to ban", "BROWN Pomodoro")
   tab.press("enter")
-  expect tab.texts(css(".uses li"))
-    == ["free Drift, English (UK), keywords", "pomodoro Tempo, English (US), subtitle"]
+  expect tab.texts(css(".uses li")) == [
+    "free Drift, English (UK), keywords",
+    "free Drift, English (UK), keywords (live)",
+    "pomodoro Tempo, English (US), subtitle",
+  ]
   tab.click("Listings")
   expect tab.texts(css(".offer ins")) == ["noise", "fan"]
 }
@@ -41,8 +44,11 @@ test "a ban outlasts another that's made on a word's card, and a change of the c
   tab.click("Rename this client")
   tab.type("Client name", "Aurora")
   tab.click("Save")
-  expect tab.texts(css(".uses li"))
-    == ["free Drift, English (UK), keywords", "pomodoro Tempo, English (US), subtitle"]
+  expect tab.texts(css(".uses li")) == [
+    "free Drift, English (UK), keywords",
+    "free Drift, English (UK), keywords (live)",
+    "pomodoro Tempo, English (US), subtitle",
+  ]
 }
 
 test "a word can be proposed again once its ban is lifted" {

@@ -5,6 +5,7 @@
 }
 
 .listing { --gap: 0.8rem; outline: none }
+.listing > header { margin: 0 }
 h2 label { align-items: center; font: inherit }
 .change { display: grid; gap: 0.4rem; padding-top: 0.7rem; border-top: 1px solid var(--border) }
 h3 { font-family: var(--font-sans); font-size: 0.9rem }

@@ -36,7 +36,7 @@ const columns = [
   column("phrases", "Phrases"),
   column("wasted", "Wasted characters"),
   column("to_fix", "Fields to fix"),
-  column("pending", "Changed or not live"),
+  column("pending", "Not yet live"),
 ]
 
 fn row_for(client: Client, app: App) -> AppRow {

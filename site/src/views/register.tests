@@ -22,7 +22,7 @@ test "the best near misses come first, and each leads to its listing" {
 
 // Drift's listings waste 51, 27, 31 and 34 characters. Its only fault is the banned word "free".
 test "a banned word counts as waste, and as a field to fix" {
-  expect rows(open_tab("/"))[0] == "D Drift | Northlight Studio | 76% | 4 | 18 | 143 | 1 | 4"
+  expect rows(open_tab("/"))[0] == "D Drift | Northlight Studio | 76% | 4 | 18 | 143 | 1 | 3"
 }
 
 test "the register counts the listings that are changed or not live" {

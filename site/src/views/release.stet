@@ -16,7 +16,11 @@ import ./offers { described }
 pub data PointsRow { id: Int, market: Text, before: Int, after: Int }
 pub PointsRow is fields.Fields
 
-const columns = [column("market", "Market"), column("before", "Live"), column("after", "After")]
+const columns = [
+  column("market", "Market", cell_class: "wrap"),
+  column("before", "Live"),
+  column("after", "After"),
+]
 
 pub view ReleasePanel(client: Client, app: App, ticked: [Int]) {
   live release = preview(app, ticked)
@@ -27,7 +31,7 @@ pub view ReleasePanel(client: Client, app: App, ticked: [Int]) {
     after: it.after,
   })
 
-  live table = data_table.table(@rows, row => "{row.id}", columns, is_paged: false)
+  live table = data_table.table(@rows, row => "{row.id}", columns)
   live refusals = faults(app, client.banned, ticked)
 
   fn download() {
@@ -91,5 +95,6 @@ pub view ReleasePanel(client: Client, app: App, ticked: [Int]) {
       empty="No markets yet."
       cards={false}
     />
+    if @table.page_count > 1 { <data_table.Footer table={@table}/> }
   </section>
 }

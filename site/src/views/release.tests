@@ -176,3 +176,23 @@ test "a banned word in an unchanged field doesn't stop the sheet" {
   tab.click("Download change sheet")
   expect tab.downloads().map(it => it.name) == ["Drift change sheet.csv"]
 }
+
+test "the first example has a listing of each status, and a phrase that moves between two" {
+  tab = open_tab("/?app=1&section=changes")
+  expect statuses(tab) == ["Changed", "Live", "Not live", "Changed"]
+  expect lost(tab) == ["white noise United States −90"]
+  expect not tab.is_disabled("Download change sheet")
+  tab.click("Release Spanish (Mexico)")
+  expect lost(tab)[1]
+    == "sonidos para dormir United States −75 Ticking Spanish (Mexico) would keep it."
+}
+
+test "on a phone, no figure or long field is cut off" {
+  var app = new_drafts(english: "x".repeat(120))
+  app.markets[0].name = "Saint Vincent and the Grenadines"
+  tab = open_changes(app)
+  tab.resize(360, 800)
+  expect not tab.overflows_horizontally(css("html"))
+  cell = tab.bounding_box(css("td", text: "220"))
+  expect cell.x + cell.width <= 344
+}

@@ -30,16 +30,14 @@ pub view Sheet(client: Client, app: App, listing: Listing) {
     on.keydown.escape={@pressed = none}
   >
     <header class="row">
-      <div class="about">
-        <div class="row"><h2>{listing.language}</h2><StatusBadge status={status(listing)}/></div>
-        <p class="reach muted">{reach(app, listing, @judged)}</p>
-      </div>
+      <div class="row name"><h2>{listing.language}</h2><StatusBadge status={status(listing)}/></div>
       <div class="row">
         <button on.click={@is_editing = true}><Icon name={icons.pencil}/>"Edit listing"</button>
         <button class="ghost" on.click={@is_editing_live = true}>
           <Icon name={icons.store}/>"Edit what's live"
         </button>
       </div>
+      <p class="reach muted">{reach(app, listing, @judged)}</p>
     </header>
     for field in Field.all {
       limit = app.limits.on_field(field)
