@@ -1,14 +1,18 @@
 // Works on generated apps, and compares each step with a plain model of the brief. The model reads
 // each field as the text that would be pasted into the store, and calls none of the rules.
+import csv
 import ./advice { Offer, advise }
 import ./apps { App }
+import ./change_sheet { sheet_csv }
+import ./changes
 import ./cleanup { Sweep, cleaned }
 import ./coverage { Effect, Target }
-import ./fixtures { Sketch, Term }
-import ./listings { Limits, Listing }
+import ./fixtures { Sketch, Term, spelled }
+import ./listings { Field, Limits, Listing, Version }
+import ./releases
 import ./summary { Tally }
 import ./waste { Verdict }
-import ./words
+import ./words { Wording }
 
 fn plain_words(text: Str) -> List<Text> {
   text.lower_ascii().replace(",", " ").words().list().map(word => "{word}")
@@ -151,5 +155,178 @@ test "previews, verdicts, totals and pins agree with the model, step after step"
 
     expect pins.all(word => words_of(app.listings[0]).has(word))
     expect pins.all(word => app.listings[0].pinned.any(it => it == word))
+  }
+}
+
+// The model keeps the store apart from the book, as each listing's three texts by its id.
+type Store = Map<Int, List<Text>>
+
+fn texts_of(listing: Listing) -> List<Text> {
+  [listing.title.text, listing.subtitle.text, listing.keywords.join(",")]
+}
+
+fn version_of(texts: [Text]) -> Version {
+  Version { title: Wording(texts[0]), subtitle: Wording(texts[1]), keywords: words.split(texts[2]) }
+}
+
+fn found_in(store: Store, app: App) -> List<Target> {
+  wanted(app).filter(target => app.listings.any(listing => {
+    held = plain_words((store.get(listing.id) else return false).join(" "))
+    listing.market_ids.has(target.market.id)
+      and plain_words(target.phrase.wording.text).all(word => held.has(word))
+  }))
+}
+
+fn released(store: Store, app: App, ticked: [Int]) -> Store {
+  var after = copy store
+  for listing in app.listings {
+    if ticked.has(listing.id) { after[listing.id] = texts_of(listing) }
+  }
+
+  after
+}
+
+fn only_in(text: Str, other: Str) -> Text {
+  var kept = List<Text>()
+  for word in plain_words(text) {
+    if not kept.has(word) and not plain_words(other).has(word) { kept.push(word) }
+  }
+
+  kept.join(" ")
+}
+
+// A listing's rows on a change sheet.
+fn plain_changes(store: Store, app: App, listing: Listing) -> List<List<Text>> {
+  limits = [app.limits.title, app.limits.subtitle, app.limits.keywords]
+  var rows = List<List<Text>>()
+  for at, name in ["Title", "Subtitle", "Keywords"] {
+    was: Text = if store.get(listing.id) is some(texts) { texts[at] } else { "" }
+    now = texts_of(listing)[at]
+    if was == now or (at == 2 and plain_words(was).sorted() == plain_words(now).sorted()) {
+      continue
+    }
+
+    (added, dropped) = (only_in(now, was), only_in(was, now))
+    rows.push([listing.language, name, was, now, "{now.size}", "{limits[at]}", added, dropped])
+  }
+
+  rows
+}
+
+fn plain_sheet(store: Store, app: App, ticked: [Int], ban: Str) -> List<List<Text>>? {
+  var rows =
+    app.listings.filter(it => ticked.has(it.id)).flat_map(it => plain_changes(store, app, it))
+  if rows.any(
+    row => row[3].size > (row[5].to_int() else panic("it's a limit"))
+      or plain_words(row[3]).has(ban)
+  ) {
+    return none
+  }
+
+  (was, now) = (found_in(store, app), found_in(released(store, app, ticked), app))
+  rows.push(["Change", "Phrase", "Market", "Points"])
+  for (change, from, to) in [("Lost", copy was, copy now), ("Gained", copy now, copy was)] {
+    for it in from.filter(it => not to.has(it)).sorted_by(it => -it.phrase.score) {
+      rows.push([change, it.phrase.wording.text, it.market.name, "{it.phrase.score}"])
+    }
+  }
+
+  rows.push(["Points live", "{was.sum(it => it.phrase.score)}"])
+  rows.push(["Points after the release", "{now.sum(it => it.phrase.score)}"])
+  rows
+}
+
+fn expect_fair_release(store: Store, app: App, ticked: [Int], ban: Str) {
+  sheet = sheet_csv(app, words.split(ban), ticked)
+  cells: List<List<Text>>? = if sheet is some(text) { csv.rows(text, ',')[1..] } else { none }
+  expect cells == plain_sheet(store, app, ticked, ban)
+
+  release = releases.preview(app, ticked)
+  (was, now) = (found_in(store, app), found_in(released(store, app, ticked), app))
+  for it in release.markets {
+    expect it.before
+      == was.filter(target => target.market == it.market).sum(target => target.phrase.score)
+    expect it.after
+      == now.filter(target => target.market == it.market).sum(target => target.phrase.score)
+  }
+
+  // A listing is named beside a loss just if ticking it too would make up for that.
+  unticked = app.listings.filter(it => not ticked.has(it.id))
+  for lost in release.effect.lost {
+    keepers = unticked.filter(it => found_in(released(store, app, ticked + [it.id]), app).has(lost))
+    expect releases.would_cover(unticked, lost) == keepers.map(it => it.language)
+  }
+}
+
+type Keywords = List<Term> where it.size <= 4
+data Typed { title: Term?, subtitle: Term?, keywords: Keywords }
+
+fn Typed.texts(self) -> List<Text> {
+  [spelled([@title]), spelled([@subtitle]), @keywords.map(term => term.name).join(",")]
+}
+
+type LiveStep = mark | edit_live(Typed) | edit_draft(Typed) | back(Field) | accept | clean | remove
+
+// Each step has a listing to work on, and a bit for each listing's tick.
+type LiveSteps = List<(LiveStep, u8, u8)> where it.size <= 8
+
+test "what's live, the releases and the change sheets agree with the model, step after step" (
+  sketch: Sketch,
+  rooms: (Room, Room, Room)?,
+  term: Term?,
+  starts_live: Bool,
+  steps: LiveSteps,
+) {
+  var app = sketch.app(), store = Store()
+  if rooms is some((title, subtitle, keywords)) {
+    app.limits = Limits { title, subtitle, keywords }
+  }
+
+  ban = spelled([term])
+  banned = words.split(ban)
+  if starts_live {
+    ids = app.listings.map(it => it.id)
+    store = released(store, app, ids)
+    app = releases.marked_live(app, ids)
+  }
+
+  for (step, choice, bits) in steps {
+    listing = picked(app.listings, choice) else panic("a sketch has a listing")
+    ticked = changes.pending(app).map(it => it.id).filter(id => (bits >> (id % 8)) & 1 == 0)
+    expect_fair_release(store, app, ticked, ban)
+
+    match step {
+      :mark => {
+        store = released(store, app, ticked)
+        app = releases.marked_live(app, ticked)
+      }
+      :edit_live(typed) => {
+        store[listing.id] = typed.texts()
+        app.set_live(listing.id, version_of(typed.texts()))
+      }
+      // A form may hold any stale live version.
+      :edit_draft(typed) => {
+        version = version_of(typed.texts())
+        app.save_draft(Listing { ..listing.with_fields(version), live_version: version })
+      }
+      :back(field) => if changes.back_to_live(listing, field) is some(draft) {
+        expect texts_of(draft)[Int(field)] == store[listing.id][Int(field)]
+        app.save_draft(draft.without_lost_pins())
+      }
+      :accept => if advise(app, listing, banned).offers.first() is some(offer) {
+        app.save_draft(offer.listing)
+      }
+      :clean => app.listings = cleaned(app, banned, Sweep { stranded: true })
+      :remove => if picked(waste.judge(app, listing, banned), bits) is some(it) {
+        app.save_draft(listing.without(it.field, it.position))
+      }
+    }
+
+    for it in app.listings {
+      expect it.live_version == store.get(it.id).map(texts => version_of(texts))
+      is_changed = not plain_changes(store, app, it).is_empty()
+      expect changes.status(it).label
+        == if not store.has(it.id) { "Not live" } else if is_changed { "Changed" } else { "Live" }
+    }
   }
 }
