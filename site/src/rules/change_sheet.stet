@@ -7,30 +7,43 @@ import ./coverage { Target }
 import ./listings { Field, Limits, Listing }
 import ./releases { preview }
 import ./report { byte_order_mark }
-import ./words { Word, distinct, is_banned }
+import ./words { Word, banned_in, distinct, is_banned }
 
 // A field that the sheet asks for.
 pub data Request { listing: Listing, field: Field }
 
 fn requests(app: App, ticked: [Int]) -> List<Request> {
-  claim every request: Request {
-    result.has(request)
-      == (app.listings.has(request.listing)
-        and ticked.has(request.listing.id)
-        and is_changed(request.listing, request.field))
+  claim every it in result {
+    app.listings.has(it.listing) and ticked.has(it.listing.id) and is_changed(it.listing, it.field)
   }
 
-  var found = List<Request>()
-  for listing in app.listings {
-    if ticked.has(listing.id) {
-      found += changed_fields(listing).map(field => Request { listing, field })
+  claim every listing in app.listings {
+    every field: Field {
+      if ticked.has(listing.id) and is_changed(listing, field) {
+        result.has(Request { listing, field })
+      }
     }
   }
 
-  found
+  app.listings
+    .filter(listing => ticked.has(listing.id))
+    .flat_map(listing => changed_fields(listing).map(field => Request { listing, field }))
+}
+
+spec fn is_true_of(flaw: Flaw, request: Request, limits: Limits, banned: [Word]) -> Bool {
+  (listing, field) = (request.listing, request.field)
+  match flaw {
+    :over(extra) => extra > 0 and listing.length_of(field) == limits.on_field(field) + extra
+    :banned_words(caught) => not caught.is_empty() and match field {
+      :title => caught == banned_in(listing.title, banned)
+      :subtitle => caught == banned_in(listing.subtitle, banned)
+      :keywords => every word in caught { listing.keywords.has(word) and is_banned(word, banned) }
+    }
+  }
 }
 
 fn Request.flaws(self, limits: Limits, banned: [Word]) -> List<Flaw> {
+  claim every flaw in result { is_true_of(flaw, self, limits, banned) }
   claim if result.is_empty() { is_fit_to_send(@listing, @field, limits, banned) }
 
   match @field {
@@ -53,9 +66,15 @@ fn keyword_flaws(keywords: [Word], limit: Int, banned: [Word]) -> List<Flaw> {
 pub data Fault { request: Request, flaws: List<Flaw> }
 
 pub fn faults(app: App, banned: [Word], ticked: [Int]) -> List<Fault> {
-  // Only a field that the sheet would list can stop it.
+  claim if result.is_empty() {
+    every it in requests(app, ticked) { is_fit_to_send(it.listing, it.field, app.limits, banned) }
+  }
+
+  // Only a field that the sheet would list can stop it, and only for a true reason.
+  claim every fault in result { requests(app, ticked).has(fault.request) }
   claim every fault in result {
-    ticked.has(fault.request.listing.id) and is_changed(fault.request.listing, fault.request.field)
+    not fault.flaws.is_empty()
+      and every flaw in fault.flaws { is_true_of(flaw, fault.request, app.limits, banned) }
   }
 
   requests(app, ticked)

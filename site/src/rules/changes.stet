@@ -23,6 +23,8 @@ pub fn is_changed(listing: Listing, field: Field) -> Bool {
 }
 
 pub fn changed_fields(listing: Listing) -> List<Field> {
+  claim every field: Field { result.has(field) == is_changed(listing, field) }
+
   Field.all.filter(field => is_changed(listing, field))
 }
 

@@ -1,5 +1,5 @@
 // What putting some of an app's drafts in the store would do.
-import ./apps { App, Market }
+import ./apps { App, Market, Phrase }
 import ./coverage { Effect, Target, counts_in, covers }
 import ./listings { Listing, Version }
 
@@ -31,14 +31,19 @@ spec fn is_covered_live(target: Target, app: App) -> Bool {
   }
 }
 
-// The app as the store has it.
-fn in_store(app: App) -> App {
-  claim result == App { ..app, listings: result.listings }
-  claim every target: Target {
-    target.is_covered(result.listings) == is_covered_live(target, app)
-  }
+spec fn points_live(app: App, market: Market) -> Int {
+  app.phrases.sum(phrase => {
+    is_earning =
+      phrase.market_ids.has(market.id) and is_covered_live(Target { phrase, market }, app)
+    if is_earning { phrase.score } else { 0 }
+  })
+}
 
-  App { ..app, listings: app.listings.filter_map(listing => listing.as_live()) }
+// The listings as the store has them.
+fn in_store(app: App) -> List<Listing> {
+  claim every target: Target { target.is_covered(result) == is_covered_live(target, app) }
+
+  app.listings.filter_map(listing => listing.as_live())
 }
 
 pub data MarketPoints { market: Market, before: Int, after: Int }
@@ -61,14 +66,21 @@ pub fn preview(app: App, ticked: [Int]) -> Release {
       and result.effect.gained.has(target) == (is_wanted and now and not was)
   }
 
-  (before, after) = (in_store(app), in_store(marked_live(app, ticked)))
-  found = coverage.effect(before, after.listings)
+  claim result.markets.size == app.markets.size and every i, market in app.markets {
+    it = result.markets[i]
+    it.market == market
+      and it.before == points_live(app, market)
+      and it.after == points_live(marked_live(app, ticked), market)
+  }
+
+  marked = marked_live(app, ticked)
+  found = coverage.effect(App { ..app, listings: in_store(app) }, in_store(marked))
   Release {
     effect: Effect { lost: highest_first(found.lost), gained: highest_first(found.gained) },
     markets: app.markets.map(market => MarketPoints {
       market,
-      before: points_in(before, market),
-      after: points_in(after, market),
+      before: points_in(app, market),
+      after: points_in(marked, market),
     }),
   }
 }
@@ -76,7 +88,13 @@ pub fn preview(app: App, ticked: [Int]) -> Release {
 fn highest_first(targets: [Target]) -> List<Target> { targets.sorted_by(it => -it.phrase.score) }
 
 fn points_in(app: App, market: Market) -> Int {
-  counting = app.listings.filter(listing => counts_in(listing, market))
+  claim result == points_live(app, market)
+
+  counting = in_store(app).filter(listing => counts_in(listing, market))
+  prove every phrase: Phrase {
+    counting.any(it => covers(it, phrase)) == is_covered_live(Target { phrase, market }, app)
+  }
+
   app.phrases.sum(phrase => {
     is_earning = phrase.market_ids.has(market.id) and counting.any(it => covers(it, phrase))
     if is_earning { phrase.score } else { 0 }
