@@ -9,7 +9,7 @@ A consultancy's register of apps, their store listings and the search phrases th
 
 ## Using it
 
-It opens with three made-up apps. Open one, or add your own.
+It opens with three made-up apps. Open one, or add your own. Drift has a release waiting.
 
 - **Listings** draws each field with a box for each character, and colors each word by what it earns. Press a word to pin it, ban it, or see every phrase and market that removing it would lose. Proposals for the leftover space are alongside. **Clean up all** sweeps the waste out of all the app's keyword fields. All of that works on a listing's draft, and **Edit what's live** records what the store has.
 - **Changes** sets each draft against its live version. Tick the listings to release, see what that would lose and gain, download a change sheet for the client, and mark them as live once they're in the store.
@@ -45,6 +45,10 @@ The rules are in site/src/rules. These are **proved**, for every call that retur
 - **No proposed field exceeds its limit or includes a banned word,** with or without a possessive ending. That covers keywords, subtitles and titles. Keywords that break either rule always get a repair, unless the pinned ones alone break it (advice.stet, proposals.stet).
 - **Words from different listings never combine.** A phrase is covered in a market exactly when one listing that counts there holds all of its words. The listing that's named as covering it is such a one. One that's named as lacking words counts there too, and lacks just those (coverage.stet, standings.stet).
 - **Pinned words survive every bulk cleanup,** which changes nothing but keywords, and adds no word. It never costs a market a phrase, or a listing one that's wanted where it counts, unless that phrase has a banned word (cleanup.stet).
+- **A change sheet is only made if each changed field of each ticked listing is within its limit and has no banned word.** No other field stops it, and each reason that's given is true (change_sheet.stet).
+- **A release's preview is exact.** It has every phrase and market that marking it live loses or gains, and no others, and each market's points before and after. A phrase is covered live exactly when one live version holds all of its words, and its listing counts in the market (releases.stet).
+- **Work on a draft never changes what's live.** Saving a draft keeps every live version, and gives a new listing none. Cleanups and changes to markets keep them too (apps.stet, cleanup.stet).
+- Mark as live gives just the ticked listings their drafts as live versions, and Edit what's live sets just that listing's. Neither changes a draft. Back to live copies just the one field. Which fields count as changed is as described above (releases.stet, apps.stet, changes.stet).
 - Where no phrase is wanted in any market that a listing counts in, it still holds each of its words after a cleanup, unless that's banned (cleanup.stet).
 - A title or subtitle that's too long or has a banned word is always found to need fixing. Any count of characters over is right, and any word that's named is banned (advice.stet).
 - A proposal changes only the field that it offers, so the listing keeps its pins and its markets. Each pinned word stays in its title, subtitle or keywords (advice.stet).
@@ -72,7 +76,9 @@ These are **only tested**:
 - That a merged phrase has the first one's wording, and no higher score or other market than theirs.
 - That a useful proposal is found. The search is a heuristic for one listing at a time, and may miss the best field.
 - That a cleanup finds the repeated, unused and stranded words.
-- Each word's verdict, and all the totals. model.tests compares the verdicts, the points and the previews with a plain model, over generated runs of proposals, cleanups and removals.
+- Each word's verdict, and all the other totals. model.tests compares the verdicts, the points and the previews with a plain model, over generated runs of proposals, cleanups and removals.
+- Writing the change sheet's cells, and their order. So are a listing's status, the words added and dropped, and the listings that are named beside a loss. model.tests compares them all with a plain model of the store.
+- Which pins go when a draft is edited or a field goes back to live.
 - Whether a phrase that isn't covered is split or open, which listing is the closest, the phrases that are one word away, and those that a listing shows as blocked.
 - That a field which is both too long and has a banned word is given both reasons.
 - Everything that the page draws and saves, and that it hands the right app, listing and bans to the rules.
@@ -92,6 +98,10 @@ These are **only tested**:
 - Limits start at 30, 30 and 100, and each app can have its own. They count Unicode code points, including commas. Keywords are saved in lower case, with only commas between.
 - Where removing a word leaves two of `, : ; & | - –` with at most spaces between, the first goes, and so does one that's left at either end. Only the marks next to the removed word are tidied.
 - You can record a field that's too long or has a banned word, since that may be what the client has. It's flagged as a field to fix. No proposal repairs a title or a subtitle, so a note beside the proposals names the field, with its banned words or the characters that it's over.
+- Ticks aren't saved. One that's turned off stays off until you leave the app or reload, or its listing is Live.
+- Edit what's live starts empty for a listing that's Not live. Saving it gives the listing a live version, even an empty one, and only Undo takes that away. With no live version there's no Back to live.
+- Words are added and dropped field by field, so one that moves from the keywords to the title shows in both.
+- The change sheet is a CSV file. Each lost or gained phrase has a row for each market.
 - A phrase that would be "Still open" for a listing, but has a banned word, is listed apart as blocked.
 - Where no phrase is wanted in any market that a listing counts in, a cleanup removes nothing from it as unused or stranded, and says why. Repeated and banned keywords still go.
 - A proposal keeps unused keywords where there's room. It only gives up an earning word that isn't banned in an offer that's labeled as a trade. A longer title or subtitle is only offered when the keywords can gain nothing without a trade.
@@ -100,11 +110,13 @@ These are **only tested**:
 
 - "Wi-Fi" is two words, which a ban on "wifi" allows. Plurals, compounds and Arabic with its vowel marks are banned separately, and a ban of several words bans each.
 - Punctuation other than a word's own apostrophe isn't kept, so "c++" is "c". Invisible characters are read as above, so "free" and "trial" with only a zero-width space between them are one word.
-- A banned word can be split in the middle: by an invisible break, or where its "'s" runs on, as in "McDonald'sアプリ". A title or subtitle that has one is never proposed, and the note beside the proposals names it. Everywhere else its halves are two words that aren't banned.
+- A banned word can be split in the middle: by an invisible break, or where its "'s" runs on, as in "McDonald'sアプリ". A title or subtitle that has one is never proposed or put on a change sheet, and the note beside the proposals names it. Everywhere else its halves are two words that aren't banned.
 - Case doesn't follow a listing's language. "Işık" is read as "işık", so it doesn't cover "ışık", and "FUSSBALL" doesn't cover "fußball". Bans do catch both.
 - A ban doesn't overrule a pin. A keyword that has both survives a cleanup and stays flagged. Nothing is proposed for its listing, and the page says why.
 - If two tabs edit one field, the later save wins.
 - Keywords, pins and bans that are already saved in halves, such as "men" and "s", are retyped by hand.
+- On a change sheet, text that a spreadsheet would run as a formula or turn into a number, such as "=Zen" or "1-2-3", gets a ' in front, which Excel shows. It isn't part of the field, and Characters doesn't count it.
+- A build from before live versions drops them when it saves the book.
 - The page is served at the top of a site.
 
 ## Stet's parts
