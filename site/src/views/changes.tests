@@ -65,6 +65,9 @@ test "Back to live previews its losses and its pins, and then puts the field bac
   tab.click("Back to live: English, keywords")
   tab.click("Put it back")
   expect statuses(tab) == ["Live", "Changed"] and figures(tab).contains("360 of 400")
+  tab.press("control+z")
+  expect figures(tab).contains("400 of 400")
+  tab.click("Redo")
   tab.click("Listings")
   expect keywords(tab) == "white,noise,rain"
 

@@ -89,7 +89,7 @@ test "marking several listings as live is one step to undo" {
   tab = open_changes(new_drafts())
   tab.click("Mark as live")
   expect points(tab).starts_with("400 | 400;")
-  tab.click("Undo")
+  if each(true, false) { tab.click("Undo") } else { tab.press("control+z") }
   expect statuses(tab) == ["Changed", "Changed"] and tab.is_disabled("Undo")
 }
 
