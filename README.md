@@ -15,7 +15,7 @@ It opens with three made-up apps. Open one, or add your own. Drift has a release
 - **Changes** sets each draft against its live version. Tick the listings to release, see what that would lose and gain, download a change sheet for the client, and mark them as live once they're in the store.
 - **Phrases** sets every phrase against every market. Paste in a list with your own scores, or export the table. A phrase earns its score, as points, in each market where it's wanted and covered.
 - **Markets** says which listings count where.
-- **Banned words** belong to the client, and apply to all of its apps.
+- **Banned words** belong to the client, and apply to all of its apps. **Clean up banned words** takes them out of all those apps' drafts at once.
 
 Ctrl+Z undoes up to 100 changes, until you reload or another tab saves. An open form takes in another tab's changes to the fields that you haven't edited. The book is kept only in this browser, which has room for about 5 MB, so download it now and then from **Backups**.
 
@@ -37,6 +37,23 @@ And this is how it works:
 - The **change sheet** has a row for each changed field of a ticked listing, then the lost and the gained phrases, highest first, and then both totals. It's refused while a field that it would list is too long or has a banned word.
 - **Mark as live** and **Edit what's live** record facts, so limits and bans don't stop them.
 - **Back to live** puts one live field back into the draft. It first shows what the drafts would lose and gain, and which pinned words would go.
+
+## Cleaning up banned words
+
+These must always hold:
+
+- This cleanup removes only banned words, adds none, and changes no other client's apps.
+- Its preview is exact. Confirming changes just the fields that it showed, and loses just the phrases and markets that it showed.
+- Like every bulk cleanup it keeps pinned words, and like all work on a draft it never changes what's live.
+
+And this is how it works:
+
+- It goes over the titles, subtitles and keywords of all the client's apps. A word that goes loses all its copies in that listing, and the other words keep their order and spelling. Punctuation is tidied as by Remove word on each, from first to last, and a field may end up empty.
+- A banned word that's pinned keeps all its copies in that listing, and the preview names it. To have it go, unpin it first.
+- The preview has each field that would change, before and after, and the phrases and markets that each of those apps would lose.
+- Confirming is one undo step, and says how many words went, counting each copy. "Still in use" then lists what's left: pinned words, and live fields.
+- The button is unavailable when it would change nothing.
+- An open preview follows another tab's changes. If one to this client arrives only as you confirm, nothing is removed, and the preview stays open with that change in it.
 
 ## The rules, and how they're kept
 
@@ -97,6 +114,8 @@ These are **only tested**:
 - In a pasted list, a score follows a tab, a comma or a semicolon, including the Chinese, Japanese and Arabic ones.
 - Limits start at 30, 30 and 100, and each app can have its own. They count Unicode code points, including commas. Keywords are saved in lower case, with only commas between.
 - Where removing a word leaves two of `, : ; & | - –` with at most spaces between, the first goes, and so does one that's left at either end. Only the marks next to the removed word are tidied.
+- Where a comma, colon or semicolon came straight after a removed word and stays, no space is left before it. That includes the Chinese, Japanese and Arabic ones. So without "Waves", "Rain Waves, Wind" is "Rain, Wind", and "Rain Waves : Wind" is "Rain : Wind".
+- Other marks, such as brackets, are yours to fix. Without "Free", "Drift (Free)" is "Drift ()".
 - You can record a field that's too long or has a banned word, since that may be what the client has. It's flagged as a field to fix. No proposal repairs a title or a subtitle, so a note beside the proposals names the field, with its banned words or the characters that it's over.
 - Ticks aren't saved. One that's turned off stays off until you leave the app or reload, or its listing is Live.
 - Edit what's live starts empty for a listing that's Not live. Saving it gives the listing a live version, even an empty one, and only Undo takes that away. With no live version there's no Back to live.
@@ -110,7 +129,7 @@ These are **only tested**:
 
 - "Wi-Fi" is two words, which a ban on "wifi" allows. Plurals, compounds and Arabic with its vowel marks are banned separately, and a ban of several words bans each.
 - Punctuation other than a word's own apostrophe isn't kept, so "c++" is "c". Invisible characters are read as above, so "free" and "trial" with only a zero-width space between them are one word.
-- A banned word can be split in the middle: by an invisible break, or where its "'s" runs on, as in "McDonald'sアプリ". A title or subtitle that has one is never proposed or put on a change sheet, and the note beside the proposals names it. Everywhere else its halves are two words that aren't banned.
+- A banned word can be split in the middle: by an invisible break, or where its "'s" runs on, as in "McDonald'sアプリ". A title or subtitle that has one is never proposed or put on a change sheet, and the note beside the proposals names it. Everywhere else its halves are two words that aren't banned, so Clean up banned words leaves them.
 - Case doesn't follow a listing's language. "Işık" is read as "işık", so it doesn't cover "ışık", and "FUSSBALL" doesn't cover "fußball". Bans do catch both.
 - A ban doesn't overrule a pin. A keyword that has both survives a cleanup and stays flagged. Nothing is proposed for its listing, and the page says why.
 - If two tabs edit one field, the later save wins.
