@@ -130,6 +130,10 @@ pub fn Wording.without(self, position: Size) -> Wording {
     if seen <= position { before.add(piece.text) }
   }
 
+  if after.chars.first() is some(next) and is_close_mark(next) {
+    before = without_last_spaces(before)
+  }
+
   // The shorter text is split afresh, so check that its other words haven't changed. If only
   // invisible characters are left between two of them, it may take a space to keep them apart.
   others = @words[..position] + @words[position + 1..]
@@ -139,6 +143,19 @@ pub fn Wording.without(self, position: Size) -> Wording {
   }
 
   panic("taking out one word changed another")
+}
+
+// A comma, colon or semicolon, in any script. One that touched a removed word moves up to the text
+// before it.
+fn is_close_mark(char: Char) -> Bool {
+  char is ',' | '，' | '、' | '､' | '،' | ':' | '：' | ';' | '；' | '؛'
+}
+
+// Drops the spaces at the end of a text, even those that an invisible character follows.
+fn without_last_spaces(text: Str) -> Text {
+  (head, blank) =
+    unicode.split_suffix_where(text, char => char.is_space() or unicode.is_default_ignorable(char))
+  "{head}{unicode.split_where(blank, char => char.is_space()).join("")}"
 }
 
 // Joins the two sides of a gap. Of the separators around it only the last stays, and none does at

@@ -102,6 +102,14 @@ test removing {
   "Rain", "- Rain -"                    => ""
   "Waves", "Rain. Waves! Wind"          => "Rain. ! Wind"
   "Waves", "-Rain -- Wind Waves Sea:"   => "-Rain -- Wind Sea:"
+  "Waves", "Rain Waves, Wind"           => "Rain, Wind"
+  "Sounds", "Sleep Sounds: Drift"       => "Sleep: Drift"
+  "Waves", "Rain Waves & Wind"          => "Rain & Wind"
+  "Menu", "Larder Menu : Recettes"      => "Larder : Recettes"
+  "Waves", "Rain Waves, & Wind"         => "Rain & Wind"
+  "Waves", "Rain Waves,"                => "Rain"
+  "Waves", "Rain Waves-Wind"            => "Rain -Wind"
+  "Free", "Drift (Free)"                => "Drift ()"
 }
 
 test "of any two separators that a removal brings together, the second stays as it was typed" {
@@ -116,6 +124,20 @@ test "of any two separators that a removal brings together, the second stays as 
       }
     }
   }
+}
+
+test "no space is left before a comma, colon or semicolon that came straight after the word" {
+  mark = each(",", ":", ";", "，", "、", "､", "：", "；", "،", "؛")
+  for spaces in [" ", "  ", "\u{a0}", " \u{3000}"] {
+    expect removing("Waves", "Rain{spaces}Waves{mark} Wind") == "Rain{mark} Wind"
+    expect removing("Waves", "Rain{spaces}Waves{mark}Wind") == "Rain{mark}Wind"
+    expect removing("Waves", "Rain{spaces}Waves {mark} Wind") == "Rain {mark} Wind"
+  }
+}
+
+test "an invisible character hides no space before such a mark" {
+  expect removing("Waves", "Rain \u{200e}Waves\u{200e}, Wind") == "Rain\u{200e}, Wind"
+  expect removing("Waves", "Rain ☁️ Waves, Wind") == "Rain ☁️, Wind"
 }
 
 test "taking out a word keeps the no-break space before a French colon" {

@@ -78,3 +78,14 @@ test "a word's card removes the copy that was pressed" {
   tab.click("Copy the subtitle")
   expect tab.copied() == "Grocery List, Run"
 }
+
+test "removing a word leaves no space before the comma that followed it" {
+  tab = open_tab("/?app=3")
+  tab.click("Edit listing")
+  tab.type("Subtitle", "Rain Waves, Wind")
+  tab.click("Save")
+  tab.click("waves in subtitle, unused")
+  tab.click("Remove word")
+  tab.click("Copy the subtitle")
+  expect tab.copied() == "Rain, Wind"
+}
