@@ -74,6 +74,27 @@ pub fn book_of(app: App, banned: Str = "") -> Book {
   Book { clients: [Client { id: 1, name: "North", banned: split(banned), apps: [app] }] }
 }
 
+// Northlight's apps are Drift and Tempo, and another client's is Larder. All three have "free".
+pub fn two_clients(banned: Str, tempo_title: Str = "Tempo", tempo_subtitle: Str = "Focus Timer, Free") -> Book {
+  english =
+    listing(1, "Drift: Free Sleep Sounds", "free,white,noise,freedom,free", subtitle: "Rain & Waves")
+  spanish = listing(2, "Drift", "lluvia,free,sleep", [us, mexico], subtitle: "Sonidos")
+  drift = app_of(
+    [Listing { ..english, language: "English" }, Listing { ..spanish, language: "Spanish" }],
+    [phrase("free sleep", 50, [us, mexico]), phrase("white noise", 90)],
+  )
+
+  timer = Listing { ..listing(1, tempo_title, "habit", subtitle: tempo_subtitle), language: "English" }
+  tempo = App { ..app_of([timer], [phrase("free timer", 30)]), id: 2, name: "Tempo" }
+  larder = App { ..app_of([listing(1, "Larder", "free,recipes")], []), id: 3, name: "Larder" }
+  Book {
+    clients: [
+      Client { id: 1, name: "Northlight", banned: split(banned), apps: [drift, tempo] },
+      Client { id: 2, name: "Pantry", banned: split("recipes"), apps: [larder] },
+    ],
+  }
+}
+
 pub fn named(targets: [Target]) -> List<Text> {
   targets.map(target => "{target.phrase.wording.text} in {target.market.name}")
 }
