@@ -3,6 +3,7 @@ import storage
 import extra/undo
 import ./example { example_book }
 import ./rules/apps { App, Market, Phrase }
+import ./rules/ban_cleanup
 import ./rules/book { Book, Client, read_book }
 import ./rules/listings { Listing, Version }
 import ./rules/releases { marked_live }
@@ -30,14 +31,19 @@ pub live is_unreadable = @slot.is_unreadable
 pub live can_undo = @history.can_undo()
 pub live can_redo = @history.can_redo()
 
-pub fn change(make_change: pure fn(edit Book)) {
+pub fn change(make_change: pure fn(edit Book)) { _ = try_change(make_change) }
+
+// Returns whether anything changed.
+fn try_change(make_change: pure fn(edit Book)) -> Bool {
   before = @slot.change(saved => {
     was = copy saved
     make_change(edit saved)
     was
   })
 
-  if before != @book { @history.record(before) }
+  if before == @book { return false }
+  @history.record(before)
+  true
 }
 
 pub fn replace_book(other: Book) { change(saved => saved.clients = copy other.clients) }
@@ -69,6 +75,11 @@ pub fn save_live(app_id: Int, listing_id: Int, version: Version) {
 
 pub fn mark_live(app_id: Int, ticked: [Int]) {
   change_app(app_id, app => app = marked_live(app, ticked))
+}
+
+// Returns false if another tab has changed the client since its preview was drawn.
+pub fn clean_up_bans(previewed: Client) -> Bool {
+  try_change(saved => ban_cleanup.confirm(edit saved, previewed))
 }
 
 pub fn delete_listing(app_id: Int, id: Int) {

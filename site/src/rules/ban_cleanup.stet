@@ -3,7 +3,7 @@ import ./apps { App }
 import ./book { Book, Client }
 import ./coverage { Effect }
 import ./listings { Field, Listing }
-import ./words { Word, Wording, is_banned }
+import ./words { Word, Wording, distinct, is_banned }
 
 // A ban doesn't overrule a pin, since pinned words survive every bulk cleanup.
 fn goes(word: Word, listing: Listing, banned: [Word]) -> Bool {
@@ -39,10 +39,8 @@ pub fn cleaned(client: Client) -> Client {
 
 // `previewed` is the client as it was when the preview was drawn. If another tab has changed it
 // since, nothing is done, as the preview may no longer be true.
-pub fn confirm(edit book: Book, previewed: Client) -> Bool {
-  at = book.clients.find(previewed) else return false
-  book.clients[at] = cleaned(previewed)
-  true
+pub fn confirm(edit book: Book, previewed: Client) {
+  if book.clients.find(previewed) is some(at) { book.clients[at] = cleaned(previewed) }
 }
 
 // How many words would go, counting each copy.
@@ -52,7 +50,14 @@ pub fn word_count(client: Client) -> Int {
   })))
 }
 
-pub data FieldChange { listing_id: Int, language: Text, field: Field, before: Text, after: Text }
+pub data FieldChange {
+  listing_id: Int,
+  language: Text,
+  field: Field,
+  before: Text,
+  after: Text,
+  removed: List<Word>,
+}
 
 // What the cleanup would do to one app.
 pub data AppPreview { key id: Int, name: Text, changes: List<FieldChange>, effect: Effect }
@@ -78,5 +83,17 @@ fn field_changes(before: Listing, after: Listing) -> List<FieldChange> {
       field,
       before: before.text_of(field),
       after: after.text_of(field),
+      removed: before.words_in(field).filter(word => not after.holds(word)),
     })
+}
+
+// A banned word that stays in a listing, because it's pinned there.
+pub data Spared { word: Word, app_name: Text, language: Text }
+
+pub fn spared(client: Client) -> List<Spared> {
+  client.apps.flat_map(app => app.listings.flat_map(listing => {
+    distinct(listing.pinned)
+      .filter(word => listing.holds(word) and is_banned(word, client.banned))
+      .map(word => Spared { word, app_name: app.name, language: listing.language })
+  }))
 }

@@ -1,11 +1,14 @@
 // A client's banned words, and the listings that still use them.
+import icons { Icon }
 import unicode
 import widgets/combobox { MultiSelect, Option }
 import ../desk
 import ../rules/apps { App }
+import ../rules/ban_cleanup
 import ../rules/book { Client }
 import ../rules/listings { Field, Listing }
 import ../rules/words { Word, distinct, is_banned, split }
+import ./ban_cleanup_dialog { BanCleanupDialog }
 import ./forms { Follow, FormDialog, is_filled }
 import ./places
 
@@ -35,6 +38,7 @@ fn uses_in(app: App, listing: Listing, banned: [Word], mark: Str) -> List<Use> {
 
 pub view Bans(client: Client) {
   var is_renaming = false
+  var is_cleaning = false
   var refused: List<Text> = []
   live found = uses_of_bans(client)
 
@@ -72,9 +76,20 @@ pub view Bans(client: Client) {
       <button class="link" on.click={@is_renaming = true}>"Rename this client"</button>
     </section>
     <section class="panel stack">
-      <h2>"Still in use"</h2>
+      <div class="row">
+        <h2>"Still in use"</h2>
+        <button
+          class="end"
+          disabled={ban_cleanup.word_count(client) == 0}
+          on.click={@is_cleaning = true}
+        >
+          <Icon name={icons.brush_cleaning}/>"Clean up banned words"
+        </button>
+      </div>
       if @found.is_empty() {
         <p class="muted">"None of this client's listings has a banned word."</p>
+      } else {
+        <p class="muted">"A cleanup leaves pinned words and live fields as they are."</p>
       }
       <ul class="list uses">
         for i, it in @found key i {
@@ -86,6 +101,9 @@ pub view Bans(client: Client) {
       </ul>
     </section>
   </div>
+  if @is_cleaning {
+    <BanCleanupDialog key={client.id} client={client} on.close={@is_cleaning = false}/>
+  }
   if @is_renaming {
     <RenameClient key={client.id} client={client} on.close={@is_renaming = false}/>
   }

@@ -4,7 +4,7 @@ import ../rules/apps { App }
 import ../rules/book { Client }
 import ../rules/changes { back_to_live, changed_fields, pending, status, word_changes }
 import ../rules/listings { Field, Listing }
-import ../rules/words
+import ../rules/words { Word }
 import ./listing_dialog { BackToLiveDialog }
 import ./parts { StatusBadge }
 import ./release { ReleasePanel }
@@ -104,14 +104,18 @@ view FieldChange(app: App, listing: Listing, field: Field) {
   </div>
 }
 
-view FieldText(label: Str, text: Str) {
+pub view FieldText(label: Str, text: Str, struck: [Word] = []) {
   <dt>{label}</dt>
   if text.is_empty() {
     <dd class="muted">"Nothing"</dd>
   } else {
     <dd class="text" dir="auto">
       for i, piece in words.pieces(text) key i {
-        {piece.text}
+        if piece.word is some(word) and struck.has(word) {
+          <del>{piece.text}</del>
+        } else {
+          {piece.text}
+        }
         if piece.word is none { <wbr/> }
       }
     </dd>

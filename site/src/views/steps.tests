@@ -2,12 +2,17 @@
 import json
 import test_tabs { BrowserTab, css, open_tab }
 import ../rules/apps { App }
+import ../rules/book { Book }
 import ../rules/fixtures { book_of }
 
 // Opens the page on this app, in a browser where it's already saved.
 pub fn open_app(app: App, banned: Str = "") -> BrowserTab {
-  tab = open_tab("/?app={app.id}")
-  tab.store(:unsent, "keyword-book", json.encode(book_of(app, banned)))
+  open_book(book_of(app, banned), "/?app={app.id}")
+}
+
+pub fn open_book(book: Book, address: Str) -> BrowserTab {
+  tab = open_tab(address)
+  tab.store(:unsent, "keyword-book", json.encode(book))
   tab.reload()
   tab
 }

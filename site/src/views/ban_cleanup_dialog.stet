@@ -1,0 +1,77 @@
+// Previews the cleanup of a client's banned words, and carries it out.
+import icons { Icon }
+import widgets/dialog
+import widgets/toasts
+import ../desk
+import ../rules/ban_cleanup { AppPreview, preview, spared, word_count }
+import ../rules/book { Client }
+import ./changes { FieldText }
+import ./effects { EffectPreview }
+
+pub view BanCleanupDialog(client: Client, on.close) {
+  var is_outdated = false
+  live count = word_count(client)
+  live pinned = spared(client)
+
+  fn clean_up() {
+    removed = @count.with_noun("word", "words")
+    @is_outdated = not desk.clean_up_bans(client)
+    if @is_outdated { return }
+    toasts.show("Removed {removed}.", kind: :success)
+    on.close()
+  }
+
+  <dialog.Dialog class="roomy" aria-label="Banned words to remove" on.close={on.close()}>
+    <form on.submit={clean_up()}>
+      // The focus starts here, or a long preview would open scrolled down to its buttons.
+      <hgroup tabindex="-1" autofocus>
+        <h2>"Banned words to remove"</h2>
+        <p>
+          "This cleans the drafts of all the apps of {client.name}. What's live doesn't change."
+        </p>
+      </hgroup>
+      for app in preview(client) { <AppChanges app={app}/> }
+      if not @pinned.is_empty() {
+        <ul class="pinned muted">
+          for i, it in @pinned key i {
+            <li>
+              <Icon name={icons.pin}/>
+              <span>"“{it.word}” stays in {it.app_name}, {it.language}, where it's pinned."</span>
+            </li>
+          }
+        </ul>
+      }
+      if @is_outdated {
+        <p class="alert warning" role="alert">
+          "Nothing was removed, since another tab had just changed this client. The preview is now up to date."
+        </p>
+      }
+      <footer>
+        <button type="button" on.click={on.close()}>"Cancel"</button>
+        <button class="primary" disabled={@count == 0}>
+          if @count == 0 {
+            "Nothing to remove"
+          } else {
+            "Remove {@count.with_noun("word", "words")}"
+          }
+        </button>
+      </footer>
+    </form>
+  </dialog.Dialog>
+}
+
+view AppChanges(app: AppPreview) {
+  <div class="cleaned-app" role="group" aria-label={app.name}>
+    <h3>{app.name}</h3>
+    for i, it in app.changes key i {
+      <div class="cleaned-field">
+        <h4>"{it.language}, {it.field.name}"</h4>
+        <dl>
+          <FieldText label="Before" text={it.before} struck={it.removed}/>
+          <FieldText label="After" text={it.after}/>
+        </dl>
+      </div>
+    }
+    <EffectPreview effect={app.effect}/>
+  </div>
+}
