@@ -3,6 +3,8 @@
 import csv
 import ./advice { Offer, advise }
 import ./apps { App }
+import ./ban_cleanup
+import ./book { Book, Client }
 import ./change_sheet { sheet_csv }
 import ./changes
 import ./cleanup { Sweep, cleaned }
@@ -15,7 +17,9 @@ import ./waste { Verdict }
 import ./words { Wording }
 
 fn plain_words(text: Str) -> List<Text> {
-  text.lower_ascii().replace(",", " ").words().list().map(word => "{word}")
+  var spaced = text.lower_ascii()
+  for mark in [",", ":", "-", "&"] { spaced = spaced.replace(mark, " ") }
+  spaced.words().list().map(word => "{word}")
 }
 
 fn words_of(listing: Listing) -> List<Text> {
@@ -329,4 +333,76 @@ test "what's live, the releases and the change sheets agree with the model, step
         == if not store.has(it.id) { "Not live" } else if is_changed { "Changed" } else { "Live" }
     }
   }
+}
+
+// Presses Remove word on the first word that's banned and isn't pinned, until there's none. The
+// model does borrow that rule, since this cleanup's punctuation is defined by it.
+fn by_hand(listing: Listing, bans: [Text]) -> Listing {
+  for field in Field.all {
+    for at, word in listing.words_in(field) {
+      if bans.has(word) and not listing.pinned.has(word) {
+        return by_hand(listing.without(field, at), bans)
+      }
+    }
+  }
+
+  listing
+}
+
+table Mark  | typed: Str {
+  space     | " "
+  comma     | ", "
+  colon     | ": "
+  dash      | "-"
+  ampersand | " & "
+}
+
+type Titled = List<(Term, Mark)> where it.size <= 5
+type Sketches = List<(Sketch, Titled)> where it.size <= 3
+
+test "cleaning up banned words does what it showed, and what removing each by hand would" (
+  sketches: Sketches,
+  terms: (Term, Term?),
+  starts_live: Bool,
+) {
+  bans = plain_words(spelled([terms.0, terms.1]))
+  var client = Client { id: 1, name: "North", banned: words.split(bans.join(" ")) }
+  for id, (sketch, titled) in sketches {
+    var app = App { ..sketch.app(), id }
+    app.listings[0].title =
+      Wording(titled.map(((term, mark)) => "{term.name}{mark.typed}").join(""))
+    client.apps.push(if starts_live { releases.marked_live(app, [0, 1]) } else { app })
+  }
+
+  other = Client { ..client, id: 2, name: "South" }
+  var book = Book { clients: [other, client] }
+  ban_cleanup.confirm(edit book, client)
+  expect book.clients[0] == other
+
+  var count = 0
+  previews = ban_cleanup.preview(client)
+  for app in client.apps {
+    after = app.listings.map(it => by_hand(it, bans))
+    expect book.clients[1].apps[app.id] == App { ..app, listings: after }
+
+    var fields = List<Text>()
+    for i, listing in app.listings {
+      count += words_of(listing).size - words_of(after[i]).size
+      for at, name in ["Title", "Subtitle", "Keywords"] {
+        (was, now) = (texts_of(listing)[at], texts_of(after[i])[at])
+        if was != now { fields.push("{listing.language}|{name}|{was}|{now}") }
+      }
+    }
+
+    shown = previews.first_where(it => it.id == app.id)
+    expect (shown is none) == fields.is_empty()
+    if shown is some(it) {
+      expect it.changes.map(
+        change => "{change.language}|{change.field.label}|{change.before}|{change.after}"
+      ) == fields
+      expect it.effect == plain_effect(app, after)
+    }
+  }
+
+  expect ban_cleanup.word_count(client) == count
 }
