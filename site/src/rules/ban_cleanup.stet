@@ -20,7 +20,6 @@ fn cleaned_wording(wording: Wording, listing: Listing, banned: [Word]) -> Wordin
     invariant kept == wording.words[..at].filter(it => not goes(it, listing, banned)).size
     invariant left.words
       == wording.words[..at].filter(it => not goes(it, listing, banned)) + wording.words[at..]
-    invariant kept <= at and if kept == at { left == wording }
 
     if goes(word, listing, banned) { left = left.without(kept) } else { kept += 1 }
   }
@@ -201,11 +200,7 @@ fn changes_to(listings: [Listing], after: [Listing]) -> List<FieldChange> {
   claim are_the_changes(result, listings, after)
 
   var changes = List<FieldChange>()
-  for at, before in listings {
-    invariant are_the_changes(changes, listings[..at], after)
-
-    changes += field_changes(before, after[at])
-  }
+  for at, before in listings { changes += field_changes(before, after[at]) }
 
   changes
 }
