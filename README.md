@@ -61,12 +61,14 @@ The rules are in site/src/rules. These are **proved**, for every call that retur
 
 - **No proposed field exceeds its limit or includes a banned word,** with or without a possessive ending. That covers keywords, subtitles and titles. Keywords that break either rule always get a repair, unless the pinned ones alone break it (advice.stet, proposals.stet).
 - **Words from different listings never combine.** A phrase is covered in a market exactly when one listing that counts there holds all of its words. The listing that's named as covering it is such a one. One that's named as lacking words counts there too, and lacks just those (coverage.stet, standings.stet).
-- **Pinned words survive every bulk cleanup,** which changes nothing but keywords, and adds no word. It never costs a market a phrase, or a listing one that's wanted where it counts, unless that phrase has a banned word (cleanup.stet).
+- **Pinned words survive every bulk cleanup,** and none adds a word. A cleanup never costs a market a phrase, or a listing one that's wanted where it counts, unless that phrase has a banned word. Clean up all changes nothing but keywords (cleanup.stet, ban_cleanup.stet).
+- **Clean up banned words takes out every banned word that isn't pinned, and no other.** The rest keep their order. It changes only the client's draft fields, and no other client. If the client isn't as it was previewed, it changes nothing (ban_cleanup.stet).
+- **Its preview is exact.** It has each field whose text would change and no other, with that text before and after. For each app that changes, it has every phrase and market that would be lost, and no others (ban_cleanup.stet, coverage.stet).
 - **A change sheet is only made if each changed field of each ticked listing is within its limit and has no banned word.** No other field stops it, and each reason that's given is true (change_sheet.stet).
 - **A release's preview is exact.** It has every phrase and market that marking it live loses or gains, and no others, and each market's points before and after. A phrase is covered live exactly when one live version holds all of its words, and its listing counts in the market (releases.stet).
-- **Work on a draft never changes what's live.** Saving a draft keeps every live version, and gives a new listing none. Cleanups and changes to markets keep them too (apps.stet, cleanup.stet).
+- **Work on a draft never changes what's live.** Saving a draft keeps every live version, and gives a new listing none. Cleanups and changes to markets keep them too (apps.stet, cleanup.stet, ban_cleanup.stet).
 - Mark as live gives just the ticked listings their drafts as live versions, and Edit what's live sets just that listing's. Neither changes a draft. Back to live copies just the one field. Which fields count as changed is as described above (releases.stet, apps.stet, changes.stet).
-- Where no phrase is wanted in any market that a listing counts in, it still holds each of its words after a cleanup, unless that's banned (cleanup.stet).
+- Where no phrase is wanted in any market that a listing counts in, it still holds each of its words after a cleanup, unless that's banned (cleanup.stet, ban_cleanup.stet).
 - A title or subtitle that's too long or has a banned word is always found to need fixing. Any count of characters over is right, and any word that's named is banned (advice.stet).
 - A proposal changes only the field that it offers, so the listing keeps its pins and its markets. Each pinned word stays in its title, subtitle or keywords (advice.stet).
 - A proposal's preview is of the listing that it offers. Only one that's labeled as a trade loses a phrase that has no banned word (advice.stet). †
@@ -79,11 +81,11 @@ The rules are in site/src/rules. These are **proved**, for every call that retur
 
 † What's said of losses here supposes that the listing is one of the app's, and the only one with its id. That's proved of a restored backup. A new listing's id is random, and isn't checked.
 
-Three of those proofs hold because the code's answer is **checked on every call**:
+Some of those proofs hold because the code's answer is **checked on every call**:
 
 - Each addition to a field is checked against the limit and the bans before it's kept.
 - A longer title or subtitle is checked to have all of its old words, or else it isn't offered.
-- A title or subtitle that loses a word is checked to have exactly the others. If it didn't, the word's card would panic, and nothing would be saved.
+- A title or subtitle that loses a word is checked to have exactly the others. If it didn't, the word's card or the preview of Clean up banned words would panic, and nothing would be saved.
 
 These are **only tested**:
 
@@ -92,7 +94,8 @@ These are **only tested**:
 - Reading a pasted list and saving its scores, and that a sound backup is accepted.
 - That a merged phrase has the first one's wording, and no higher score or other market than theirs.
 - That a useful proposal is found. The search is a heuristic for one listing at a time, and may miss the best field.
-- That a cleanup finds the repeated, unused and stranded words.
+- That Clean up all finds the repeated, unused and stranded words.
+- That Clean up banned words keeps the other words' capitals and apostrophes as typed, and tidies as Remove word does. So are its count of words, which decides whether the button is available, the words that it strikes out, and the pinned ones that it names. model.tests compares the fields, the losses and the count with removing each word by hand.
 - Each word's verdict, and all the other totals. model.tests compares the verdicts, the points and the previews with a plain model, over generated runs of proposals, cleanups and removals.
 - Writing the change sheet's cells, and their order. So are a listing's status, the words added and dropped, and the listings that are named beside a loss. model.tests compares them all with a plain model of the store.
 - Which pins go when a draft is edited or a field goes back to live.
@@ -122,7 +125,7 @@ These are **only tested**:
 - Words are added and dropped field by field, so one that moves from the keywords to the title shows in both.
 - The change sheet is a CSV file. Each lost or gained phrase has a row for each market.
 - A phrase that would be "Still open" for a listing, but has a banned word, is listed apart as blocked.
-- Where no phrase is wanted in any market that a listing counts in, a cleanup removes nothing from it as unused or stranded, and says why. Repeated and banned keywords still go.
+- Where no phrase is wanted in any market that a listing counts in, Clean up all removes nothing from it as unused or stranded, and says why. Repeated and banned keywords still go.
 - A proposal keeps unused keywords where there's room. It only gives up an earning word that isn't banned in an offer that's labeled as a trade. A longer title or subtitle is only offered when the keywords can gain nothing without a trade.
 
 ## Limits
@@ -131,7 +134,7 @@ These are **only tested**:
 - Punctuation other than a word's own apostrophe isn't kept, so "c++" is "c". Invisible characters are read as above, so "free" and "trial" with only a zero-width space between them are one word.
 - A banned word can be split in the middle: by an invisible break, or where its "'s" runs on, as in "McDonald'sアプリ". A title or subtitle that has one is never proposed or put on a change sheet, and the note beside the proposals names it. Everywhere else its halves are two words that aren't banned, so Clean up banned words leaves them.
 - Case doesn't follow a listing's language. "Işık" is read as "işık", so it doesn't cover "ışık", and "FUSSBALL" doesn't cover "fußball". Bans do catch both.
-- A ban doesn't overrule a pin. A keyword that has both survives a cleanup and stays flagged. Nothing is proposed for its listing, and the page says why.
+- A ban doesn't overrule a pin. A keyword that has both survives a cleanup and stays flagged. Nothing is proposed for its listing, and the page says why. Such a word in a title or a subtitle survives too, and still stops a change sheet that lists its field.
 - If two tabs edit one field, the later save wins.
 - Keywords, pins and bans that are already saved in halves, such as "men" and "s", are retyped by hand.
 - On a change sheet, text that a spreadsheet would run as a formula or turn into a number, such as "=Zen" or "1-2-3", gets a ' in front, which Excel shows. It isn't part of the field, and Characters doesn't count it.
@@ -142,7 +145,7 @@ These are **only tested**:
 
 It uses the look, data_table, undo, dialog, toasts, tabs, tooltips, shortcuts, combobox, uploads and icons. It leaves out:
 
-- diff_view, since the order of keywords doesn't matter, and a diff would show a moved word as a change.
+- diff_view, since the order of keywords doesn't matter, and a diff would show a moved word as a change. It also compares files by lines or documents by paragraphs, and the preview of Clean up banned words needs each short field whole, before and after.
 - sortable, panes and tree_view, since nothing is ordered by hand, the columns stack on a phone, and the list of apps is only links under headings.
 - menus, since every action fits on the screen. A word's card is drawn in place, as its list of losses can be long.
 - tabs for the row of languages, which has to wrap and shares its row with buttons. The sections do use it.
