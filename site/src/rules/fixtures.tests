@@ -75,16 +75,28 @@ pub fn book_of(app: App, banned: Str = "") -> Book {
 }
 
 // Northlight's apps are Drift and Tempo, and another client's is Larder. All three have "free".
-pub fn two_clients(banned: Str, tempo_title: Str = "Tempo", tempo_subtitle: Str = "Focus Timer, Free") -> Book {
-  english =
-    listing(1, "Drift: Free Sleep Sounds", "free,white,noise,freedom,free", subtitle: "Rain & Waves")
+pub fn two_clients(
+  banned: Str,
+  tempo_title: Str = "Tempo",
+  tempo_subtitle: Str = "Focus Timer, Free",
+) -> Book {
+  english = listing(
+    1,
+    "Drift: Free Sleep Sounds",
+    "free,white,noise,freedom,free",
+    subtitle: "Rain & Waves",
+  )
   spanish = listing(2, "Drift", "lluvia,free,sleep", [us, mexico], subtitle: "Sonidos")
   drift = app_of(
     [Listing { ..english, language: "English" }, Listing { ..spanish, language: "Spanish" }],
     [phrase("free sleep", 50, [us, mexico]), phrase("white noise", 90)],
   )
 
-  timer = Listing { ..listing(1, tempo_title, "habit", subtitle: tempo_subtitle), language: "English" }
+  timer = Listing {
+    ..listing(1, tempo_title, "habit", subtitle: tempo_subtitle),
+    language: "English",
+  }
+
   tempo = App { ..app_of([timer], [phrase("free timer", 30)]), id: 2, name: "Tempo" }
   larder = App { ..app_of([listing(1, "Larder", "free,recipes")], []), id: 3, name: "Larder" }
   Book {
