@@ -57,27 +57,50 @@ And this is how it works:
 
 ## The rules, and how they're kept
 
-The rules are in site/src/rules. These are **proved**, for every call that returns:
+The rules are in site/src/rules. These are **proved**, for every call that returns. They all take it as given what a word is, and which words a ban catches. That's mostly **only tested**, as the last list here says.
 
-- **No proposed field exceeds its limit or includes a banned word,** with or without a possessive ending. That covers keywords, subtitles and titles. Keywords that break either rule always get a repair, unless the pinned ones alone break it (advice.stet, proposals.stet).
-- **Words from different listings never combine.** A phrase is covered in a market exactly when one listing that counts there holds all of its words. The listing that's named as covering it is such a one. One that's named as lacking words counts there too, and lacks just those (coverage.stet, standings.stet).
-- **Pinned words survive every bulk cleanup,** and none adds a word. A cleanup never costs a market a phrase, or a listing one that's wanted where it counts, unless that phrase has a banned word. Clean up all changes nothing but keywords (cleanup.stet, ban_cleanup.stet).
-- **Clean up banned words takes out every banned word that isn't pinned, and no other.** The rest keep their order. It changes only the client's draft fields, and no other client. If the client isn't as it was previewed, it changes nothing (ban_cleanup.stet).
-- **Its preview is exact.** It has each field whose text would change and no other, with that text before and after. For each app that changes, it has every phrase and market that would be lost, and no others (ban_cleanup.stet, coverage.stet).
-- **A change sheet is only made if each changed field of each ticked listing is within its limit and has no banned word.** No other field stops it, and each reason that's given is true (change_sheet.stet).
-- **A release's preview is exact.** It has every phrase and market that marking it live loses or gains, and no others, and each market's points before and after. A phrase is covered live exactly when one live version holds all of its words, and its listing counts in the market (releases.stet).
-- **Work on a draft never changes what's live.** Saving a draft keeps every live version, and gives a new listing none. Cleanups and changes to markets keep them too (apps.stet, cleanup.stet, ban_cleanup.stet).
-- Mark as live gives just the ticked listings their drafts as live versions, and Edit what's live sets just that listing's. Neither changes a draft. Back to live copies just the one field. Which fields count as changed is as described above (releases.stet, apps.stet, changes.stet).
-- Where no phrase is wanted in any market that a listing counts in, it still holds each of its words after a cleanup, unless that's banned (cleanup.stet, ban_cleanup.stet).
-- A title or subtitle that's too long or has a banned word is always found to need fixing. Any count of characters over is right, and any word that's named is banned (advice.stet).
-- A proposal changes only the field that it offers, so the listing keeps its pins and its markets. Each pinned word stays in its title, subtitle or keywords (advice.stet).
-- A proposal's preview is of the listing that it offers. Only one that's labeled as a trade loses a phrase that has no banned word (advice.stet). †
-- Given the listings before and after a change, its preview has every phrase and market that's lost or gained, and no others (coverage.stet).
-- Removing a word takes just that copy of it, from just that listing (listings.stet, apps.stet). Its preview lists a loss exactly when the phrase needs the listing's last copy, and no other listing covers it in that market (coverage.stet). †
-- Pinning or unpinning a word changes nothing else. Editing or deleting a market changes no listing's words or pins, and moving or deleting an app drops no client's bans and changes no other app (listings.stet, apps.stet, book.stet).
-- Adding a list of phrases leaves the app with each of them, adds none whose words it already has, and changes no other phrase (phrase_list.stet).
-- **No app counts one search twice.** That holds of a book that's opened or restored, and adding a list of phrases or editing one keeps it so. Merging phrases loses no search, score or market. Opening a book changes nothing but its phrases (apps.stet, book.stet, phrase_list.stet).
-- A backup that's accepted has no two clients with one name, no two clients or apps with one id, and in each app no two listings or markets with one id (book.stet).
+Proposals (advice.stet, proposals.stet):
+
+- **No proposed field exceeds its limit or includes a banned word,** with or without a possessive ending. That covers keywords, subtitles and titles.
+- Keywords that are too long or have a banned word always get a repair, unless the pinned ones alone break a rule.
+- A title or subtitle that's too long or has a banned word is always found, for the note beside the proposals. Any count of characters over is right, and any word that's named is banned.
+- A proposal changes only the field that it offers, so the listing keeps its pins and its markets. Each pinned word stays in its title, subtitle or keywords.
+- A proposal's preview is of the listing that it offers. Unless it's labeled as a trade, it can only lose phrases that have a banned word. †
+
+Coverage and previews (coverage.stet, standings.stet, listings.stet):
+
+- **Words from different listings never combine.** A phrase is covered in a market exactly when one listing that counts there holds all of its words.
+- A listing that's named as covering a phrase counts in that market, and holds all the words. One that's named as lacking words counts there too, and lacks just those.
+- Given the listings before and after a change, its preview has every phrase and market that's lost or gained, and no others.
+- Removing a word takes just that copy out of the listing. Its preview lists a loss exactly when the phrase needs the listing's last copy, and no other listing covers it in that market. †
+
+Cleanups (cleanup.stet, ban_cleanup.stet, coverage.stet):
+
+- **Pinned words survive every bulk cleanup.** No cleanup adds a word, and Clean up all changes nothing but keywords.
+- After a cleanup, each listing still covers the phrases that it did, if they're wanted where it counts and have no banned word.
+- Where no phrase is wanted in any market that a listing counts in, it still holds each of its words after a cleanup, unless that's banned.
+- **Clean up banned words takes out every word that a ban catches, unless it's pinned, and no other.** The rest keep their order. In a script such as Japanese, that word is the whole run of text that has the ban in it. A banned word that's split in the middle stays (see Limits).
+- It changes only the client's draft fields, and no other client. If the client has changed since the preview, it changes nothing.
+- **Its preview is exact.** It has each field whose text would change and no other, with that text before and after. For each app that changes, it has every phrase and market that would be lost, and no others.
+
+Releases (change_sheet.stet, releases.stet, changes.stet, apps.stet):
+
+- **A change sheet is only made if each changed field of each ticked listing is within its limit and has no banned word.** No other field stops it, and each reason that's given is true.
+- **A release's preview is exact.** It has every phrase and market that marking it live loses or gains, and no others, and each market's points before and after. That supposes that no other tab changes the app just as you press Mark as live, which isn't checked.
+- A phrase is covered live exactly when one live version holds all of its words, and its listing counts in the market.
+- **Work on a draft never changes what's live.** Saving a draft keeps every live version, and gives a new listing none. Cleanups and changes to markets keep them too.
+- Mark as live gives just the ticked listings their drafts as live versions, and Edit what's live sets just that listing's. Neither changes a draft. Back to live copies just the one field.
+- The fields that count as changed are those that "Live and draft" describes.
+
+The book (book.stet, apps.stet, listings.stet, phrase_list.stet):
+
+- **No app counts one search twice.** That holds of a book that's opened or restored, and adding a list of phrases or editing one keeps it so.
+- Phrases that are merged keep all of their markets, and their highest score.
+- Adding a list of phrases leaves the app with each of them, and changes no phrase that isn't in the list.
+- Pinning or unpinning a word changes nothing else in its listing. Editing or deleting a market changes no listing's words or pins.
+- Moving or deleting an app drops no client's bans, and changes no other app.
+- Opening the book that's saved in the browser keeps all of its apps, markets, listings, pins and bans.
+- A backup that's accepted has no two clients with one name, no two clients or apps with one id, and in each app no two listings or markets with one id.
 
 † What's said of losses here supposes that the listing is one of the app's, and the only one with its id. That's proved of a restored backup. A new listing's id is random, and isn't checked.
 
@@ -90,8 +113,11 @@ Some of those proofs hold because the code's answer is **checked on every call**
 These are **only tested**:
 
 - Splitting text into words, which all of those proofs start from, and the punctuation that's left when one is removed.
-- How far a ban reaches outside ASCII. A ban is proved to catch its own word, with or without an ending such as "'s", and bans that are all ASCII to catch no other ASCII word.
-- Reading a pasted list and saving its scores, and that a sound backup is accepted.
+- Which words a ban catches, once the word or any of the client's bans has a letter outside ASCII, such as é. So there it's only tested that a cleanup spares the words that nobody banned. A ban is always proved to catch its own word, with or without an ending such as "'s". Where the word and the bans are all ASCII, it's proved to catch no other.
+- That opening a book keeps its phrases, and that a sound backup is accepted and comes back whole.
+- That saving one listing leaves the app's other drafts and its phrases as they were. Taking a proposal, and removing or pinning a word, all rely on that.
+- Reading a pasted list, and saving its scores and markets.
+- "Still in use", and the count of fields to fix.
 - That a merged phrase has the first one's wording, and no higher score or other market than theirs.
 - That a useful proposal is found. The search is a heuristic for one listing at a time, and may miss the best field.
 - That Clean up all finds the repeated, unused and stranded words.
