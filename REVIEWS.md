@@ -45,3 +45,50 @@ Each of these was seen. They follow README.md, or fall in a gap that it names, b
 7. **Should a comma inside a number start a score?** The line "daily steps 7,500" is saved as "daily steps 7" with a score of 500, with no warning. A score of "1,000" after a tab is refused.
 8. **Should Mark as live check for another tab's change, as Clean up banned words does?** In a test where a change had been saved but hadn't yet reached this tab, the preview showed 400 points and no loss, and Mark as live left 160 points live. By hand there's only a moment in which to do this.
 9. **Is the wait for proposals acceptable in a very large app?** Opening a listing, or saving a change to it, took 4 to 5 s with 5,000 phrases, and 10 to 13 s with 10,000. With 5,000 and a keyword limit of 4,000 it took 30 to 40 s.
+
+## 2027-01-08, second review, of e6ce96b
+
+The code is the same as in the review above, whose bugs and questions aren't repeated here.
+
+### What was tried
+
+All of it was in the built page, in Chromium.
+
+- How fields are drawn in Hebrew and Arabic, and whether Listings, Changes, Phrases and Markets fit a phone's width.
+- The forms for apps, listings, markets and phrases: Enter, Escape, Ctrl+Z, double clicks, odd scores, and another tab rewording or deleting what's open. Also Undo after leaving the site and coming Back, and bad addresses.
+- A backup with odd characters, downloaded and restored. Others that were cut short, doubled, empty or reformatted, and a saved book that can't be read. Export, with cells that look like formulas and numbers.
+- 300 random apps against a separate model. Their points were right, and so were the net points, limits, bans and pins of all 443 proposals. None of 85 repairs of overlong keywords did worse than dropping the cheapest words one by one.
+- Pasting 10,000 phrases, which took 6 s with the save. 105 changes and 100 Undos in a book of 4 MB. With 40 listings, 175 markets and 1,000 phrases no step took over 12 s, though each key in Edit listing took nearly 2 s.
+
+None of it broke a claim.
+
+### Bugs, worst first
+
+**1. Listings draws words and numbers backward in a field that mixes directions.** A Hebrew or Arabic listing only needs a number, or a brand in Latin letters.
+
+- Input: in the examples, open Drift, press Edit listing, and save the fields below.
+- Right answer: each word and number reads as it was typed, as it does in a proposal. These boxes are the only place in Listings where a field is shown, and they're how you choose a word to pin, ban or remove.
+- What it did: see the table. The saved text is right.
+
+| Field | Typed | What the boxes show |
+|-|-|-|
+| Keywords | "גשם", and then ",dog,live,2048" | "8402,evil,god," and then the Hebrew word |
+| Subtitle | "نوم هادئ", and then " 24/7 iPhone" | "enohPi 7/42" and then the Arabic words |
+| Title | "Drift: ", and then "צלילי שינה" | "Drift: " and then the Hebrew with its letters from left to right, so each word is spelled backward |
+
+**2. Edit the phrase doesn't take in another tab's rewording, and saving it makes a second phrase.**
+
+- Input: in the examples, open Drift's Phrases in two tabs. In the first, press "brown noise" to edit it. In the second, reword "brown noise" to "pink noise" and save. Go back to the first, however much later, change only the score from 70 to 75, and save.
+- Right answer: one phrase, "pink noise" at 75, and 1,930 points wanted. README.md says that an open form takes in another tab's changes to the fields that you haven't edited.
+- What it did: the form still said "brown noise", with no warning. The app then had both "pink noise" at 70 and "brown noise" at 75, with 2,070 points wanted, and its value covered fell from 76% to 71%. Pressing Delete in place of Save said "Deleted “brown noise”. Undo brings it back.", and deleted nothing.
+
+### For the owner to decide
+
+Each of these was seen. They follow README.md, or it's silent on them, but they could hurt a user.
+
+1. **Should a pasted list that has one search twice keep the higher score?** The last line wins, with no warning, though opening a book keeps the highest. "Deep Rest, 90" and "deep rest, 10" are saved as "Deep Rest" at 10. "c++ tutorial, 90" and "c# tutorial, 40" are saved as "c++ tutorial" at 40. The button counts each line as a phrase.
+2. **Should an apostrophe split a Ukrainian or Hebrew word, where it's part of the spelling?** The keyword "м'яч" is saved as "м,яч", and "צ׳אט" as "צ,אט". For the phrase "пам'ять" the page proposes "пам,ять", and says that this gains the phrase. The Catalan "col·lecció" is split too.
+3. **Should a ban on a name such as "L'Oréal" ban its first letter?** It's saved as "l" and "oréal". Clean up banned words then offers to turn "L'application de l'été" into "'application de 'été".
+4. **Should a client's bans follow when its name is retyped in App settings?** Changing Larder's client to "Pantry Labs Inc" moves the app to a new client with no bans, which only a small gray note says. "Pantry Labs" stays in the sidebar with nothing to press, and its bans can't be seen until an app is put under it.
+5. **Should Save take a market that's typed but not picked?** Type "Mexico" in a listing's "Counts in" and press Save. The form closes with no warning, and the listing doesn't count in Mexico. Enter does pick it.
+6. **Should Export guard the phrases that look like numbers or dates, as the change sheet does?** It writes "007", "24/7" and "1-2-3" bare, so the client's spreadsheet may turn them into a number or a date. Formulas are guarded.
