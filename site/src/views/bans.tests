@@ -141,3 +141,22 @@ test "a ban is found in live fields too, which are marked as live" {
   expect tab.texts(css(".uses a"))
     == ["Drift, Spanish, subtitle", "Drift, Spanish, subtitle (live)"]
 }
+
+fn chip(word: Str) -> Text { css(".bans .chip > span", text: word) }
+
+test "a double click opens a ban for correction, and one Undo takes the correction back" {
+  tab = open_tab("/?app=1&section=bans")
+  tab.double_click(chip("cure"))
+  expect tab.is_focused("Words to ban") and tab.value("Words to ban") == "cure"
+  ban(tab, "cures")
+  expect listed(tab) == ["free", "cures", "best"]
+  tab.click("Undo")
+  expect listed(tab) == ["free", "cure", "best"] and tab.is_disabled("Undo")
+}
+
+test "a ban that's double-clicked and left as it was changes nothing" {
+  tab = open_tab("/?app=1&section=bans")
+  tab.double_click(chip("free"))
+  tab.press(each("enter", "escape"))
+  expect listed(tab) == ["free", "cure", "best"] and tab.is_disabled("Undo")
+}
