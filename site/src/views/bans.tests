@@ -1,5 +1,6 @@
-import test_tabs { BrowserTab, css, open_tab }
-import ../rules/fixtures { app_of, listing, new_drafts, phrase }
+import json
+import test_tabs { BrowserTab, css, open_tab, wait }
+import ../rules/fixtures { app_of, book_of, listing, new_drafts, phrase }
 import ./steps { open_app, rows }
 
 with test_tabs
@@ -159,4 +160,73 @@ test "a ban that's double-clicked and left as it was changes nothing" {
   tab.double_click(chip("free"))
   tab.press(each("enter", "escape"))
   expect listed(tab) == ["free", "cure", "best"] and tab.is_disabled("Undo")
+}
+
+// Long and short ones, in several rows, so that any part of one could slide into another's place.
+const uneven: List<Text> = ["subscription", "no", "top", "x", "guaranteed", "miraculously", "cure"]
+
+fn open_uneven() -> BrowserTab {
+  tab = open_app(app_of([], []), uneven.join(" "))
+  tab.resize(360, 800)
+  tab.click("Banned words")
+  tab
+}
+
+fn press_and_pause(tab: BrowserTab) {
+  tab.pointer_down()
+  tab.pointer_up()
+  wait(2s)
+}
+
+test "however a ban is pressed, correcting it changes that ban alone" {
+  set_time_limit(120s)
+
+  (tab, is_slow) = (open_uneven(), each(false, true))
+  for at, word in uneven {
+    area = tab.bounding_box(chip(word))
+    for x in [1.0, area.width - 1.0] {
+      tab.point_at(chip(word), x, area.height / 2.0)
+      if is_slow {
+        press_and_pause(tab)
+        press_and_pause(tab)
+      } else {
+        tab.double_click(chip(word))
+      }
+
+      expect tab.is_focused("Words to ban") and tab.value("Words to ban") == word
+      ban(tab, "zen")
+      expect listed(tab) == uneven[..at] + ["zen"] + uneven[at + 1..]
+      tab.click("Undo")
+      expect tab.is_disabled("Undo")
+    }
+  }
+}
+
+test "a double click on a ban's cross lifts that ban alone, whatever key comes next" {
+  set_time_limit(120s)
+
+  (tab, key) = (open_uneven(), each("enter", "space", "delete"))
+  for word in uneven[..4] {
+    tab.double_click("Remove: {word}")
+    tab.press(key)
+    expect listed(tab) == uneven.filter(other => other != word)
+    tab.click("Undo")
+  }
+}
+
+test "correcting or removing a ban keeps one that another tab has just added" {
+  tab = open_app(app_of([], []), "free cure")
+  tab.click("Banned words")
+  newer = json.encode(book_of(app_of([], []), "best free cure"))
+  is_heard = each(false, true)
+  if each(false, true) {
+    tab.click(chip("cure"))
+    tab.store(:unsent, "keyword-book", newer, is_heard)
+    ban(tab, "cures")
+    expect listed(tab).sorted() == ["best", "cures", "free"]
+  } else {
+    tab.store(:unsent, "keyword-book", newer, is_heard)
+    tab.click("Remove: cure")
+    expect listed(tab).sorted() == ["best", "free"]
+  }
 }

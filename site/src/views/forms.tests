@@ -24,6 +24,14 @@ test "renaming a listing keeps the keywords that another tab saved meanwhile" {
   expect keywords(other) == "weekly,dinner,list,prep,faciles,recettes,yummy,kitchen"
 }
 
+test "a double click on a market's cross takes out that market alone, whatever key comes next" {
+  tab = open_tab("/?app=1&section=phrases")
+  tab.click("Edit sleep sounds")
+  tab.double_click("Remove: {each("Mexico", "United States", "United Kingdom")}")
+  tab.press("delete")
+  expect tab.count(css("dialog .chip")) == 3
+}
+
 type Edit = enter(label: Text, text: Text) | press(label: Text)
 
 // `edits` has one for each of the form's fields.
