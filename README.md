@@ -15,7 +15,7 @@ It opens with three made-up apps. Open one, or add your own. Drift has a release
 - **Changes** sets each draft against its live version. Tick the listings to release, see what that would lose and gain, download a change sheet for the client, and mark them as live once they're in the store.
 - **Phrases** sets every phrase against every market. Paste in a list with your own scores, or export the table. A phrase earns its score, as points, in each market where it's wanted and covered.
 - **Markets** says which listings count where.
-- **Banned words** belong to the client, and apply to all of its apps. **Clean up banned words** takes them out of all those apps' drafts at once.
+- **Banned words** belong to the client, and apply to all of its apps. Click or double-click one to correct it where it stands. **Clean up banned words** takes them out of all those apps' drafts at once.
 
 Ctrl+Z undoes up to 100 changes, until you reload or another tab saves. An open form takes in another tab's changes to the fields that you haven't edited. The book is kept only in this browser, which has room for about 5 MB, so download it now and then from **Backups**.
 
@@ -98,6 +98,7 @@ The book (book.stet, apps.stet, listings.stet, phrase_list.stet):
 - Phrases that are merged keep all of their markets, and their highest score.
 - Adding a list of phrases leaves the app with each of them, and changes no phrase that isn't in the list.
 - Pinning or unpinning a word changes nothing else in its listing. Editing or deleting a market changes no listing's words or pins.
+- **Saving a change to the bans lifts only those that were shown and were taken out,** so one that another tab has just added stays. That a press corrects or removes just the ban that it's on is only tested.
 - Moving or deleting an app drops no client's bans, and changes no other app.
 - Opening the book that's saved in the browser keeps all of its apps, markets, listings, pins and bans.
 - A backup that's accepted has no two clients with one name, no two clients or apps with one id, and in each app no two listings or markets with one id.
@@ -161,6 +162,7 @@ These are **only tested**:
 - A banned word can be split in the middle: by an invisible break, or where its "'s" runs on, as in "McDonald'sアプリ". A title or subtitle that has one is never proposed or put on a change sheet, and the note beside the proposals names it. Everywhere else its halves are two words that aren't banned, so Clean up banned words leaves them.
 - Case doesn't follow a listing's language. "Işık" is read as "işık", so it doesn't cover "ışık", and "FUSSBALL" doesn't cover "fußball". Bans do catch both.
 - A ban doesn't overrule a pin. A keyword that has both survives a cleanup and stays flagged. Nothing is proposed for its listing, and the page says why. Such a word in a title or a subtitle survives too, and still stops a change sheet that lists its field.
+- A double click on a ban's × lifts one ban. Two clicks that are too slow for the browser to call a double click lift two, if the next × has moved under the pointer.
 - If two tabs edit one field, the later save wins.
 - Keywords, pins and bans that are already saved in halves, such as "men" and "s", are retyped by hand.
 - On a change sheet, text that a spreadsheet would run as a formula or turn into a number, such as "=Zen" or "1-2-3", gets a ' in front, which Excel shows. It isn't part of the field, and Characters doesn't count it.

@@ -2,10 +2,20 @@
 import json { Json }
 import unicode
 import ./apps { App, has_each_search_once, merged }
-import ./words { Word }
+import ./words { Word, distinct }
 
 // A client's bans apply to all of its apps.
 pub data Client is Json { key id: Int, name: Text, banned: List<Word> = [], apps: List<App> = [] }
+
+// `shown` are the bans that were on the screen, and `edited` is what someone has made of them.
+pub fn Client.edit_bans(edit self, shown: [Word], edited: [Word]) {
+  // A ban is only lifted by someone who saw it and took it out, even if another tab has added it.
+  claim every word: Word {
+    @banned.has(word) == (edited.has(word) or ((old @banned).has(word) and not shown.has(word)))
+  }
+
+  @banned = distinct(edited + @banned.filter(word => not shown.has(word)))
+}
 
 pub data Book is Json { clients: List<Client> }
 

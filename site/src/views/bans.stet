@@ -1,4 +1,5 @@
 // A client's banned words, and the listings that still use them.
+import browser
 import icons { Icon }
 import unicode
 import widgets/combobox { MultiSelect, Option }
@@ -48,8 +49,8 @@ pub view Bans(client: Client) {
 
     // What's refused may be the correction of an older ban, which then has to stay.
     kept = if @refused.is_empty() { [] } else { client.banned }
-    banned = distinct(kept + entries.flat_map(entry => split(entry)))
-    desk.change_client(client.id, it => it.banned = copy banned)
+    (shown, edited) = (copy client.banned, kept + entries.flat_map(entry => split(entry)))
+    desk.change_client(client.id, it => it.edit_bans(shown, edited))
   }
 
   <div class="columns bans">
@@ -60,14 +61,7 @@ pub view Bans(client: Client) {
           "No proposal for any of this client's apps will include these. Each word is banned by itself."
         </p>
       </hgroup>
-      <MultiSelect
-        aria-label="Words to ban"
-        placeholder="Type a word, then Enter"
-        allows_custom
-        options={[]}
-        chosen={distinct(client.banned).map(word => Option { value: word, label: word })}
-        on.change={save_bans(value)}
-      />
+      <BanField banned={distinct(client.banned)} on.change={save_bans(value)}/>
       for i, entry in @refused key i {
         <p class="alert warning" role="alert">
           "“{entry}” wasn't banned. A ban needs a letter or a digit."
@@ -107,6 +101,49 @@ pub view Bans(client: Client) {
   if @is_renaming {
     <RenameClient key={client.id} client={client} on.close={@is_renaming = false}/>
   }
+}
+
+// A ban's chip goes while it's being corrected. The input then takes its place and its width, or
+// another ban would slide under the second press of a double click.
+view BanField(banned: [Word], on.change: List<Option>) {
+  var opened = ""
+  var chip_width = 0.0
+  live place = banned.find_where(word => word == @opened)
+  live earlier = Set.of(banned[..(@place else 0)].map(word => "{word}"))
+
+  fn hold_place(word: Str, click: PointerEvent) {
+    chip = browser.event_of(click.handle)?.target?.as<Element>()?.closest(".chip") else return
+    @opened = word
+    @chip_width = chip.get_bounding_client_rect().width
+  }
+
+  // Enter removes a chip that has the focus, so only a press on the input may move the focus.
+  <div
+    class.in-place={@place is not none}
+    style.--chip-width="{@chip_width}px"
+    on.mousedown={event.prevent_default()}
+  >
+    <MultiSelect
+      aria-label="Words to ban"
+      placeholder="Type a word, then Enter"
+      allows_custom
+      options={[]}
+      chosen={banned.map(word => Option { value: word, label: word })}
+      on.mousedown={event.stop_propagation()}
+      on.change={on.change(value)}
+    >
+      view chip(ban) {
+        <bdi
+          role="presentation"
+          class.earlier={@earlier.has(ban.value)}
+          class.opened={ban.value == @opened}
+          on.click={hold_place(ban.value, event)}
+        >
+          {ban.label}
+        </bdi>
+      }
+    </MultiSelect>
+  </div>
 }
 
 view RenameClient(client: Client, on.close) {

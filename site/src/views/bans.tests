@@ -202,6 +202,19 @@ test "however a ban is pressed, correcting it changes that ban alone" {
   }
 }
 
+test "opening a ban in a list that's longer than the screen moves no other" {
+  set_time_limit(120s)
+
+  tab = open_app(app_of([], []), List.filled_by(150, i => "word{i}").join(" "))
+  tab.resize(360, 800)
+  tab.click("Banned words")
+  at = each(0, 149)
+  tab.hover(chip("word{at}"))
+  before = tab.bounding_boxes(css(".bans .chip"))
+  tab.click(chip("word{at}"))
+  expect tab.bounding_boxes(css(".bans .chip")) == before[..at] + before[at + 1..]
+}
+
 test "a double click on a ban's cross lifts that ban alone, whatever key comes next" {
   set_time_limit(120s)
 

@@ -61,12 +61,14 @@ pub view IdPicker(label: Str, choices: [(Int, Text)], edit ids: List<Int>) {
   var search = ""
   live options = choices.map(((id, name)) => Option { value: "{id}", label: name })
 
-  <div class="picker">
+  // A double click's second press would give the focus to the next chip, which a key then removes.
+  <div class="picker" on.mousedown={if event.click_count > 1 { event.prevent_default() }}>
     <span>{label}</span>
     <MultiSelect
       aria-label={label}
       chosen={@ids.filter_map(id => @options.first_where(option => option.value == "{id}"))}
       options={@options.filter(option => text_search.contains(option.label, @search))}
+      on.mousedown={event.stop_propagation()}
       on.search={@search = value}
       on.change={@ids = value.filter_map(option => option.value.to_int())}
     />
