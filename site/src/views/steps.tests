@@ -54,3 +54,11 @@ pub fn open_changes(app: App, banned: Str = "") -> BrowserTab {
   tab.click("Changes")
   tab
 }
+
+// The texts of all that a selector picks, as they're drawn from left to right. They have to be on
+// one line.
+pub fn from_the_left(tab: BrowserTab, selector: Str) -> List<Text> {
+  (texts, areas) = (tab.texts(css(selector)), tab.bounding_boxes(css(selector)))
+  expect areas.all(area => (area.y - areas[0].y).abs() < area.height / 2.0)
+  List.filled_by(texts.size, at => at).sorted_by(at => areas[at].x).map(at => texts[at])
+}
