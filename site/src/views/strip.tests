@@ -1,5 +1,6 @@
 import test_tabs { BrowserTab, css, open_tab }
-import ./steps { from_the_left, save_fields }
+import ../rules/fixtures { app_of, listing, phrase }
+import ./steps { from_the_left, open_app, save_fields }
 
 with test_tabs
 
@@ -25,4 +26,80 @@ test "a field that mixes directions reads as it was typed" {
 
   tab.click("dog in keywords, unused")
   expect tab.texts(css(".word-card strong")) == ["dog"]
+}
+
+// A number has no direction of its own, and goes with the word before it.
+table Kind | stem: Str | is_from_right: Bool? {
+  latin    | "dog"     | false
+  hebrew   | "גשם"     | true
+  arabic   | "نوم"     | true
+  number   | "20"      | none
+}
+
+// The last letter tells a word from the others of its kind.
+fn word_of(kind: Kind, at: Size) -> Text {
+  endings = match kind {
+    :latin => "abc"
+    :hebrew => "אבג"
+    :arabic => "دلر"
+    :number => "456"
+  }
+
+  "{kind.stem}{unicode.graphemes(endings).list()[at]}"
+}
+
+fn typed(kinds: [Kind]) -> Text {
+  List.filled_by(kinds.size, at => word_of(kinds[at], at)).join(" ")
+}
+
+// The words' positions, as a reader finds them from left to right. The first word that has a
+// direction gives the line its own, and each stretch of words goes its own way within that.
+fn reading_order(kinds: [Kind]) -> List<Size> {
+  is_line_from_right = kinds.filter_map(kind => kind.is_from_right).first() else false
+  var stretches = List<List<Size>>(), was_from_right = is_line_from_right
+  for at, kind in kinds {
+    is_from_right = kind.is_from_right else was_from_right
+    if at == 0 or is_from_right != was_from_right { stretches.push([]) }
+    edit stretch = stretches[stretches.size - 1]
+    stretch.insert(if is_from_right { 0 } else { stretch.size }, at)
+    was_from_right = is_from_right
+  }
+
+  if is_line_from_right { stretches.reverse() }
+  stretches.flat_map(stretch => stretch)
+}
+
+fn as_boxes(kinds: [Kind]) -> Text {
+  reading_order(kinds)
+    .map(at => if kinds[at] == :hebrew {
+      backward(word_of(:hebrew, at))
+    } else {
+      word_of(kinds[at], at)
+    })
+    .join("")
+}
+
+test "any three words and numbers read rightly, whichever way each of them goes" {
+  set_time_limit(120s)
+
+  first = Kind.all[each(0..Kind.all.size)]
+  lines: List<List<Kind>> =
+    Kind.all.flat_map(second => Kind.all.map(third => [first, second, third]))
+  listings =
+    List.filled_by(8, id => listing(id, typed(lines[id]), "", subtitle: typed(lines[id + 8])))
+  tab = open_app(app_of(listings, []))
+  for id in 0..8 {
+    tab.click("Language {id}")
+    expect boxes(tab, :title) == as_boxes(lines[id])
+    expect boxes(tab, :subtitle) == as_boxes(lines[id + 8])
+  }
+}
+
+test "the words of a phrase that's one word away stand in their order too" {
+  set_time_limit(120s)
+
+  kinds: List<Kind> = each([:latin, :hebrew, :arabic], [:hebrew, :latin, :number])
+  tab = open_app(app_of([listing(1, typed(kinds[..2]), "")], [phrase(typed(kinds), 1)]))
+  tab.visit("/")
+  expect from_the_left(tab, ".tiles > *") == reading_order(kinds).map(at => word_of(kinds[at], at))
 }
