@@ -11,7 +11,7 @@ A consultancy's register of apps, their store listings and the search phrases th
 
 It opens with three made-up apps. Open one, or add your own. Drift has a release waiting.
 
-- **Listings** draws each field with a box for each character, and colors each word by what it earns. Press a word to pin it, ban it, or see every phrase and market that removing it would lose. Proposals for the leftover space are alongside. **Clean up all** sweeps the waste out of all the app's keyword fields. All of that works on a listing's draft, and **Edit what's live** records what the store has.
+- **Listings** draws each field with a box for each character, and colors each word by what it earns. Words and numbers read as they do in Edit listing, even where a field mixes directions. Press a word to pin it, ban it, or see every phrase and market that removing it would lose. Proposals for the leftover space are alongside. **Clean up all** sweeps the waste out of all the app's keyword fields. All of that works on a listing's draft, and **Edit what's live** records what the store has.
 - **Changes** sets each draft against its live version. Tick the listings to release, see what that would lose and gain, download a change sheet for the client, and mark them as live once they're in the store.
 - **Phrases** sets every phrase against every market. Paste in a list with your own scores, or export the table. A phrase earns its score, as points, in each market where it's wanted and covered.
 - **Markets** says which listings count where.

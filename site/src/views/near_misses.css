@@ -5,6 +5,7 @@
 .miss b { color: var(--good); font-family: var(--font-heading); font-size: 1.3rem }
 .miss small { display: flex; grid-column: span 2; align-items: center; gap: 0.45rem; color: var(--muted-foreground) }
 
-.tiles { display: flex; flex-wrap: wrap; align-items: start; gap: 0.35rem; font-family: var(--font-letters) }
-.tiles > * { padding: 0.2rem 0.5rem; border-radius: 4px; overflow-wrap: anywhere }
+/* They're a line of text, so that words which read from the right keep their order among the others. */
+.tiles { font-family: var(--font-letters); line-height: 2.1rem; word-spacing: -0.2em }
+.tiles > * { padding: 0.3rem 0.5rem; border-radius: 4px; overflow-wrap: anywhere }
 mark { border: 1.5px dashed var(--muted-foreground); background: none; color: inherit }

@@ -33,6 +33,7 @@ view Card(miss: NearMiss) {
         } else {
           <span class="earning">{word}</span>
         }
+        " "
       }
     </span>
     <b>"+{miss.points.with_commas()}"</b>

@@ -25,19 +25,27 @@
   position: relative;
   display: flex;
   flex-wrap: wrap;
-  gap: 0;
-  width: auto;
-  min-height: 0;
-  padding: 0;
   border-radius: 4px;
-  font: inherit;
   cursor: pointer;
+  user-select: none;
   transition: translate 0.1s;
 }
 
 .word .box { background: none; color: inherit }
 .word:hover { translate: 0 -2px }
 .word[aria-expanded="true"] { z-index: 1; outline: 2px solid var(--foreground); outline-offset: 1px }
+
+/* Boxes in a row all go one way. So a field with anything that reads from the right is set as a line
+   of text, which the browser orders just as it does in a form. Padding makes up each box's width. */
+.as-text { display: block; font-family: var(--font-letters), "Courier New"; line-height: 2.6rem; white-space: break-spaces; overflow-wrap: anywhere }
+.as-text .word, .as-text .box { display: inline; padding-block: 0.45rem }
+.as-text .box { padding-inline: calc((var(--letters, 1) * (var(--box-width) - 1ch) - 1px) / 2) }
+.as-text .box.free { display: inline-block; padding: 0; vertical-align: middle }
+.strip:not(.as-text) wbr { display: none }
+
+/* An element in that line would part the numbers in "24/7" and swap them, so a pin is only painted. */
+.as-text .pin { display: none }
+.as-text .word:has(.pin) { background-image: url(/pin.svg); background-position: right top; background-size: 0.7rem; background-repeat: no-repeat }
 
 .pin {
   position: absolute;

@@ -39,32 +39,43 @@ pub view Strip(
 ) {
   live empty_boxes = (limit - listing.length_of(field)).clamp(0, max_empty_boxes)
 
-  <div class="strip" dir="auto">
+  <div class="strip" class.as-text={listing.text_of(field).chars.any(is_right_to_left)} dir="auto">
     for i, tile in tiles(listing.text_of(field), judged.filter(it => it.field == field)) key i {
       if tile.judged is some(it) {
-        <button
-          class="plain word {it.verdict.name}"
+        // A <button> would hide its letters' direction from the line that it's in.
+        <span
+          role="button"
+          tabindex="0"
+          class="word {it.verdict.name}"
           aria-label={description(it)}
           aria-expanded={it == chosen}
           on.click={on.choose(it)}
+          on.keydown.enter.prevent={on.choose(it)}
+          on.keydown.space.prevent={on.choose(it)}
         >
           <Letters text={tile.text}/>
           if it.is_pinned { <i class="pin"><Icon name={icons.pin}/></i> }
-        </button>
+        </span>
       } else {
         <Letters text={tile.text}/>
       }
+      <wbr/>
     }
     for _ in 0..@empty_boxes { <span class="box free"></span> }
   </div>
 }
 
+// The blocks that Unicode keeps for such scripts, and the invisible marks that turn a line around.
+fn is_right_to_left(char: Char) -> Bool {
+  char is '\u{590}'..='\u{8ff}' | '\u{fb1d}'..='\u{fdff}' | '\u{fe70}'..='\u{fefc}'
+    or char is '\u{10800}'..='\u{10fff}' | '\u{1e800}'..='\u{1efff}'
+    or char is '\u{200f}' | '\u{202b}' | '\u{202e}' | '\u{2067}'
+}
+
 view Letters(text: Str) {
   // Arabic letters join up, and can't be read in separate boxes.
   if text.chars.any(char => unicode.script(char) == :arabic) {
-    <span class="box" aria-hidden="true" style.width="calc(var(--box-width) * {text.char_count()})">
-      {text}
-    </span>
+    <span class="box" aria-hidden="true" style.--letters="{text.char_count()}">{text}</span>
     return
   }
 

@@ -15,7 +15,7 @@ test "a field that mixes directions reads as it was typed" {
   set_time_limit(120s)
 
   tab = open_tab("/?app=1")
-  tab.resize(each(1280, 390), 800)
+  tab.resize(each(1280, 412), 800)
   save_fields(tab, "Edit listing", "Drift: צלילי שינה", "نوم هادئ 24/7 iPhone", "גשם,dog,live,2048")
   expect boxes(tab, :title) == "Drift:{backward("צלילישינה")}"
   expect boxes(tab, :subtitle) == "iPhone24/7{"هادئ"}{"نوم"}"
@@ -26,6 +26,27 @@ test "a field that mixes directions reads as it was typed" {
 
   tab.click("dog in keywords, unused")
   expect tab.texts(css(".word-card strong")) == ["dog"]
+}
+
+test "a word is chosen by the keyboard too, and pinning it moves nothing" {
+  set_time_limit(120s)
+
+  tab = open_app(app_of([listing(1, "نوم 24/7 (مطر) Drift", "")], []))
+  before = boxes(tab, :title)
+  for (word, key) in [("24", "enter"), ("7", "space")] {
+    tab.press_in("{word} in title, unused", key)
+    tab.click("Pin")
+    expect tab.is_visible("{word} in title, unused, pinned") and boxes(tab, :title) == before
+  }
+}
+
+test "a field in one direction reads that way, whatever invisible mark it starts with" {
+  set_time_limit(120s)
+
+  tab = open_app(app_of([listing(1, "\u{200f}Rain Sounds", "גשם,ים", subtitle: "نوم هادئ")], []))
+  expect boxes(tab, :title).replace("\u{200f}", "") == "RainSounds"
+  expect boxes(tab, :subtitle) == "{"هادئ"}{"نوم"}"
+  expect boxes(tab, :keywords) == backward("גשם,ים")
 }
 
 // A number has no direction of its own, and goes with the word before it.
