@@ -53,6 +53,32 @@ test cleaned_title {
 // From last to first, this would leave "Rain -Wind".
 expect cleaned_title("free calm", "Rain Calm-Free-Wind") == "Rain-Wind"
 
+const less_free: List<(Text, Text)> = [
+  ("Drift: Ad-Free Sleep", "Drift: Ad Sleep"),
+  ("Sleep Free-Trial App", "Sleep Trial App"),
+  ("Drift: Free-Form Timer", "Drift: Form Timer"),
+  ("Drift -- Free Sleep", "Drift -- Sleep"),
+  ("Drift — Free", "Drift"),
+  ("睡眠、Free、雨", "睡眠、雨"),
+  ("Drift: Free-to-Play", "Drift: to-Play"),
+  ("Free、睡眠", "睡眠"),
+  ("Drift — Free, Sleep", "Drift, Sleep"),
+  ("نوم، مجاني، مطر", "نوم، مطر"),
+  ("Rain, \u{200e}Free & Wind", "Rain\u{200e} & Wind"),
+  ("Risk-Free-Trial", "Risk-Trial"),
+  ("Ad-Free, Calm", "Ad, Calm"),
+  ("Ad-Free & Calm", "Ad & Calm"),
+  ("Drift - Free Sleep", "Drift - Sleep"),
+  ("Drift (Free)", "Drift ()"),
+]
+
+test "this cleanup and Remove word both leave the punctuation whole" {
+  (title, expected) = less_free[each(0..less_free.size)]
+  at = split(title).find_where(it => it == "free" or it == "مجاني") else panic("each has one")
+  expect Wording(title).without(at).text == expected
+  expect cleaned_title("free مجاني", title) == expected
+}
+
 test "a pinned word keeps every copy in its listing, and only there" {
   pinned = listing(1, "Free Sleep", "free,best,free", subtitle: "Free's Best", pinned: "free")
   client = client_of([pinned, listing(2, "Free Sleep", "")], "free best")
