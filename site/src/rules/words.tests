@@ -135,6 +135,62 @@ test "no space is left before a comma, colon or semicolon that came straight aft
   }
 }
 
+const all_marks = ",:;&|-‐‑־–—，、､：；،؛"
+const hyphens = "-‐‑־"
+
+// What stands on one side of a word: a few marks, spaces and invisible characters.
+type Filler = space | hyphen | mark(u8) | invisible(Bool)
+type Side = List<Filler> where it.size <= 4
+
+fn side_text(side: Side) -> Text {
+  marks = unicode.graphemes(all_marks).list()
+  text = side
+    .map(filler => match filler {
+      :space => " "
+      :hyphen => "-"
+      :mark(choice) => marks[Int(choice) % marks.size]
+      :invisible(is_from_right) => if is_from_right { "\u{200f}" } else { "\u{200e}" }
+    })
+    .join("")
+  if visible(text).is_empty() { "{text} " } else { text }
+}
+
+fn marks_in(text: Str) -> Text { visible(text).replace(" ", "") }
+
+fn is_lone_hyphen(text: Str) -> Bool {
+  visible(text).char_count() == 1 and hyphens.contains(visible(text))
+}
+
+test "whatever stood around a word, no mark is left hanging, doubled or lost" (
+  before: Side,
+  after: Side,
+) {
+  (left, right) = (side_text(before), side_text(after))
+  expect visible(removing("Free", "Rain{left}Free{right}")) == "Rain"
+  expect visible(removing("Free", "{left}Free{right}Wind")) == "Wind"
+
+  shorter = visible(removing("Free", "Rain{left}Free{right}Wind"))
+  expect split(shorter).join(" ") == "rain wind"
+  gap = shorter[4..shorter.size - 4]
+
+  // A hyphen that joined the word to another leaves no trace, unless there was one on each side.
+  if is_lone_hyphen(left) {
+    expect gap == visible(right)
+  } else if is_lone_hyphen(right) {
+    expect gap == visible(left)
+  } else if marks_in(left).is_empty() or marks_in(right).is_empty() {
+    expect gap.trim() == visible("{left}{right}").trim()
+  } else {
+    expect marks_in(gap).char_count() == 1 and marks_in(right).ends_with(marks_in(gap))
+
+    // A dash that stood apart from the word isn't stuck to the one before it.
+    expect not (visible(right).starts_with(" ") and gap.starts_with("-"))
+  }
+
+  // It reads just as it would with no invisible characters.
+  expect shorter == removing("Free", visible("Rain{left}Free{right}Wind"))
+}
+
 test "an invisible character hides no space before such a mark" {
   expect removing("Waves", "Rain \u{200e}Waves\u{200e}, Wind") == "Rain\u{200e}, Wind"
   expect removing("Waves", "Rain ☁️ Waves, Wind") == "Rain ☁️, Wind"
