@@ -143,8 +143,11 @@ These are **only tested**:
 - Phrases with the same words in the same order are one search. When a book is opened or restored they become one, with the first one's wording, the highest score and all of their markets.
 - In a pasted list, a score follows a tab, a comma or a semicolon, including the Chinese, Japanese and Arabic ones.
 - Limits start at 30, 30 and 100, and each app can have its own. They count Unicode code points, including commas. Keywords are saved in lower case, with only commas between.
-- Where removing a word leaves two of `, : ; & | - –` with at most spaces between, the first goes, and so does one that's left at either end. Only the marks next to the removed word are tidied.
-- Where a comma, colon or semicolon came straight after a removed word and stays, no space is left before it. That includes the Chinese, Japanese and Arabic ones. So without "Waves", "Rain Waves, Wind" is "Rain, Wind", and "Rain Waves : Wind" is "Rain : Wind".
+- Removing a word keeps all the others, and tidies only the marks next to it. Those are hyphens, `& | – —`, and commas, colons and semicolons, including the Chinese, Japanese and Arabic ones.
+  - A hyphen that joins the word to another, with no space, goes with it. If it has one on each side, one stays. So without "Free", "Ad-Free Sleep" is "Ad Sleep", and "Risk-Free-Trial" is "Risk-Trial".
+  - Marks on just one side stay as typed, as in "Drift -- Sleep". Where marks from both sides meet, only the last stays, so "Rain, Free & Wind" is "Rain & Wind". None stays at either end.
+  - Invisible characters among them stay, and don't keep two marks apart.
+- Where a comma, colon or semicolon came straight after a removed word and stays, no space is left before it. So without "Waves", "Rain Waves, Wind" is "Rain, Wind", and "Rain Waves : Wind" is "Rain : Wind".
 - Other marks, such as brackets, are yours to fix. Without "Free", "Drift (Free)" is "Drift ()".
 - You can record a field that's too long or has a banned word, since that may be what the client has. It's flagged as a field to fix. No proposal repairs a title or a subtitle, so a note beside the proposals names the field, with its banned words or the characters that it's over.
 - Ticks aren't saved. One that's turned off stays off until you leave the app or reload, or its listing is Live.

@@ -50,8 +50,10 @@ test cleaned_title {
   "mcdonald's", "McDonald'sアプリ"              => "McDonald'sアプリ"
 }
 
-// From last to first, this would leave "Rain -Wind".
-expect cleaned_title("free calm", "Rain Calm-Free-Wind") == "Rain-Wind"
+expect cleaned_title("free calm", "Rain Calm-Free-Wind") == "Rain Wind"
+
+// From last to first, this would leave "Rain- Wind".
+expect cleaned_title("free calm", "Rain,Calm--Free Wind") == "Rain Wind"
 
 const less_free: List<(Text, Text)> = [
   ("Drift: Ad-Free Sleep", "Drift: Ad Sleep"),

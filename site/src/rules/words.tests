@@ -95,7 +95,7 @@ test removing {
   "Drift", "Drift: Sleep"               => "Sleep"
   "Sleep", "Drift: Sleep Sounds"        => "Drift: Sounds"
   "Waves", "Rain & Waves, Wind"         => "Rain, Wind"
-  "Waves", "Rain, & Waves Stories"      => "Rain & Stories"
+  "Waves", "Rain, & Waves Stories"      => "Rain, & Stories"
   "Menu", "Larder\u{a0}: Menu"          => "Larder"
   "Menu", "Larder, Menu\u{a0}: Recette" => "Larder\u{a0}: Recette"
   "Drift", "\u{200e}Drift: Sleep"       => "\u{200e}Sleep"
@@ -106,19 +106,26 @@ test removing {
   "Sounds", "Sleep Sounds: Drift"       => "Sleep: Drift"
   "Waves", "Rain Waves & Wind"          => "Rain & Wind"
   "Menu", "Larder Menu : Recettes"      => "Larder : Recettes"
-  "Waves", "Rain Waves, & Wind"         => "Rain & Wind"
+  "Waves", "Rain Waves, & Wind"         => "Rain, & Wind"
   "Waves", "Rain Waves,"                => "Rain"
-  "Waves", "Rain Waves-Wind"            => "Rain -Wind"
+  "Waves", "Rain Waves-Wind"            => "Rain Wind"
+  "Waves", "Rain, Waves, & Wind"        => "Rain & Wind"
+  "Waves", "Rain, Waves -- Wind"        => "Rain - Wind"
+  "Free", "100%-Free Sleep"             => "100% Sleep"
+  "Free", "Ad'Free-s"                   => "Ad' s"
   "Free", "Drift (Free)"                => "Drift ()"
 }
 
 test "of any two separators that a removal brings together, the second stays as it was typed" {
-  marks = [",", ":", ";", "&", "|", "-", "–"]
+  marks = [",", ":", ";", "&", "|", "-", "–", "—", "，", "、", "､", "：", "；", "،", "؛"]
   for first in marks {
     for second in marks {
       for (a, b) in [("", ""), ("", " "), (" ", " "), ("\u{a0}", "  ")] {
         (left, right) = ("{a}{first}{b}", "{a}{second}{b}")
-        expect removing("Waves", "Rain{left}Waves{right}Wind") == "Rain{right}Wind"
+
+        // A hyphen that joins the word to the next goes with it.
+        staying = if right == "-" { left } else { right }
+        expect removing("Waves", "Rain{left}Waves{right}Wind") == "Rain{staying}Wind"
         expect removing("Waves", "Rain{left}Waves") == "Rain"
         expect removing("Waves", "Waves{right}Wind") == "Wind"
       }
