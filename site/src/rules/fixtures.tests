@@ -1,4 +1,5 @@
 // Short ways to build apps in tests.
+import unicode
 import ./apps { App, Market, Phrase, Score }
 import ./book { Book, Client }
 import ./coverage { Target }
@@ -146,5 +147,38 @@ pub fn Sketch.app(self) -> App {
     @phrases.map(
       it => phrase(spelled([it.first, it.second, it.third]), Int(it.score) + 1, it.reach.ids())
     ),
+  )
+}
+
+// Each has 16 letters. The Greek ones have accents, which a ban ignores.
+pub table Alphabet | letters: Str {
+  latin            | "abcdefghijklmnop"
+  cyrillic         | "абвгдежзиклмнопр"
+  greek            | "άβγδέζήθίκλμνξόπ"
+}
+
+// Each number below 4,096 has a word of its own.
+fn Alphabet.word(self, number: Int) -> Text {
+  letters = unicode.graphemes(@letters).list()
+  [number, number / 16, number / 256, number * 7, number * 11].map(it => letters[it % 16]).join("")
+}
+
+fn Alphabet.words(self, numbers: [Int]) -> Text { numbers.map(it => @word(it)).join(" ") }
+
+// A book with 10 listings, 1,000 phrases that are wanted everywhere, and 300 bans. In each market
+// 10 phrases are covered, 90 are split, 300 are blocked and 600 are open.
+pub fn large_book(alphabet: Alphabet, market_count: Size) -> Book {
+  ids = List.filled_by(market_count, at => at + 1)
+  listings =
+    List.filled_by(10, at => listing(at, alphabet.words([at]), alphabet.words([10 + at]), ids))
+  phrases = List.filled_by(1000, at => {
+    numbers: List<Int> = if at < 100 { [at / 10, 10 + at % 10] } else { [at % 10, 2000 + at, at] }
+    phrase(alphabet.words(numbers), 1000 - at, ids)
+  })
+
+  markets = ids.map(id => Market { id, name: "Market {id}" })
+  book_of(
+    App { ..app_of(listings, phrases), markets },
+    alphabet.words(List.filled_by(300, at => 700 + at)),
   )
 }

@@ -1,5 +1,6 @@
 import test_tabs { css, open_tab, role, wait }
-import ./steps { rows }
+import ../rules/fixtures { Alphabet, large_book }
+import ./steps { figures, open_book, rows }
 
 with test_tabs
 
@@ -38,4 +39,20 @@ test "the keyboard can find out how to mend a split phrase" {
   tab.press_in("Edit grocery list", "tab")
   wait(1s)
   expect tab.texts(role(:tooltip)) == ["Listings never combine. Add list to English (Canada)."]
+}
+
+test "a large book's phrases are opened, scored and exported in good time, in any alphabet" {
+  set_time_limit(120s)
+
+  book = large_book(each(Alphabet.cyrillic, :greek), 175)
+  tab = open_book(book, "/?app=1&section=phrases")
+  tab.click("Edit {book.clients[0].apps[0].phrases[0].wording.text}")
+  tab.type("Value score", "2000")
+  tab.click("Save")
+  expect figures(tab).contains("1,838,375 of 87,762,500")
+
+  tab.click("Export")
+  text = tab.downloads()[0].text()
+  expect ["Covered", "Split", "Blocked", "Open"].map(it => text.split_text(it).list().size - 1)
+    == [10 * 175, 90 * 175, 300 * 175, 600 * 175]
 }
