@@ -1,4 +1,5 @@
-import ./fixtures { app_of, listing, mexico, phrase, us }
+import ./fixtures { Alphabet, app_of, large_book, listing, mexico, phrase, us }
+import ./proposals
 import ./words { split }
 
 fn described(text: Str, market: Size = 0) -> Text {
@@ -22,4 +23,17 @@ test "a listing that doesn't count in the market is never the one that's named" 
     :split(Gap { listing_id: 3, language: "Language 3", missing: split("white") }),
     :open(Gap { listing_id: 3, language: "Language 3", missing: split("soft") }),
   ]
+}
+
+// A rule that went through all of these bans for each word would run out of time.
+test "no screen's work grows with the bans times the words, in any alphabet" {
+  alphabet = Alphabet.all[each(0..Alphabet.all.size)]
+  client = large_book(alphabet, 1).clients[0]
+  more = List.filled_by(20_000, at => "{alphabet.letters}{at}").join(" ")
+  (app, banned) = (client.apps[0], client.banned + split(more))
+  found = app.phrases.map(it => standing(app, banned, it, app.markets[0]))
+  expect ["Covered", "Split", "Blocked", "Open"].map(it => found.count(other => label(other) == it))
+    == [10, 90, 300, 600]
+  expect near_misses(app, banned).size == 90
+  expect proposals.needs(app, app.listings[0], banned).size == 690
 }

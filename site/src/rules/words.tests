@@ -394,3 +394,49 @@ test "a Korean ban needs its whole syllables, and Korean is still split only at 
   expect not split("무룐 무 료 무앱료").any(word => is_banned(word, split("무료")))
   expect split("무료\u{200b}앱 수면").join(",") == "무료앱,수면"
 }
+
+// Asks each ban in turn, with nothing worked out beforehand.
+fn catches(ban: Word, spelling: Str) -> Bool {
+  wanted = folded(ban)
+  if spelling == ban or (spelling.chars.any(is_korean) and spelling.contains(ban)) { return true }
+  if wanted.is_empty() { return false }
+  if spelling.chars.any(runs_together) { return folded(spelling).contains(wanted) }
+
+  parts = unicode.split_where(spelling, char => char == keycap or char == 'ℹ')
+  folded(spelling) == wanted or parts.any(part => folded(part) == wanted)
+}
+
+const scraps: List<Text> = [
+  "a",
+  "Ａ",
+  "ss",
+  "ß",
+  "i",
+  "ı",
+  "ά",
+  "α",
+  "я",
+  "'s",
+  " ",
+  "ℹ",
+  "5\u{20e3}",
+  "\u{640}",
+  "無",
+  "무",
+  "ㅂ",
+  "ㅠ",
+]
+
+type Scrap = Int where 0 <= it < 18
+type Scraps = List<Scrap> where it.size <= 8
+
+test "a list of bans catches just what one of them catches by itself" (
+  listed: Scraps,
+  typed: Scraps,
+) {
+  bans = split(listed.map(at => scraps[at]).join(" ") + " " + listed.map(at => scraps[at]).join(""))
+  for word in split(typed.map(at => scraps[at]).join("")) + split(scraps.join(" ")) {
+    expect is_banned(word, bans)
+      == bans.any(ban => catches(ban, word) or catches(ban, word.cut('\'').0))
+  }
+}
