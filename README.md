@@ -118,6 +118,7 @@ These are **only tested**:
 - That opening a book keeps its phrases, and that a sound backup is accepted and comes back whole.
 - That saving one listing leaves the app's other drafts and its phrases as they were. Taking a proposal, and removing or pinning a word, all rely on that.
 - Reading a pasted list, and saving its scores and markets.
+- That Phrases and Export take only seconds, in any alphabet, with 1,000 phrases, 175 markets and 300 bans.
 - "Still in use", and the count of fields to fix.
 - That a merged phrase has the first one's wording, and no higher score or other market than theirs.
 - That a useful proposal is found. The search is a heuristic for one listing at a time, and may miss the best field.

@@ -2,7 +2,7 @@
 import ./rules/apps { App, Market, Phrase, Score }
 import ./rules/book { Book, Client }
 import ./rules/listings { Listing, Version }
-import ./rules/words { Wording, split }
+import ./rules/words { BanList, Wording, split }
 
 const us = Market { id: 1, name: "United States" }
 const uk = Market { id: 2, name: "United Kingdom" }
@@ -15,11 +15,17 @@ pub fn example_book() -> Book {
   northlight = Client {
     id: 1,
     name: "Northlight Studio",
-    banned: split("free cure best"),
+    banned: BanList(split("free cure best")),
     apps: [drift(), tempo()],
   }
 
-  pantry = Client { id: 2, name: "Pantry Labs", banned: split("diet cheap"), apps: [larder()] }
+  pantry = Client {
+    id: 2,
+    name: "Pantry Labs",
+    banned: BanList(split("diet cheap")),
+    apps: [larder()],
+  }
+
   Book { clients: [northlight, pantry] }
 }
 

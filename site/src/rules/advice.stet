@@ -6,7 +6,7 @@ import ./listings { Field, Limit, Limits, Listing }
 import ./packing
 import ./proposals { Approach, Obstacle, are_pins_allowed, is_allowed, propose }
 import ./waste
-import ./words { Word, Wording, banned_in, has_no_ban }
+import ./words { BanList, Word, Wording, banned_in, has_no_ban }
 
 // `listing` is the listing as it would be with a new `field`.
 pub data Offer { field: Field, listing: Listing, effect: Effect, is_trade: Bool = false }
@@ -18,12 +18,17 @@ pub data Advice { offers: List<Offer> = [], obstacle: Obstacle? = none }
 pub type Flaw = banned_words(List<Word>) | over(characters: Int)
 
 // Two words with only an invisible break between them look like one, which may be banned.
-spec fn is_free_of_bans(wording: Wording, banned: [Word]) -> Bool {
+spec fn is_free_of_bans(wording: Wording, banned: BanList) -> Bool {
   has_no_ban(wording.words, banned) and has_no_ban(words.split(words.visible(wording.text)), banned)
 }
 
 // Each field is named here, since the code could look up the wrong text or the wrong limit.
-pub spec fn is_fit_to_send(listing: Listing, field: Field, limits: Limits, banned: [Word]) -> Bool {
+pub spec fn is_fit_to_send(
+  listing: Listing,
+  field: Field,
+  limits: Limits,
+  banned: BanList,
+) -> Bool {
   match field {
     :title =>
       listing.title.text.char_count() <= limits.title and is_free_of_bans(listing.title, banned)
@@ -34,7 +39,7 @@ pub spec fn is_fit_to_send(listing: Listing, field: Field, limits: Limits, banne
   }
 }
 
-spec fn keeps_the_rules(offer: Offer, app: App, banned: [Word]) -> Bool {
+spec fn keeps_the_rules(offer: Offer, app: App, banned: BanList) -> Bool {
   is_fit_to_send(offer.listing, offer.field, app.limits, banned)
 }
 
@@ -58,14 +63,14 @@ spec fn changes_only_its_field(offer: Offer, before: Listing) -> Bool {
 }
 
 // The preview is of the listing that would be saved, and only a trade or a ban costs a phrase.
-spec fn shows_its_cost(offer: Offer, app: App, before: Listing, banned: [Word]) -> Bool {
+spec fn shows_its_cost(offer: Offer, app: App, before: Listing, banned: BanList) -> Bool {
   offer.effect == coverage.effect(app, app.listings_with(offer.listing))
     and (if app.has_listing(before) and not offer.is_trade {
       every target in offer.effect.lost { not has_no_ban(target.phrase.wording.words, banned) }
     })
 }
 
-pub fn advise(app: App, listing: Listing, banned: [Word]) -> Advice {
+pub fn advise(app: App, listing: Listing, banned: BanList) -> Advice {
   claim every offer in result.offers { keeps_the_rules(offer, app, banned) }
   claim every offer in result.offers { keeps_the_pins(offer, listing) }
   claim every offer in result.offers { changes_only_its_field(offer, listing) }
@@ -99,7 +104,7 @@ pub fn advise(app: App, listing: Listing, banned: [Word]) -> Advice {
   Advice { offers }
 }
 
-pub fn flaws(wording: Wording, limit: Limit, banned: [Word]) -> List<Flaw> {
+pub fn flaws(wording: Wording, limit: Limit, banned: BanList) -> List<Flaw> {
   claim if result.is_empty() {
     wording.text.char_count() <= limit and is_free_of_bans(wording, banned)
   }
@@ -118,7 +123,7 @@ pub fn flaws(wording: Wording, limit: Limit, banned: [Word]) -> List<Flaw> {
   found
 }
 
-fn keyword_offer(app: App, before: Listing, banned: [Word], approach: Approach) -> Offer {
+fn keyword_offer(app: App, before: Listing, banned: BanList, approach: Approach) -> Offer {
   claim if succeeds { keeps_the_rules(result, app, banned) }
   claim if succeeds { keeps_the_pins(result, before) }
   claim if succeeds { changes_only_its_field(result, before) }
@@ -137,7 +142,7 @@ fn keyword_offer(app: App, before: Listing, banned: [Word], approach: Approach) 
   Offer { field: :keywords, listing, effect, is_trade: approach == :trade }
 }
 
-fn wording_offer(app: App, before: Listing, banned: [Word], field: Field) -> Offer? {
+fn wording_offer(app: App, before: Listing, banned: BanList, field: Field) -> Offer? {
   proved require field != :keywords
   claim if result is some(offer) { keeps_the_rules(offer, app, banned) }
   claim if result is some(offer) { keeps_the_pins(offer, before) }
@@ -155,7 +160,7 @@ fn wording_offer(app: App, before: Listing, banned: [Word], field: Field) -> Off
 }
 
 // The search suggests a longer text, and this decides whether it may be offered.
-fn longer_wording(app: App, before: Listing, banned: [Word], field: Field) -> Wording? {
+fn longer_wording(app: App, before: Listing, banned: BanList, field: Field) -> Wording? {
   claim if result is some(longer) {
     longer.text.char_count() <= app.limits.on_field(field)
       and is_free_of_bans(longer, banned)

@@ -4,7 +4,7 @@ import ./standings
 import ./words { split }
 
 fn offered(app: App, limits: Limits, banned: Str = "") -> List<Text> {
-  advise(App { ..app, limits }, app.listings[0], split(banned)).offers.map(offer => {
+  advise(App { ..app, limits }, app.listings[0], BanList(split(banned))).offers.map(offer => {
     "{offer.field.name} {offer.listing.text_of(offer.field)} {offer.effect.net_points()}"
   })
 }
@@ -55,7 +55,7 @@ test "an offer that gives up an earning word is a trade, unless the word is bann
   app = app_of([listing(1, "", "zen,rain")], [phrase("rain", 9), phrase("zen", 2)])
   (limit, banned, is_trade) = each((Limit(5), "", true), (Limit(100), "zen", false))
   limited = App { ..app, limits: Limits { keywords: limit } }
-  offers = advise(limited, app.listings[0], split(banned)).offers
+  offers = advise(limited, app.listings[0], BanList(split(banned))).offers
   expect offers.map(offer => offer.is_trade) == [is_trade]
   expect named(offers[0].effect.lost) == ["zen in US"]
 }
@@ -115,8 +115,9 @@ test "a ban holds in Greek capitals and inside a Korean word, but other accents 
   app = app_of([listing(1, "Drift", "")], texts.map(text => phrase(text, 9)))
   expect offered(app, Limits {}, banned) == ["keywords 수면,año 18"]
 
-  found = app.phrases.map(it => standings.standing(app, split(banned), it, app.markets[0]))
+  found = app.phrases.map(it => standings.standing(app, BanList(split(banned)), it, app.markets[0]))
   expect found.map(standings.label) == ["Blocked", "Blocked", "Open", "Open"]
-  expect waste.judge(app, listing(1, "Drift ΔΩΡΕΑΝ", ""), split(banned)).map(it => it.verdict)
+  expect waste.judge(app, listing(1, "Drift ΔΩΡΕΑΝ", ""), BanList(split(banned)))
+      .map(it => it.verdict)
     == [:unused, :banned]
 }

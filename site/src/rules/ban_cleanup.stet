@@ -3,15 +3,15 @@ import ./apps { App, Phrase }
 import ./book { Book, Client }
 import ./coverage { Effect, counts_in, covers }
 import ./listings { Field, Listing }
-import ./words { Word, Wording, distinct, has_no_ban, is_banned }
+import ./words { BanList, Word, Wording, distinct, has_no_ban, is_banned }
 
 // A ban doesn't overrule a pin, since pinned words survive every bulk cleanup.
-fn goes(word: Word, listing: Listing, banned: [Word]) -> Bool {
+fn goes(word: Word, listing: Listing, banned: BanList) -> Bool {
   is_banned(word, banned) and not listing.pinned.has(word)
 }
 
 // Takes the words out one at a time, so that the punctuation is tidied as by Remove word.
-fn cleaned_wording(wording: Wording, listing: Listing, banned: [Word]) -> Wording {
+fn cleaned_wording(wording: Wording, listing: Listing, banned: BanList) -> Wording {
   claim result.words == wording.words.filter(word => not goes(word, listing, banned))
   claim if result.words.size == wording.words.size { result == wording }
 
@@ -29,7 +29,7 @@ fn cleaned_wording(wording: Wording, listing: Listing, banned: [Word]) -> Wordin
 
 // Each draft field has its pinned words and those that aren't banned, in their order. The pins, the
 // markets and the live version are as they were.
-spec fn is_cleaned(before: Listing, after: Listing, banned: [Word]) -> Bool {
+spec fn is_cleaned(before: Listing, after: Listing, banned: BanList) -> Bool {
   after == Listing {
     ..before,
     title: after.title,
@@ -42,7 +42,7 @@ spec fn is_cleaned(before: Listing, after: Listing, banned: [Word]) -> Bool {
     }
 }
 
-fn cleaned_listing(listing: Listing, banned: [Word]) -> Listing {
+fn cleaned_listing(listing: Listing, banned: BanList) -> Listing {
   claim is_cleaned(listing, result, banned)
   claim every phrase: Phrase {
     if has_no_ban(phrase.wording.words, banned) and covers(listing, phrase) {
@@ -58,7 +58,7 @@ fn cleaned_listing(listing: Listing, banned: [Word]) -> Listing {
   }
 }
 
-fn cleaned_app(app: App, banned: [Word]) -> App {
+fn cleaned_app(app: App, banned: BanList) -> App {
   // It costs no market a phrase, unless that has a banned word.
   claim every target in coverage.effect(app, result.listings).lost {
     not has_no_ban(target.phrase.wording.words, banned)

@@ -2,19 +2,25 @@
 import json { Json }
 import unicode
 import ./apps { App, has_each_search_once, merged }
-import ./words { Word, distinct }
+import ./words { BanList, Word, distinct }
 
 // A client's bans apply to all of its apps.
-pub data Client is Json { key id: Int, name: Text, banned: List<Word> = [], apps: List<App> = [] }
+pub data Client is Json {
+  key id: Int,
+  name: Text,
+  banned: BanList = BanList([]),
+  apps: List<App> = [],
+}
 
 // `shown` are the bans that were on the screen, and `edited` is what someone has made of them.
 pub fn Client.edit_bans(edit self, shown: [Word], edited: [Word]) {
   // A ban is only lifted by someone who saw it and took it out, even if another tab has added it.
   claim every word: Word {
-    @banned.has(word) == (edited.has(word) or ((old @banned).has(word) and not shown.has(word)))
+    @banned.words.has(word)
+      == (edited.has(word) or ((old @banned.words).has(word) and not shown.has(word)))
   }
 
-  @banned = distinct(edited + @banned.filter(word => not shown.has(word)))
+  @banned = BanList(distinct(edited + @banned.words.filter(word => not shown.has(word))))
 }
 
 pub data Book is Json { clients: List<Client> }
@@ -44,7 +50,8 @@ pub fn Book.app(self, id: Int) -> edit App? {
 // A proposal can only avoid the bans that the book still has.
 spec fn keeps_the_bans(before: Book, after: Book) -> Bool {
   every was in before.clients {
-    was.banned.is_empty() or any it in after.clients { it.id == was.id and it.banned == was.banned }
+    was.banned.words.is_empty()
+      or any it in after.clients { it.id == was.id and it.banned == was.banned }
   }
 }
 
@@ -69,7 +76,7 @@ pub fn Book.remove_app(edit self, id: Int) {
 
 // A client who has no apps is still remembered if they have bans, for their next app.
 fn Book.drop_empty_clients(edit self) {
-  @clients.retain(client => not client.apps.is_empty() or not client.banned.is_empty())
+  @clients.retain(client => not client.apps.is_empty() or not client.banned.words.is_empty())
 }
 
 // Files an app under the client that has this name. If there's none, one is added with `spare_id`.

@@ -43,7 +43,7 @@ test "a backup reads back, and one that's damaged is refused" {
 }
 
 test "a client outlasts their last app only if they have bans" {
-  var book = Book { clients: [Client { id: 10, name: "North", banned: split("free") }] }
+  var book = Book { clients: [Client { id: 10, name: "North", banned: BanList(split("free")) }] }
   book.put_app(App { id: 1, name: "Drift" }, each("North", "South"), 11)
   book.remove_app(1)
   expect outline(book) == ["North: "]
@@ -74,7 +74,7 @@ test "a backup is refused if two clients have the same name" {
   strict = Client {
     id: 2,
     name: "NORTH",
-    banned: split("free"),
+    banned: BanList(split("free")),
     apps: [App { id: 2, name: "Tempo" }],
   }
 
@@ -104,4 +104,11 @@ test "each search is read once, with its first wording, best score and every mar
   var found = read_backup(json.encode(book_of(app, "free"))) else panic("it was refused")
   for edit it in found.clients[0].apps[0].phrases { it.market_ids.sort() }
   expect found == book_of(App { ..app, phrases: expected }, "free")
+}
+
+test "a client's bans are saved as a plain list of words, and catch other spellings once read" {
+  saved = `{"clients":[{"id":1,"name":"North","banned":["δωρεάν","fußball"],"apps":[]}]}`
+  book = read_backup(saved) else panic("it was refused")
+  expect json.encode(book) == saved
+  expect split("ΔΩΡΕΑΝ FUSSBALL").all(it => words.is_banned(it, book.clients[0].banned))
 }

@@ -7,7 +7,7 @@ import ./coverage { Target }
 import ./listings { Field, Limits, Listing }
 import ./releases { preview }
 import ./report { byte_order_mark }
-import ./words { Word, banned_in, distinct, is_banned }
+import ./words { BanList, Word, banned_in, distinct, is_banned }
 
 // A field that the sheet asks for.
 pub data Request { listing: Listing, field: Field }
@@ -30,7 +30,7 @@ fn requests(app: App, ticked: [Int]) -> List<Request> {
     .flat_map(listing => changed_fields(listing).map(field => Request { listing, field }))
 }
 
-spec fn is_true_of(flaw: Flaw, request: Request, limits: Limits, banned: [Word]) -> Bool {
+spec fn is_true_of(flaw: Flaw, request: Request, limits: Limits, banned: BanList) -> Bool {
   (listing, field) = (request.listing, request.field)
   match flaw {
     :over(extra) => extra > 0 and listing.length_of(field) == limits.on_field(field) + extra
@@ -42,7 +42,7 @@ spec fn is_true_of(flaw: Flaw, request: Request, limits: Limits, banned: [Word])
   }
 }
 
-fn Request.flaws(self, limits: Limits, banned: [Word]) -> List<Flaw> {
+fn Request.flaws(self, limits: Limits, banned: BanList) -> List<Flaw> {
   claim every flaw in result { is_true_of(flaw, self, limits, banned) }
   claim if result.is_empty() { is_fit_to_send(@listing, @field, limits, banned) }
 
@@ -53,7 +53,7 @@ fn Request.flaws(self, limits: Limits, banned: [Word]) -> List<Flaw> {
   }
 }
 
-fn keyword_flaws(keywords: [Word], limit: Int, banned: [Word]) -> List<Flaw> {
+fn keyword_flaws(keywords: [Word], limit: Int, banned: BanList) -> List<Flaw> {
   caught = distinct(keywords.filter(word => is_banned(word, banned)))
   length = listings.keyword_length(keywords)
   var found = List<Flaw>()
@@ -65,7 +65,7 @@ fn keyword_flaws(keywords: [Word], limit: Int, banned: [Word]) -> List<Flaw> {
 // A reason to refuse the sheet.
 pub data Fault { request: Request, flaws: List<Flaw> }
 
-pub fn faults(app: App, banned: [Word], ticked: [Int]) -> List<Fault> {
+pub fn faults(app: App, banned: BanList, ticked: [Int]) -> List<Fault> {
   claim if result.is_empty() {
     every it in requests(app, ticked) { is_fit_to_send(it.listing, it.field, app.limits, banned) }
   }
@@ -83,7 +83,7 @@ pub fn faults(app: App, banned: [Word], ticked: [Int]) -> List<Fault> {
 }
 
 // Returns none if the sheet is refused.
-pub fn sheet_csv(app: App, banned: [Word], ticked: [Int]) -> Text? {
+pub fn sheet_csv(app: App, banned: BanList, ticked: [Int]) -> Text? {
   claim (result is none) == not faults(app, banned, ticked).is_empty()
   claim if result is not none {
     every listing in app.listings {

@@ -3,13 +3,13 @@ import ./words { split }
 
 // The sheet's rows that aren't blank, with bars between the cells.
 fn lines(app: App, ticked: [Int]) -> List<Text> {
-  text = sheet_csv(app, [], ticked) else panic("it was refused")
+  text = sheet_csv(app, BanList([]), ticked) else panic("it was refused")
   csv.rows(text, ',').map(cells => "{cells.join(" | ").trim()}").filter(line => line != "")
 }
 
 fn reasons(app: App, banned: Str, ticked: [Int]) -> List<(Text, Field, List<Flaw>)> {
-  found = faults(app, split(banned), ticked)
-  expect (sheet_csv(app, split(banned), ticked) is none) == not found.is_empty()
+  found = faults(app, BanList(split(banned)), ticked)
+  expect (sheet_csv(app, BanList(split(banned)), ticked) is none) == not found.is_empty()
   found.map(it => (it.request.listing.language, it.request.field, it.flaws))
 }
 

@@ -3,7 +3,7 @@ import ./apps { App }
 import ./coverage { counts_in, covers, is_wanted_of }
 import ./listings { Listing }
 import ./waste { Verdict, is_helping, verdict }
-import ./words { Word, distinct, has_no_ban, is_banned }
+import ./words { BanList, Word, distinct, has_no_ban, is_banned }
 
 // The kinds of waste to sweep out.
 pub data Sweep {
@@ -24,7 +24,7 @@ fn Sweep.takes(self, kind: Verdict) -> Bool {
 }
 
 // A listing still covers each phrase that's wanted where it counts, unless that has a banned word.
-spec fn keeps_its_phrases(app: App, before: Listing, after: Listing, banned: [Word]) -> Bool {
+spec fn keeps_its_phrases(app: App, before: Listing, after: Listing, banned: BanList) -> Bool {
   every phrase in app.phrases {
     is_wanted = has_no_ban(phrase.wording.words, banned) and is_wanted_of(before, app, phrase)
     if is_wanted and covers(before, phrase) { covers(after, phrase) }
@@ -41,14 +41,14 @@ spec fn spares_an_untracked_listing(
   app: App,
   before: Listing,
   after: Listing,
-  banned: [Word],
+  banned: BanList,
 ) -> Bool {
   if every phrase in app.phrases { not is_wanted_of(before, app, phrase) } {
     every word in before.keywords { after.holds(word) or is_banned(word, banned) }
   }
 }
 
-pub fn cleaned(app: App, banned: [Word], sweep: Sweep) -> List<Listing> {
+pub fn cleaned(app: App, banned: BanList, sweep: Sweep) -> List<Listing> {
   claim result.size == app.listings.size
 
   // Only keywords change, and every pinned word survives.
@@ -94,7 +94,7 @@ pub fn cleaned(app: App, banned: [Word], sweep: Sweep) -> List<Listing> {
   after
 }
 
-fn cleaned_listing(app: App, listing: Listing, banned: [Word], sweep: Sweep) -> Listing {
+fn cleaned_listing(app: App, listing: Listing, banned: BanList, sweep: Sweep) -> Listing {
   claim every word in listing.pinned {
     if listing.keywords.has(word) { result.keywords.has(word) }
   }

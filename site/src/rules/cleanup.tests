@@ -7,7 +7,7 @@ const everything = Sweep { stranded: true }
 fn swept(sweep: Sweep, pinned: Str = "") -> Text {
   english = listing(1, "Sleep", "rain,sleep,zen,white,free,rain", pinned: pinned)
   app = app_of([english], [phrase("sleep rain", 1), phrase("white noise", 1)])
-  cleaned(app, split("free"), sweep)[0].text_of(:keywords)
+  cleaned(app, BanList(split("free")), sweep)[0].text_of(:keywords)
 }
 
 test "each kind of waste is swept only when it's chosen" {
@@ -25,7 +25,7 @@ test "a pinned word survives, whatever is wrong with it" {
 
 test "two listings that back each other up don't both lose their word" {
   app = app_of([listing(1, "", "fan"), listing(2, "", "fan")], [phrase("fan", 1)])
-  expect cleaned(app, [], everything) == app.listings
+  expect cleaned(app, BanList([]), everything) == app.listings
 }
 
 test "with no bans, a cleanup loses nothing, and a second finds nothing" (
@@ -33,12 +33,12 @@ test "with no bans, a cleanup loses nothing, and a second finds nothing" (
   sweep: Sweep,
 ) {
   app = sketch.app()
-  once = cleaned(app, [], sweep)
+  once = cleaned(app, BanList([]), sweep)
   expect coverage.effect(app, once).lost.is_empty()
-  expect cleaned(App { ..app, listings: once }, [], sweep) == once
+  expect cleaned(App { ..app, listings: once }, BanList([]), sweep) == once
 }
 
 test "a listing that no phrase is wanted of loses only its repeated and banned keywords" {
   app = app_of([listing(1, "Schlaf", "regen,schlaf,gratis,meer,regen")], [])
-  expect cleaned(app, split("gratis"), everything)[0].text_of(:keywords) == "regen,meer"
+  expect cleaned(app, BanList(split("gratis")), everything)[0].text_of(:keywords) == "regen,meer"
 }

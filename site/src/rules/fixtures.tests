@@ -4,7 +4,7 @@ import ./apps { App, Market, Phrase, Score }
 import ./book { Book, Client }
 import ./coverage { Target }
 import ./listings { Listing, Version }
-import ./words { Word, Wording, split }
+import ./words { BanList, Word, Wording, split }
 
 pub const us = 1
 pub const mexico = 2
@@ -72,7 +72,7 @@ pub fn new_drafts(english: Str = "rain,ocean", spanish: Str = "lluvia,white,brow
 }
 
 pub fn book_of(app: App, banned: Str = "") -> Book {
-  Book { clients: [Client { id: 1, name: "North", banned: split(banned), apps: [app] }] }
+  Book { clients: [Client { id: 1, name: "North", banned: BanList(split(banned)), apps: [app] }] }
 }
 
 // Northlight's apps are Drift and Tempo, and another client's is Larder. All three have "free".
@@ -102,8 +102,8 @@ pub fn two_clients(
   larder = App { ..app_of([listing(1, "Larder", "free,recipes")], []), id: 3, name: "Larder" }
   Book {
     clients: [
-      Client { id: 1, name: "Northlight", banned: split(banned), apps: [drift, tempo] },
-      Client { id: 2, name: "Pantry", banned: split("recipes"), apps: [larder] },
+      Client { id: 1, name: "Northlight", banned: BanList(split(banned)), apps: [drift, tempo] },
+      Client { id: 2, name: "Pantry", banned: BanList(split("recipes")), apps: [larder] },
     ],
   }
 }

@@ -14,7 +14,7 @@ import ./listings { Field, Limits, Listing, Version }
 import ./releases
 import ./summary { Tally }
 import ./waste { Verdict }
-import ./words { Wording }
+import ./words { BanList, Wording }
 
 fn plain_words(text: Str) -> List<Text> {
   var spaced = text.lower_ascii()
@@ -127,7 +127,7 @@ test "previews, verdicts, totals and pins agree with the model, step after step"
   var pins = words_of(app.listings[0]).filter(word => app.listings[0].pinned.any(it => it == word))
 
   for step in steps {
-    (listing, banned) = (copy app.listings[0], words.split(ban))
+    (listing, banned) = (copy app.listings[0], BanList(words.split(ban)))
     (offers, judged) = (advise(app, listing, banned).offers, waste.judge(app, listing, banned))
     verdicts = List.filled_by(words_of(listing).size, at => plain_verdict(app, at, ban))
     expect judged.map(it => it.verdict) == verdicts
@@ -241,7 +241,7 @@ fn plain_sheet(store: Store, app: App, ticked: [Int], ban: Str) -> List<List<Tex
 }
 
 fn expect_fair_release(store: Store, app: App, ticked: [Int], ban: Str) {
-  sheet = sheet_csv(app, words.split(ban), ticked)
+  sheet = sheet_csv(app, BanList(words.split(ban)), ticked)
   cells: List<List<Text>>? = if sheet is some(text) { csv.rows(text, ',')[1..] } else { none }
   expect cells == plain_sheet(store, app, ticked, ban)
 
@@ -287,7 +287,7 @@ test "what's live, the releases and the change sheets agree with the model, step
   }
 
   ban = spelled([term])
-  banned = words.split(ban)
+  banned = BanList(words.split(ban))
   if starts_live {
     ids = app.listings.map(it => it.id)
     store = released(store, app, ids)
@@ -366,7 +366,7 @@ test "cleaning up banned words does what it showed, and what removing each by ha
   starts_live: Bool,
 ) {
   bans = plain_words(spelled([terms.0, terms.1]))
-  var client = Client { id: 1, name: "North", banned: words.split(bans.join(" ")) }
+  var client = Client { id: 1, name: "North", banned: BanList(words.split(bans.join(" "))) }
   for id, (sketch, titled) in sketches {
     var app = App { ..sketch.app(), id }
     app.listings[0].title =

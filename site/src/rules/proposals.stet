@@ -5,7 +5,7 @@ import ./coverage { covers, is_up_to, missing_words }
 import ./listings { Listing, keyword_length }
 import ./packing { Need }
 import ./waste { is_earning }
-import ./words { Word, distinct, is_banned }
+import ./words { BanList, Word, distinct, is_banned }
 
 // `:protect` keeps every word that a market depends on, and `:trade` may give one up for a better.
 pub type Approach = protect | trade
@@ -14,19 +14,19 @@ pub type Approach = protect | trade
 pub type Obstacle = pinned_and_banned(Word) | no_room(length: Int)
 
 // Whether the pinned keywords, by themselves, are within the limit and the bans.
-pub spec fn are_pins_allowed(app: App, listing: Listing, banned: [Word]) -> Bool {
+pub spec fn are_pins_allowed(app: App, listing: Listing, banned: BanList) -> Bool {
   pins = distinct(listing.keywords).filter(word => listing.pinned.has(word))
   is_allowed(pins, app.limits.keywords, banned)
 }
 
-pub fn propose(app: App, listing: Listing, banned: [Word], approach: Approach) -> List<Word> {
+pub fn propose(app: App, listing: Listing, banned: BanList, approach: Approach) -> List<Word> {
   claim if succeeds { result.join(",").char_count() <= app.limits.keywords }
   claim if succeeds {
     every word in result { not is_banned(word, banned) }
   }
 
   claim if succeeds {
-    every word in banned { not result.has(word) }
+    every word in banned.words { not result.has(word) }
   }
 
   claim if succeeds {
@@ -58,7 +58,7 @@ pub fn propose(app: App, listing: Listing, banned: [Word], approach: Approach) -
   extended(kept, earners + spare_words(app, listing), limit, banned)
 }
 
-pub fn is_allowed(keywords: [Word], limit: Int, banned: [Word]) -> Bool {
+pub fn is_allowed(keywords: [Word], limit: Int, banned: BanList) -> Bool {
   claim result
     == (keywords.join(",").char_count() <= limit
       and every word in keywords { not is_banned(word, banned) })
@@ -66,12 +66,12 @@ pub fn is_allowed(keywords: [Word], limit: Int, banned: [Word]) -> Bool {
   keyword_length(keywords) <= limit and keywords.all(word => not is_banned(word, banned))
 }
 
-fn obstacle_in(kept: [Word], banned: [Word]) -> Obstacle {
+fn obstacle_in(kept: [Word], banned: BanList) -> Obstacle {
   word = kept.first_where(it => is_banned(it, banned)) else return :no_room(keyword_length(kept))
   :pinned_and_banned(word)
 }
 
-fn words_to_keep(app: App, listing: Listing, banned: [Word], approach: Approach) -> List<Word> {
+fn words_to_keep(app: App, listing: Listing, banned: BanList, approach: Approach) -> List<Word> {
   claim if approach == :trade {
     result == distinct(listing.keywords).filter(word => listing.pinned.has(word))
   }
@@ -84,7 +84,7 @@ fn words_to_keep(app: App, listing: Listing, banned: [Word], approach: Approach)
 }
 
 // Adds each group whole, or not at all.
-fn extended(kept: [Word], groups: [List<Word>], limit: Int, banned: [Word]) -> List<Word> {
+fn extended(kept: [Word], groups: [List<Word>], limit: Int, banned: BanList) -> List<Word> {
   proved require is_allowed(kept, limit, banned)
   claim is_allowed(result, limit, banned)
   claim every word in kept { result.has(word) }
@@ -100,7 +100,7 @@ fn extended(kept: [Word], groups: [List<Word>], limit: Int, banned: [Word]) -> L
 
 // What the listing lacks for each phrase that no other listing covers. A phrase that has a banned
 // word in it isn't pursued.
-pub fn needs(app: App, listing: Listing, banned: [Word]) -> List<Need> {
+pub fn needs(app: App, listing: Listing, banned: BanList) -> List<Need> {
   app.phrases.filter_map(phrase => {
     if covers(listing, phrase) or phrase.wording.words.any(word => is_banned(word, banned)) {
       return none

@@ -4,7 +4,7 @@ import ./words { split }
 
 fn proposed(app: App, limit: Limit, banned: Str = "", approach: Approach = :protect) -> Text {
   limited = App { ..app, limits: Limits { keywords: limit } }
-  propose(limited, app.listings[0], split(banned), approach).join(",")
+  propose(limited, app.listings[0], BanList(split(banned)), approach).join(",")
 }
 
 test "leftover characters are used up to the very last one" {

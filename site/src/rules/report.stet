@@ -1,20 +1,19 @@
 // An app's coverage as a spreadsheet, to send to its client.
 import csv
 import ./apps { App }
-import ./standings { detail, label, standing }
-import ./words { Word }
+import ./standings { detail, in_each_market, label }
+import ./words { BanList, Word }
 
 // Excel needs this to read the file as UTF-8.
 pub const byte_order_mark = "\u{feff}"
 
-pub fn coverage_csv(app: App, banned: [Word]) -> Text {
+pub fn coverage_csv(app: App, banned: BanList) -> Text {
   var writer = csv.Writer.for_people(',')
   writer.write_row(["Phrase", "Score"] + app.markets.map(market => market.name))
   for phrase in app.phrases.sorted_by(it => -it.score) {
     writer.write_cell(phrase.wording.text)
     writer.write_cell("{phrase.score}")
-    for market in app.markets {
-      found = standing(app, banned, phrase, market)
+    for found in in_each_market(app, banned, phrase) {
       writer.write_cell("{label(found)} {detail(found)}".trim())
     }
 

@@ -1,7 +1,7 @@
 // Says where a phrase stands in a market: who covers it, or else why nobody does.
 import ./apps { App, Market, Phrase }
 import ./coverage { Target, counts_in, covers, is_up_to, missing_words }
-import ./words { Word, has_no_ban, is_banned }
+import ./words { BanList, Word, has_no_ban, is_banned }
 import ./listings { Listing }
 
 // The words of a phrase that a listing lacks.
@@ -32,7 +32,7 @@ pub type Standing =
   | split(Gap)  // Each word is in one of the market's listings, but none has them all.
   | open(Gap)
 
-pub fn standing(app: App, banned: [Word], phrase: Phrase, market: Market) -> Standing {
+pub fn standing(app: App, banned: BanList, phrase: Phrase, market: Market) -> Standing {
   spec target = Target { phrase, market }
   claim (result is :covered(_))
     == (phrase.market_ids.has(market.id) and target.is_covered(app.listings))
@@ -56,19 +56,35 @@ pub fn standing(app: App, banned: [Word], phrase: Phrase, market: Market) -> Sta
       and any it in app.listings { it.market_ids.has(market.id) and is_gap_of(gap, it, phrase) }
   }
 
+  standing_given(app, first_banned(phrase, banned), phrase, market)
+}
+
+// A phrase's standing in each of the app's markets, for which its words are only looked up once.
+pub fn in_each_market(app: App, banned: BanList, phrase: Phrase) -> List<Standing> {
+  claim result.size == app.markets.size
+  claim every i, market in app.markets { result[i] == standing(app, banned, phrase, market) }
+
+  banned_word = first_banned(phrase, banned)
+  app.markets.map(market => standing_given(app, banned_word, phrase, market))
+}
+
+fn first_banned(phrase: Phrase, banned: BanList) -> Word? {
+  phrase.wording.words.first_where(word => is_banned(word, banned))
+}
+
+fn standing_given(app: App, banned_word: Word?, phrase: Phrase, market: Market) -> Standing {
   if not phrase.market_ids.has(market.id) { return :not_wanted }
   if app.listings.first_where(it => counts_in(it, market) and covers(it, phrase)) is some(listing) {
     return :covered(listing.language)
   }
 
-  wanted = phrase.wording.words
-  if wanted.first_where(word => is_banned(word, banned)) is some(word) { return :blocked(word) }
+  if banned_word is some(word) { return :blocked(word) }
 
   counting = app.listings.filter(listing => counts_in(listing, market))
   closest = counting.min_by(listing => missing_words(listing, phrase).size) else return :no_listing
   gap = gap_between(closest, phrase)
 
-  if wanted.all(word => counting.any(listing => listing.holds(word))) {
+  if phrase.wording.words.all(word => counting.any(listing => listing.holds(word))) {
     :split(gap)
   } else {
     :open(gap)
@@ -99,7 +115,7 @@ pub fn detail(found: Standing) -> Text {
 pub data NearMiss { app_id: Int, app_name: Text, words: List<Word>, gap: Gap, points: Int }
 
 // Gives each phrase's best near miss, if it has one.
-pub fn near_misses(app: App, banned: [Word]) -> List<NearMiss> {
+pub fn near_misses(app: App, banned: BanList) -> List<NearMiss> {
   app.phrases.filter_map(phrase => {
     if phrase.wording.words.any(word => is_banned(word, banned)) { return none }
     app.listings.filter_map(listing => near_miss(app, listing, phrase)).max_by(miss => miss.points)

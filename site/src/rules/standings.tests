@@ -4,7 +4,7 @@ import ./words { split }
 
 fn described(text: Str, market: Size = 0) -> Text {
   app = app_of([listing(1, "White", ""), listing(2, "Rain", "noise")], [])
-  found = standing(app, split("free"), phrase(text, 1, [us, mexico]), app.markets[market])
+  found = standing(app, BanList(split("free")), phrase(text, 1, [us, mexico]), app.markets[market])
   "{label(found)} {detail(found)}"
 }
 
@@ -18,7 +18,7 @@ test "a listing that doesn't count in the market is never the one that's named" 
   elsewhere = listing(1, "Soft White Rain Noise", "", [mexico])
   app = app_of([elsewhere, listing(2, "White", ""), listing(3, "Rain", "noise")], [])
   texts = ["rain noise", "white rain noise", "soft rain noise"]
-  expect texts.map(text => standing(app, [], phrase(text, 1), app.markets[0])) == [
+  expect texts.map(text => standing(app, BanList([]), phrase(text, 1), app.markets[0])) == [
     :covered("Language 3"),
     :split(Gap { listing_id: 3, language: "Language 3", missing: split("white") }),
     :open(Gap { listing_id: 3, language: "Language 3", missing: split("soft") }),
@@ -30,7 +30,7 @@ test "no screen's work grows with the bans times the words, in any alphabet" {
   alphabet = Alphabet.all[each(0..Alphabet.all.size)]
   client = large_book(alphabet, 1).clients[0]
   more = List.filled_by(20_000, at => "{alphabet.letters}{at}").join(" ")
-  (app, banned) = (client.apps[0], client.banned + split(more))
+  (app, banned) = (client.apps[0], BanList(client.banned.words + split(more)))
   found = app.phrases.map(it => standing(app, banned, it, app.markets[0]))
   expect ["Covered", "Split", "Blocked", "Open"].map(it => found.count(other => label(other) == it))
     == [10, 90, 300, 600]

@@ -3,7 +3,7 @@ import ./apps { App }
 import ./coverage { Target, points }
 import ./listings { Field, Listing }
 import ./waste
-import ./words { Word, is_banned }
+import ./words { BanList, Word, is_banned }
 
 pub data Tally { covered: Int, wanted: Int, covered_points: Int, wanted_points: Int }
 
@@ -22,12 +22,12 @@ pub fn Tally.percent(self) -> Int {
   if @wanted_points == 0 { 0 } else { @covered_points * 100 / @wanted_points }
 }
 
-pub fn wasted_characters(app: App, banned: [Word]) -> Int {
+pub fn wasted_characters(app: App, banned: BanList) -> Int {
   app.listings.sum(listing => waste.wasted_characters(listing, waste.judge(app, listing, banned)))
 }
 
 // The fields that the store or the client would reject.
-pub fn fields_to_fix(app: App, listing: Listing, banned: [Word]) -> Int {
+pub fn fields_to_fix(app: App, listing: Listing, banned: BanList) -> Int {
   Field.all.count(field => {
     listing.length_of(field) > app.limits.on_field(field)
       or listing.words_in(field).any(word => is_banned(word, banned))

@@ -2,7 +2,7 @@
 import ./apps { App }
 import ./coverage { covers, is_up_to, is_wanted_of }
 import ./listings { Field, Listing }
-import ./words { Word, is_banned }
+import ./words { BanList, Word, is_banned }
 
 pub table Verdict | label: Str | meaning: Str {
   earning         | "Earning"  | "Part of a phrase that only this listing covers in some market."
@@ -52,13 +52,19 @@ pub fn is_helping(app: App, listing: Listing, word: Word) -> Bool {
   })
 }
 
-pub fn verdict(app: App, listing: Listing, banned: [Word], word: Word, is_repeat: Bool) -> Verdict {
+pub fn verdict(
+  app: App,
+  listing: Listing,
+  banned: BanList,
+  word: Word,
+  is_repeat: Bool,
+) -> Verdict {
   if is_banned(word, banned) { return :banned }
   if is_repeat { :repeated } else { usefulness(app, listing, word) }
 }
 
 // Of several copies of a word, the first is the one that counts, going from the title down.
-pub fn judge(app: App, listing: Listing, banned: [Word]) -> List<Judged> {
+pub fn judge(app: App, listing: Listing, banned: BanList) -> List<Judged> {
   // A word's card acts on its position, and won't remove a word that's marked as pinned.
   claim every it in result {
     listing.words_in(it.field).get(it.position) == it.word

@@ -2,7 +2,7 @@ import ./fixtures { Sketch, app_of, listing, mexico, phrase, us }
 import ./words { split }
 
 fn verdicts(app: App, banned: Str = "") -> List<Text> {
-  judge(app, app.listings[0], split(banned)).map(it => "{it.word} {it.verdict.name}")
+  judge(app, app.listings[0], BanList(split(banned))).map(it => "{it.word} {it.verdict.name}")
 }
 
 test "each word gets the verdict that fits it" {
@@ -32,7 +32,7 @@ test "a word earns its place if just one market depends on it" {
 
 test "waste counts separators, and leaves out a word that's pinned" {
   english = listing(1, "Drift", "rain,zen,spa,rain", pinned: "spa rain")
-  judged = judge(app_of([english], [phrase("rain", 1)]), english, [])
+  judged = judge(app_of([english], [phrase("rain", 1)]), english, BanList([]))
   expect wasted_characters(english, judged) == "Drift".size + "zen,".size + ",rain".size
 }
 
@@ -41,7 +41,7 @@ test "removing a keyword loses something exactly when it's earning and has no co
 ) {
   app = sketch.app()
   first = app.listings[0]
-  for it in judge(app, first, []) {
+  for it in judge(app, first, BanList([])) {
     if it.field != :keywords { continue }
     change = coverage.effect(app, app.listings_with(first.without(it.field, it.position)))
     is_only_copy = first.keywords.count(word => word == it.word) == 1

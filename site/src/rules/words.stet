@@ -217,46 +217,75 @@ pub Wording is StandIn {
   fn from_stand_in(take text: Text) -> Wording? { Wording(text) }
 }
 
+// A client's banned words, ready to be looked up. Folding a word is slow outside ASCII, so each ban
+// is folded just once, here. Only the words are saved.
+pub type BanList {
+  pub readonly words: List<Word>,
+  listed: Set<Text>,
+  folded: Set<Text>,
+  are_ascii: Bool,
+}
+  claim every text: Text {
+    @listed.has(text) == any ban in @words { ban == text }
+  }
+  claim @are_ascii == every ban in @words { ban.is_ascii() }
+
+pub fn BanList.new(words: [Word]) -> BanList {
+  claim result.words == words
+
+  BanList {
+    words,
+    listed: Set.of(words.map(ban => Text(ban))),
+    folded: Set.of(words.map(ban => folded(ban)).filter(ban => not ban.is_empty())),
+    are_ascii: words.all(ban => ban.is_ascii()),
+  }
+}
+
+pub BanList is StandIn {
+  fn stand_in(self) -> List<Word> { @words }
+
+  fn from_stand_in(take words: List<Word>) -> BanList? { BanList(words) }
+}
+
 // A ban is on a whole word, with any ending, so a ban on "free" catches "free's" and allows
 // "freedom". But Chinese, Korean, Thai and others run their words together, so there a ban also
 // catches any run that has the word in it.
-pub fn is_banned(word: Word, banned: [Word]) -> Bool {
-  spec is_listed = any ban in banned { ban == word or ban == word.cut('\'').0 }
+pub fn is_banned(word: Word, banned: BanList) -> Bool {
+  spec is_listed = any ban in banned.words { ban == word or ban == word.cut('\'').0 }
   claim if is_listed { result }
 
   // Several rules let off a phrase that has a banned word, so a ban mustn't reach too far.
-  claim if word.is_ascii() and (every ban in banned { ban.is_ascii() }) { result == is_listed }
+  claim if word.is_ascii() and (every ban in banned.words { ban.is_ascii() }) {
+    result == is_listed
+  }
 
   stem = word.cut('\'').0
-  if banned.any(ban => ban == word or ban == stem) { return true }
-  if word.is_ascii() and banned.all(ban => ban.is_ascii()) { return false }
+  if banned.listed.has(word) or banned.listed.has(stem) { return true }
+  if word.is_ascii() and banned.are_ascii { return false }
   reads_as_a_ban(word, banned) or (stem != word and reads_as_a_ban(stem, banned))
 }
 
 // Whether a word is a ban that's spelled another way, or run together with something else.
-fn reads_as_a_ban(word: Str, banned: [Word]) -> Bool {
+fn reads_as_a_ban(word: Str, banned: BanList) -> Bool {
   // Folding can merge a bare Korean letter into the syllable before it, and so hide the ban.
-  if word.chars.any(is_korean) and banned.any(ban => word.contains(ban)) { return true }
+  if word.chars.any(is_korean) and banned.words.any(ban => word.contains(ban)) { return true }
+
+  whole = folded(word)
+  if word.chars.any(runs_together) { return banned.folded.any(ban => whole.contains(ban)) }
 
   // Unicode counts these two emoji as parts of a word.
-  parts = unicode.split_where(word, char => char == keycap or char == 'ℹ').map(it => folded(it))
-  (whole, is_run) = (folded(word), word.chars.any(runs_together))
-  banned.any(ban => {
-    if ban.is_ascii() and word.is_ascii() { return false }
-    wanted = folded(ban)
-    if wanted.is_empty() { return false }
-    if is_run { whole.contains(wanted) } else { whole == wanted or parts.has(wanted) }
-  })
+  parts = unicode.split_where(word, char => char == keycap or char == 'ℹ')
+  banned.folded.has(whole) or parts.any(part => part != word and banned.folded.has(folded(part)))
 }
 
-pub spec fn has_no_ban(words: [Word], banned: [Word]) -> Bool {
+pub spec fn has_no_ban(words: [Word], banned: BanList) -> Bool {
   every word in words { not is_banned(word, banned) }
 }
 
 // The banned words that a reader would see in a title or a subtitle, even those that it's split in
 // the middle of: at an invisible break, or at an apostrophe whose "s" runs on, as in
 // "Calm'sアプリ".
-pub fn banned_in(wording: Wording, banned: [Word]) -> List<Word> {
+pub fn banned_in(wording: Wording, banned: BanList) -> List<Word> {
   claim every word in result { is_banned(word, banned) }
   claim every word in wording.words + split(visible(wording.text)) {
     if is_banned(word, banned) { result.has(word) }

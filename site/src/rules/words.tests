@@ -33,7 +33,7 @@ test "only one word in lower case is a Word" {
 }
 
 test "a ban is on a whole word, except in scripts that have no spaces" {
-  banned = split("FREE 無料")
+  banned = BanList(split("FREE 無料"))
   caught = split("Free freedom 無料睡眠 睡眠 free睡眠").filter(word => is_banned(word, banned))
   expect caught.join(" ") == "free 無料睡眠 free睡眠"
 }
@@ -44,13 +44,14 @@ test "a ban is caught inside a run of kana or Thai, and catches no other run" {
     ("フリー", "フリーアプリ", "アプリ"),
     ("ฟรี", "เพลงฟรี", "เพลง"),
   )
-  expect split("{run} {other}").filter(word => is_banned(word, split(ban))).join(" ") == run
+  expect split("{run} {other}").filter(word => is_banned(word, BanList(split(ban)))).join(" ")
+    == run
 }
 
 expect distinct(split("b a b c a")) == split("b a c")
 
 test "a ban that's typed in capitals catches each way of spelling it" {
-  banned = split("FUSSBALL IŞIK FREE")
+  banned = BanList(split("FUSSBALL IŞIK FREE"))
   expect split("fußball ışık Ｆｒｅｅ").all(word => is_banned(word, banned))
   expect not is_banned(split("frée")[0], banned)
 }
@@ -286,7 +287,8 @@ test "any spelling of a ban catches every other, whatever it's run together with
   for ban in spellings[row] {
     for other_row, others in spellings {
       for other in others {
-        is_caught = split("{neighbor}{other}{neighbor}").any(word => is_banned(word, split(ban)))
+        is_caught =
+          split("{neighbor}{other}{neighbor}").any(word => is_banned(word, BanList(split(ban))))
         expect is_caught == (other_row == row)
       }
     }
@@ -294,7 +296,7 @@ test "any spelling of a ban catches every other, whatever it's run together with
 }
 
 test "a ban that's only a tatweel catches no other word" {
-  expect not split("睡眠 مجـاني #️⃣free").any(word => is_banned(word, split("\u{640}")))
+  expect not split("睡眠 مجـاني #️⃣free").any(word => is_banned(word, BanList(split("\u{640}"))))
 }
 
 // Texts are built from these, so that the words they should have are known without reading them.
@@ -350,7 +352,7 @@ test "a ban catches its word with any ending, and a ban with an ending catches o
       for other in others {
         for ending in endings {
           typed = "{other}{ending.replace("'", "’").upper_ascii()}"
-          expect split(typed).any(word => is_banned(word, split("{ban}{ban_ending}")))
+          expect split(typed).any(word => is_banned(word, BanList(split("{ban}{ban_ending}"))))
             == (other_row == row and (ban_ending == "" or ban_ending == ending))
         }
       }
@@ -370,7 +372,8 @@ test "a ban ignores the accents of every Greek letter, and of no other" {
 
     (accented, plain) = (split("δ{char}ν")[0], split("δ{bare}ν")[0])
     is_greek = unicode.script(char) == :greek
-    expect is_banned(accented, [plain]) == is_greek and is_banned(plain, [accented]) == is_greek
+    expect is_banned(accented, BanList([plain])) == is_greek
+      and is_banned(plain, BanList([accented])) == is_greek
     expect accented != plain
   }
 }
@@ -387,11 +390,11 @@ test "a ban catches every Korean word that contains it" (
 ) {
   ban = "{hangul[first]}{hangul[second]}"
   text = "{before.map(at => hangul[at]).join("")}{ban}{after.map(at => hangul[at]).join("")}"
-  expect is_banned(split(text)[0], split(ban))
+  expect is_banned(split(text)[0], BanList(split(ban)))
 }
 
 test "a Korean ban needs its whole syllables, and Korean is still split only at spaces" {
-  expect not split("무룐 무 료 무앱료").any(word => is_banned(word, split("무료")))
+  expect not split("무룐 무 료 무앱료").any(word => is_banned(word, BanList(split("무료"))))
   expect split("무료\u{200b}앱 수면").join(",") == "무료앱,수면"
 }
 
@@ -436,7 +439,7 @@ test "a list of bans catches just what one of them catches by itself" (
 ) {
   bans = split(listed.map(at => scraps[at]).join(" ") + " " + listed.map(at => scraps[at]).join(""))
   for word in split(typed.map(at => scraps[at]).join("")) + split(scraps.join(" ")) {
-    expect is_banned(word, bans)
+    expect is_banned(word, BanList(bans))
       == bans.any(ban => catches(ban, word) or catches(ban, word.cut('\'').0))
   }
 }

@@ -60,7 +60,7 @@ test "confirming cleans each of the client's apps and no other, and is one undo"
     "Tempo | Focus Timer | habit",
     "Larder |  | free,recipes",
   ]
-  expect saved(tab).clients[0].banned == [word("free")]
+  expect saved(tab).clients[0].banned.words == [word("free")]
   expect tab.count(css(".uses li")) == 0 and tab.is_disabled(button)
   expect figures(tab).contains("| 90 of 190 |")
   tab.click(css("nav a", showing: "Tempo"))

@@ -8,7 +8,7 @@ import ../rules/apps { App }
 import ../rules/ban_cleanup
 import ../rules/book { Client }
 import ../rules/listings { Field, Listing }
-import ../rules/words { Word, distinct, is_banned, split }
+import ../rules/words { BanList, Word, distinct, is_banned, split }
 import ./ban_cleanup_dialog { BanCleanupDialog }
 import ./forms { Follow, FormDialog, is_filled }
 import ./places
@@ -29,7 +29,7 @@ fn uses_of_bans(client: Client) -> List<Use> {
   found
 }
 
-fn uses_in(app: App, listing: Listing, banned: [Word], mark: Str) -> List<Use> {
+fn uses_in(app: App, listing: Listing, banned: BanList, mark: Str) -> List<Use> {
   Field.all.flat_map(field => {
     place = "{app.name}, {listing.language}, {field.name}{mark}"
     caught = distinct(listing.words_in(field)).filter(word => is_banned(word, banned))
@@ -48,8 +48,8 @@ pub view Bans(client: Client) {
     @refused = entries.filter(entry => split(entry).is_empty())
 
     // What's refused may be the correction of an older ban, which then has to stay.
-    kept = if @refused.is_empty() { [] } else { client.banned }
-    (shown, edited) = (copy client.banned, kept + entries.flat_map(entry => split(entry)))
+    kept = if @refused.is_empty() { [] } else { client.banned.words }
+    (shown, edited) = (copy client.banned.words, kept + entries.flat_map(entry => split(entry)))
     desk.change_client(client.id, it => it.edit_bans(shown, edited))
   }
 
@@ -61,7 +61,7 @@ pub view Bans(client: Client) {
           "No proposal for any of this client's apps will include these. Each word is banned by itself."
         </p>
       </hgroup>
-      <BanField banned={distinct(client.banned)} on.change={save_bans(value)}/>
+      <BanField banned={distinct(client.banned.words)} on.change={save_bans(value)}/>
       for i, entry in @refused key i {
         <p class="alert warning" role="alert">
           "“{entry}” wasn't banned. A ban needs a letter or a digit."

@@ -2,7 +2,7 @@
 import ../rules/apps { App, Phrase }
 import ../rules/coverage { covers, is_up_to, is_wanted_of, missing_words }
 import ../rules/listings { Listing }
-import ../rules/words { Word, is_banned }
+import ../rules/words { BanList, Word, is_banned }
 
 table Shelf | label: Str {
   covered   | "Covered by this listing"
@@ -11,13 +11,13 @@ table Shelf | label: Str {
   elsewhere | "Covered by other listings"
 }
 
-fn shelf_of(phrase: Phrase, app: App, listing: Listing, banned: [Word]) -> Shelf {
+fn shelf_of(phrase: Phrase, app: App, listing: Listing, banned: BanList) -> Shelf {
   if covers(listing, phrase) { return :covered }
   if not app.markets.any(market => is_up_to(listing, app, phrase, market)) { return :elsewhere }
   if phrase.wording.words.any(word => is_banned(word, banned)) { :blocked } else { :open }
 }
 
-pub view ListingPhrases(app: App, listing: Listing, banned: [Word]) {
+pub view ListingPhrases(app: App, listing: Listing, banned: BanList) {
   live wanted = app.phrases.filter(it => is_wanted_of(listing, app, it)).sorted_by(it => -it.score)
   live shelved = @wanted.map(phrase => (shelf_of(phrase, app, listing, banned), phrase))
 

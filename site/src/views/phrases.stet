@@ -5,19 +5,24 @@ import icons { Icon }
 import extra/data_table { Column, column }
 import ../rules/apps { App, Phrase }
 import ../rules/book { Client }
+import ../rules/coverage { counts_in, covers }
 import ../rules/standings { Standing, detail, label, standing }
 import ./phrase_dialogs { AddPhrases, EditPhrase }
 import ../rules/report { coverage_csv }
-import ../rules/words { Wording }
 
 pub data PhraseRow { text: Text, score: Int, coverage: Text }
 pub PhraseRow is fields.Fields
 
-fn row_for(client: Client, app: App, phrase: Phrase) -> PhraseRow {
-  all = app.markets.map(market => standing(app, client.banned, phrase, market))
-  (covered, wanted) = (all.count(it => it is :covered(_)), all.count(it => it != :not_wanted))
-  coverage = if covered == 0 { "None" } else if covered < wanted { "Partial" } else { "Full" }
+fn row_for(app: App, phrase: Phrase) -> PhraseRow {
+  wanted = app.markets.filter(market => phrase.market_ids.has(market.id))
+  covering = app.listings.filter(listing => covers(listing, phrase))
+  covered = wanted.count(market => covering.any(listing => counts_in(listing, market)))
+  coverage = if covered == 0 { "None" } else if covered < wanted.size { "Partial" } else { "Full" }
   PhraseRow { text: phrase.wording.text, score: phrase.score, coverage }
+}
+
+fn phrase_in(row: PhraseRow, app: App) -> Phrase? {
+  app.phrases.first_where(phrase => phrase.wording.text == row.text)
 }
 
 // A market's column goes by the market's id.
@@ -35,7 +40,7 @@ fn columns_for(app: App) -> List<Column> {
 pub view Phrases(client: Client, app: App) {
   var is_adding = false
   var editing: Phrase? = none
-  live rows = app.phrases.map(phrase => row_for(client, app, phrase))
+  live rows = app.phrases.map(phrase => row_for(app, phrase))
   live table = data_table.table(@rows, row => row.text, columns_for(app), default_sort: "-score")
 
   <data_table.DataTable
@@ -58,13 +63,13 @@ pub view Phrases(client: Client, app: App) {
     }
     view cell(row, field) {
       if app.markets.first_where(it => "{it.id}" == field) is some(market)
-          and app.phrase(Wording(row.text)) is some(phrase) {
+          and phrase_in(row, app) is some(phrase) {
         <StandingCell found={standing(app, client.banned, phrase, market)}/>
       } else if field == "text" {
         <button
           class="plain phrase"
           aria-label="Edit {row.text}"
-          on.click={@editing = app.phrase(Wording(row.text))}
+          on.click={@editing = phrase_in(row, app)}
         >
           {row.text}<Icon name={icons.pencil}/>
         </button>

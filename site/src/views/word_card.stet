@@ -7,6 +7,7 @@ import ../rules/book { Client }
 import ../rules/coverage
 import ../rules/listings { Listing }
 import ../rules/waste { Judged }
+import ../rules/words { BanList, distinct }
 import ./effects { EffectPreview }
 
 pub view WordCard(client: Client, app: App, listing: Listing, judged: Judged, on.close) {
@@ -20,7 +21,7 @@ pub view WordCard(client: Client, app: App, listing: Listing, judged: Judged, on
 
   fn ban() {
     word = copy judged.word
-    desk.change_client(client.id, it => if not it.banned.has(word) { it.banned.push(copy word) })
+    desk.change_client(client.id, it => it.banned = BanList(distinct(it.banned.words + [word])))
     toasts.show("Banned “{word}” for {client.name}.")
   }
 
