@@ -1,5 +1,5 @@
 import json
-import test_tabs { css, open_tab }
+import test_tabs { BrowserTab, css, open_tab }
 import ../example { example_book }
 import ./steps { figures, rows }
 
@@ -65,4 +65,58 @@ test "a phrase that's reworded into one that another tab has just saved counts o
   tab.store(:unsent, "keyword-book", newer, is_heard: false)
   tab.click("Save")
   expect rows(tab).size == 7 and figures(tab).contains("395 of 685")
+}
+
+const drift = "/?app=1&section=phrases"
+const gone = "“brown noise” has been changed or deleted since you opened it."
+
+// Two tabs that have both opened "brown noise".
+fn both_editing() -> (BrowserTab, BrowserTab) {
+  (first, other) = (open_tab(drift), open_tab(drift))
+  first.click("Edit brown noise")
+  other.click("Edit brown noise")
+  (first, other)
+}
+
+fn noises(tab: BrowserTab) -> List<Text> {
+  rows(tab)
+    .map(row => row.split_text(" | ").list()[..2].join(" "))
+    .filter(row => row.lower_ascii().contains("n noise") or row.contains("pink"))
+}
+
+test "a form whose phrase another tab has reworded or deleted says so, and can only be closed" {
+  (first, other) = both_editing()
+  is_reworded = each(true, false)
+  other.type("Words", "pink noise")
+  other.click(if is_reworded { "Save" } else { "Delete" })
+
+  expect first.texts(css("dialog .alert")) == [gone]
+  expect first.texts(css("dialog button")) == ["Close"] and first.count(css("dialog input")) == 0
+  first.click("Close")
+  expect first.count(css("dialog")) == 0
+  expect noises(first)
+    == if is_reworded { ["pink noise 70", "fan noise 40"] } else { ["fan noise 40"] }
+  expect figures(first).contains(if is_reworded { "of 1,920" } else { "of 1,780" })
+}
+
+test "a form takes in another tab's new capitals, and saves the same phrase" {
+  (first, other) = both_editing()
+  other.type("Words", "Brown Noise")
+  other.click("Save")
+  expect first.value("Words") == "Brown Noise"
+  first.type("Value score", "75")
+  first.click("Save")
+  expect noises(first) == ["Brown Noise 75", "fan noise 40"] and figures(first).contains("of 1,930")
+}
+
+test "a phrase that's reworded just as its form is sent is neither saved nor deleted" {
+  tab = open_tab(drift)
+  tab.click("Edit brown noise")
+  tab.type("Value score", "75")
+  newer = json.encode(example_book()).replace("brown noise", "pink noise")
+  tab.store(:unsent, "keyword-book", newer, is_heard: false)
+  tab.click(each("Save", "Delete"))
+  expect tab.texts(css("dialog .alert")) == [gone] and tab.count(css(".toast")) == 0
+  tab.click("Close")
+  expect noises(tab) == ["pink noise 70", "fan noise 40"] and tab.is_disabled("Undo")
 }
