@@ -98,7 +98,7 @@ pub fn save_market(app_id: Int, market: Market, listing_ids: [Int], wants_every_
 pub fn delete_market(app_id: Int, id: Int) { change_app(app_id, app => app.remove_market(id)) }
 
 pub fn save_phrase(app_id: Int, was: Wording, phrase: Phrase) {
-  change_app(app_id, app => app.put_phrase(was, phrase))
+  change_app(app_id, app => app.edit_phrase(was, phrase))
 }
 
 pub fn delete_phrase(app_id: Int, wording: Wording) {

@@ -159,6 +159,22 @@ pub fn App.put_phrase(edit self, wording: Wording, phrase: Phrase) {
   if phrase.wording.words != wording.words { @phrases = merged(@phrases) }
 }
 
+// Saves an edit of the phrase that had this wording.
+pub fn App.edit_phrase(edit self, wording: Wording, phrase: Phrase) {
+  claim if has_each_search_once(old @phrases) { has_each_search_once(@phrases) }
+
+  // Editing never adds to the number of phrases, and can't bring back one that has gone.
+  claim @phrases.size <= (old @phrases).size
+  spec is_there = any it in old @phrases { it.wording.words == wording.words }
+  claim if is_there {
+    any it in @phrases { takes_in(it, phrase) }
+  } else {
+    self == old self
+  }
+
+  @put_phrase(wording, phrase)
+}
+
 pub fn App.remove_phrase(edit self, wording: Wording) {
   if @place_of(wording) is some(at) { _ = @phrases.remove(at) }
 }
