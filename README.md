@@ -17,7 +17,7 @@ It opens with three made-up apps. Open one, or add your own. Drift has a release
 - **Markets** says which listings count where.
 - **Banned words** belong to the client, and apply to all of its apps. Click or double-click one to correct it where it stands. **Clean up banned words** takes them out of all those apps' drafts at once.
 
-Ctrl+Z undoes up to 100 changes, until you reload or another tab saves. An open form takes in another tab's changes to the fields that you haven't edited. The book is kept only in this browser, which has room for about 5 MB, so download it now and then from **Backups**.
+Ctrl+Z undoes up to 100 changes, until you reload or another tab saves. An open form takes in another tab's changes to the fields that you haven't edited. If that tab deletes the phrase that you have open, or changes its words, the form says so and can only be closed. The book is kept only in this browser, which has room for about 5 MB, so download it now and then from **Backups**.
 
 ## Live and draft
 
@@ -95,6 +95,7 @@ Releases (change_sheet.stet, releases.stet, changes.stet, apps.stet):
 The book (book.stet, apps.stet, listings.stet, phrase_list.stet):
 
 - **No app counts one search twice.** That holds of a book that's opened or restored, and adding a list of phrases or editing one keeps it so.
+- **Editing a phrase never adds to the number of phrases.** If the app no longer has the one that was opened, nothing changes.
 - Phrases that are merged keep all of their markets, and their highest score.
 - Adding a list of phrases leaves the app with each of them, and changes no phrase that isn't in the list.
 - Pinning or unpinning a word changes nothing else in its listing. Editing or deleting a market changes no listing's words or pins.

@@ -55,8 +55,10 @@ pub fn change_client(id: Int, make_change: pure fn(edit Client)) {
   change(saved => if edit saved.client(id) is some(client) { make_change(edit client) })
 }
 
-pub fn change_app(id: Int, make_change: pure fn(edit App)) {
-  change(saved => if edit saved.app(id) is some(app) { make_change(edit app) })
+pub fn change_app(id: Int, make_change: pure fn(edit App)) { _ = try_change_app(id, make_change) }
+
+fn try_change_app(id: Int, make_change: pure fn(edit App)) -> Bool {
+  try_change(saved => if edit saved.app(id) is some(app) { make_change(edit app) })
 }
 
 pub fn save_app(app: App, client_name: Str, spare_id: Int) {
@@ -97,12 +99,14 @@ pub fn save_market(app_id: Int, market: Market, listing_ids: [Int], wants_every_
 
 pub fn delete_market(app_id: Int, id: Int) { change_app(app_id, app => app.remove_market(id)) }
 
-pub fn save_phrase(app_id: Int, was: Wording, phrase: Phrase) {
-  change_app(app_id, app => app.edit_phrase(was, phrase))
+// These return false, and do nothing, if another tab has just reworded or deleted the phrase.
+pub fn save_phrase(app_id: Int, was: Wording, phrase: Phrase) -> Bool {
+  is_changed = try_change_app(app_id, app => app.edit_phrase(was, phrase))
+  is_changed or @book.app(app_id)?.phrase(was) is not none
 }
 
-pub fn delete_phrase(app_id: Int, wording: Wording) {
-  change_app(app_id, app => app.remove_phrase(wording))
+pub fn delete_phrase(app_id: Int, wording: Wording) -> Bool {
+  try_change_app(app_id, app => app.remove_phrase(wording))
 }
 
 pub fn step_back() {

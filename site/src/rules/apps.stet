@@ -117,7 +117,7 @@ spec fn takes_in(whole: Phrase, part: Phrase) -> Bool {
 
 // Makes one phrase of those that are the same search, with the first one's wording.
 pub fn merged(phrases: [Phrase]) -> List<Phrase> {
-  claim has_each_search_once(result)
+  claim has_each_search_once(result) and result.size <= phrases.size
 
   // No search is dropped, or loses score or a market.
   claim every was in phrases {
@@ -126,6 +126,7 @@ pub fn merged(phrases: [Phrase]) -> List<Phrase> {
 
   var firsts = Map<List<Word>, Phrase>()
   for at, phrase in phrases {
+    invariant firsts.size <= at
     invariant every search, it in firsts { it.wording.words == search }
     invariant every was in phrases[..at] {
       firsts.get(was.wording.words) is some(it) and takes_in(it, was)
@@ -150,16 +151,15 @@ fn App.place_of(self, wording: Wording) -> Size? {
 
 pub fn App.phrase(self, wording: Wording) -> Phrase? { @phrases[try @place_of(wording)] }
 
-// Puts a phrase in place of the one with this wording, or at the end if there's none. If it's been
-// reworded into a search that another tab has just added, the two become one.
-pub fn App.put_phrase(edit self, wording: Wording, phrase: Phrase) {
+// Puts a phrase in place of the one that's the same search, or at the end if there's none.
+pub fn App.put_phrase(edit self, phrase: Phrase) {
   claim if has_each_search_once(old @phrases) { has_each_search_once(@phrases) }
 
-  if @place_of(wording) is some(at) { @phrases[at] = phrase } else { @phrases.push(phrase) }
-  if phrase.wording.words != wording.words { @phrases = merged(@phrases) }
+  if @place_of(phrase.wording) is some(at) { @phrases[at] = phrase } else { @phrases.push(phrase) }
 }
 
-// Saves an edit of the phrase that had this wording.
+// Saves an edit of the phrase that had this wording. If it's been reworded into a search that
+// another tab has just added, the two become one.
 pub fn App.edit_phrase(edit self, wording: Wording, phrase: Phrase) {
   claim if has_each_search_once(old @phrases) { has_each_search_once(@phrases) }
 
@@ -172,7 +172,9 @@ pub fn App.edit_phrase(edit self, wording: Wording, phrase: Phrase) {
     self == old self
   }
 
-  @put_phrase(wording, phrase)
+  at = @place_of(wording) else return
+  @phrases[at] = phrase
+  if phrase.wording.words != wording.words { @phrases = merged(@phrases) }
 }
 
 pub fn App.remove_phrase(edit self, wording: Wording) {

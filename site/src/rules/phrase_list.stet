@@ -61,7 +61,7 @@ pub fn add_entries(edit app: App, entries: [Entry], usual_score: Score, market_i
   for entry in entries {
     new = Phrase { wording: entry.wording, score: usual_score, market_ids: [] }
     known = app.phrase(entry.wording) else new
-    app.put_phrase(entry.wording, Phrase {
+    app.put_phrase(Phrase {
       wording: known.wording,
       score: entry.score else known.score,
       market_ids: known.market_ids + market_ids.filter(id => not known.market_ids.has(id)),

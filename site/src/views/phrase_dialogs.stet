@@ -1,5 +1,6 @@
 // The dialogs that add many phrases, and edit one.
 import unicode
+import widgets/dialog
 import widgets/toasts
 import ../desk
 import ../rules/apps { App, Phrase, Score }
@@ -54,29 +55,42 @@ pub view EditPhrase(app: App, phrase: Phrase, on.close) {
   var text: Text = phrase.wording.text
   var score: Score? = phrase.score
   var market_ids: List<Int> = phrase.market_ids
+
+  // Another tab's change may only arrive as the form is sent.
+  var was_too_late = false
   live draft = drafted(@text, @score, @market_ids)
   live is_taken = @draft is some(it)
     and it.wording.words != phrase.wording.words
     and app.phrase(it.wording) is not none
 
+  fn save() {
+    if @draft is some(draft) {
+      @was_too_late = not desk.save_phrase(app.id, phrase.wording, draft)
+    }
+  }
+
   fn delete() {
+    @was_too_late = not desk.delete_phrase(app.id, phrase.wording)
+    if @was_too_late { return }
     toasts.show("Deleted “{phrase.wording.text}”. Undo brings it back.")
-    desk.delete_phrase(app.id, phrase.wording)
     on.close()
   }
 
-  if app.phrase(phrase.wording) is some(saved) {
+  if not @was_too_late and app.phrase(phrase.wording) is some(saved) {
     <Follow field={edit @text} saved={saved.wording.text}/>
     <Follow field={edit @score} saved={saved.score}/>
     <Follow field={edit @market_ids} saved={saved.market_ids}/>
+  } else {
+    <PhraseGone text={phrase.wording.text} on.close={on.close()}/>
+    return
   }
   <FormDialog
     title="Edit the phrase"
     can_save={@draft is not none and not @is_taken}
     can_delete
-    on.save={if @draft is some(draft) { desk.save_phrase(app.id, phrase.wording, draft) }}
+    on.save={save()}
     on.delete={delete()}
-    on.close={on.close()}
+    on.close={if not @was_too_late { on.close() }}
   >
     <label>"Words" <input dir="auto" value={edit @text}/></label>
     if @is_taken {
@@ -85,6 +99,18 @@ pub view EditPhrase(app: App, phrase: Phrase, on.close) {
     <ScoreField label="Value score" score={edit @score}/>
     <WantedIn app={app} ids={edit @market_ids}/>
   </FormDialog>
+}
+
+view PhraseGone(text: Str, on.close) {
+  <dialog.AlertDialog class="roomy" aria-label="Edit the phrase" on.close={on.close()}>
+    <form on.submit={on.close()}>
+      <h2>"Edit the phrase"</h2>
+      <p class="alert warning" role="alert">
+        "“{text}” has been changed or deleted since you opened it."
+      </p>
+      <footer><button>"Close"</button></footer>
+    </form>
+  </dialog.AlertDialog>
 }
 
 fn drafted(text: Str, score: Score?, market_ids: [Int]) -> Phrase? {

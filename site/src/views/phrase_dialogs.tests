@@ -35,11 +35,19 @@ test "an edited phrase can't be blank, a double, or badly scored" {
   expect rows(tab)[0] == "grocery shopping | 99 | Full | Covered by English (Canada) | –"
 }
 
+test "saving a phrase as it was closes its form" {
+  tab = open_tab(larder)
+  tab.click("Edit meal prep")
+  tab.click("Save")
+  expect tab.count(css("dialog")) == 0 and tab.is_disabled("Undo")
+}
+
 test "a deleted phrase no longer counts" {
   tab = open_tab(larder)
   tab.click("Edit meal prep")
   tab.click("Delete")
   expect rows(tab).size == 7 and figures(tab).starts_with("66% | 395 of 595")
+  expect tab.has_text(css(".toast"), "Deleted “meal prep”") and tab.count(css("dialog")) == 0
 }
 
 test "twin phrases in an older book are edited and deleted as one" {
