@@ -50,12 +50,20 @@ fn cleaned_listing(listing: Listing, banned: BanList) -> Listing {
     }
   }
 
+  proof same_words_stay(listing.title.words, listing, banned)
+  proof same_words_stay(listing.subtitle.words, listing, banned)
+  proof same_words_stay(listing.keywords, listing, banned)
   Listing {
     ..listing,
     title: cleaned_wording(listing.title, listing, banned),
     subtitle: cleaned_wording(listing.subtitle, listing, banned),
     keywords: listing.keywords.filter(word => not goes(word, listing, banned)),
   }
+}
+
+proof fn same_words_stay(all: [Word], listing: Listing, banned: BanList) {
+  claim all.filter(word => not goes(word, listing, banned))
+    == all.filter(word => listing.pinned.has(word) or not is_banned(word, banned))
 }
 
 fn cleaned_app(app: App, banned: BanList) -> App {
