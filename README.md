@@ -19,6 +19,12 @@ It opens with three made-up apps. Open one, or add your own. Drift has a release
 
 Ctrl+Z undoes up to 100 changes, until you reload or another tab saves. An open form takes in another tab's changes to the fields that you haven't edited. If that tab deletes the phrase that you have open, or changes its words, the form says so and can only be closed. The book is kept only in this browser, which has room for about 5 MB, so download it now and then from **Backups**.
 
+These must always hold:
+
+- Correcting or removing one ban never lifts another.
+- Removing a word keeps all the others, and leaves no hyphen hanging that joined it to one.
+- Editing a phrase never adds to the number of phrases.
+
 ## Live and draft
 
 These must always hold:
@@ -99,7 +105,7 @@ The book (book.stet, apps.stet, listings.stet, phrase_list.stet):
 - Phrases that are merged keep all of their markets, and their highest score.
 - Adding a list of phrases leaves the app with each of them, and changes no phrase that isn't in the list.
 - Pinning or unpinning a word changes nothing else in its listing. Editing or deleting a market changes no listing's words or pins.
-- **Saving a change to the bans lifts only those that were shown and were taken out,** so one that another tab has just added stays. That a press corrects or removes just the ban that it's on is only tested.
+- **Saving in Banned words lifts just the bans that were shown and taken out,** so one that another tab has just added stays. That a press corrects or removes just the ban that it's on is only tested.
 - Moving or deleting an app drops no client's bans, and changes no other app.
 - Opening the book that's saved in the browser keeps all of its apps, markets, listings, pins and bans.
 - A backup that's accepted has no two clients with one name, no two clients or apps with one id, and in each app no two listings or markets with one id.
@@ -162,15 +168,39 @@ These are **only tested**:
 
 ## Limits
 
+Words:
+
 - "Wi-Fi" is two words, which a ban on "wifi" allows. Plurals, compounds and Arabic with its vowel marks are banned separately, and a ban of several words bans each.
 - Punctuation other than a word's own apostrophe isn't kept, so "c++" is "c". Invisible characters are read as above, so "free" and "trial" with only a zero-width space between them are one word.
-- A banned word can be split in the middle: by an invisible break, or where its "'s" runs on, as in "McDonald'sアプリ". A title or subtitle that has one is never proposed or put on a change sheet, and the note beside the proposals names it. Everywhere else its halves are two words that aren't banned, so Clean up banned words leaves them.
+- A mark that's part of a word's spelling still splits it, as in the Ukrainian "м'яч", the Hebrew "צ׳אט" and the Catalan "col·lecció". Keywords and proposals then have its halves, such as "м,яч".
 - Case doesn't follow a listing's language. "Işık" is read as "işık", so it doesn't cover "ışık", and "FUSSBALL" doesn't cover "fußball". Bans do catch both.
-- A ban doesn't overrule a pin. A keyword that has both survives a cleanup and stays flagged. Nothing is proposed for its listing, and the page says why. Such a word in a title or a subtitle survives too, and still stops a change sheet that lists its field.
-- A double click on a ban's × lifts one ban. Two clicks that are too slow for the browser to call a double click lift two, if the next × has moved under the pointer.
-- If two tabs edit one field, the later save wins.
 - Keywords, pins and bans that are already saved in halves, such as "men" and "s", are retyped by hand.
+
+Bans:
+
+- A ban also catches a different word that has the same capitals, so one on "sik" catches "sık", and one on "masse" catches "Maße". Clean up banned words takes those too.
+- A ban on "L'Oréal" is two, on "l" and "oréal". Clean up banned words then takes the "L" out of "L'application".
+- A ban can catch a part of a number or a compound. One on "#1" is on "1", and the cleanup makes "Sleep 1,000 Sounds" into "Sleep,000 Sounds". Only its preview shows that.
+- In Chinese, Japanese, Korean, Thai and the like, Clean up banned words takes the whole run that has a ban in it, which may be a whole field. A ban on "free" takes "Freedomアプリ". You can only confirm all of its preview, or cancel.
+- A banned word can be split in the middle: by an invisible break, or where its "'s" runs on, as in "McDonald'sアプリ". A title or subtitle that has one is never proposed or put on a change sheet, and the note beside the proposals names it. Everywhere else its halves are two words that aren't banned, so Clean up banned words leaves them, and "Still in use" and the count of fields to fix miss them.
+- A ban doesn't overrule a pin. A keyword that has both survives a cleanup and stays flagged. Nothing is proposed for its listing, and the page says why. Such a word in a title or a subtitle survives too, and still stops a change sheet that lists its field.
+- Retyping a client's name in App settings moves the app to another client, and its bans don't follow. The old client's bans can't be seen until it has an app again. To keep them, use Rename this client.
+- A double click on a ban's × lifts one ban. Two clicks that are too slow for the browser to call a double click lift two, if the next × has moved under the pointer.
+
+Lists and spreadsheets:
+
+- Pasting a phrase that the app already has adds the markets in "Wanted in" to it, with no warning. That starts as all of them.
+- If a pasted list has one search twice, the last score wins, and the button counts both lines. "c++ tutorial" and "c# tutorial" are one search.
+- A comma in a pasted number starts a score, so "daily steps 7,500" is "daily steps 7" at 500. A score of "1,000" after a tab is refused.
 - On a change sheet, text that a spreadsheet would run as a formula or turn into a number, such as "=Zen" or "1-2-3", gets a ' in front, which Excel shows. It isn't part of the field, and Characters doesn't count it.
+- Export guards only formulas, so a spreadsheet may turn a phrase such as "007" or "24/7" into a number or a date.
+
+The page:
+
+- A market that's typed in a form but not picked isn't saved, and there's no warning. Press Enter to pick it.
+- If two tabs edit one field, the later save wins.
+- Mark as live doesn't check for a change that another tab saves in the moment before you press it, so its preview may then be wrong.
+- Proposals are slow in a very large app. Opening or saving a listing takes about 5 seconds with 5,000 phrases, over 10 with 10,000, and longer still with a high keyword limit.
 - A build from before live versions drops them when it saves the book.
 - The page is served at the top of a site.
 
