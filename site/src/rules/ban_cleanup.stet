@@ -50,6 +50,7 @@ fn cleaned_listing(listing: Listing, banned: BanList) -> Listing {
     }
   }
 
+  // In each field, the words that don't go are those that are pinned or aren't banned.
   proof same_words_stay(listing.title.words, listing, banned)
   proof same_words_stay(listing.subtitle.words, listing, banned)
   proof same_words_stay(listing.keywords, listing, banned)
