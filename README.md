@@ -199,6 +199,7 @@ The page:
 
 - A market that's typed in a form but not picked isn't saved, and there's no warning. Press Enter to pick it.
 - If two tabs edit one field, the later save wins.
+- If another tab deletes a market whose form is open, the form becomes "Add a market", and saving it adds one.
 - Mark as live doesn't check for a change that another tab saves in the moment before you press it, so its preview may then be wrong.
 - Proposals are slow in a very large app. Opening or saving a listing takes about 5 seconds with 5,000 phrases, over 10 with 10,000, and longer still with a high keyword limit.
 - A build from before live versions drops them when it saves the book.

@@ -38,3 +38,13 @@ test "a deleted market no longer counts toward the points" {
   tab.click("Delete")
   expect figures(tab).starts_with("53% | 225 of 420")
 }
+
+test "the form of a market that another tab deletes becomes one that adds a market" {
+  (editor, other) = (open_tab("/?app=3&section=markets"), open_tab("/?app=3&section=markets"))
+  editor.click("Edit France")
+  other.click("Edit France")
+  other.click("Delete")
+  expect editor.texts(css("dialog h2")) == ["Add a market"] and rows(other).size == 1
+  editor.click("Save")
+  expect rows(other)[1] == "France | French | 0 of 0 | 0%"
+}
