@@ -2,7 +2,7 @@ import json
 import test_tabs { css, open_tab }
 import ../rules/apps { App, Market }
 import ../rules/fixtures { book_of, listing, phrase }
-import ./steps { figures, open_app, rows }
+import ./steps { figures, open_app, restore, rows, store_text }
 
 with test_tabs
 
@@ -46,7 +46,7 @@ test "the examples can be cleared at a press, until someone's work is among them
 
 test "a saved book that can't be read can still be downloaded" {
   tab = open_tab("/")
-  tab.store(:unsent, "keyword-book", "damaged")
+  store_text(tab, "damaged")
   tab.reload()
   tab.click("download what was saved")
   expect tab.downloads()[0].text() == "damaged"
@@ -75,12 +75,7 @@ test "a search that a book has twice counts once, whether it's restored or alrea
 
   is_restored = each(true, false)
   tab = if is_restored { open_tab("/") } else { open_app(app) }
-  if is_restored {
-    tab.add_file("book.json", "application/json", json.encode(book_of(app)).bytes)
-    tab.click("Backups")
-    tab.type(css("input[type=file]"), "book.json")
-    tab.click("Replace the book")
-  }
+  if is_restored { restore(tab, json.encode(book_of(app))) }
 
   tab.visit("/?app=1&section=phrases")
   expect figures(tab).contains("140 of 140")

@@ -1,10 +1,9 @@
-import json
 import test_tabs { BrowserTab, css, open_tab }
 import ../rules/book { Book }
 import ../rules/fixtures { two_clients, word }
 import ../rules/listings { Field }
 import ../rules/releases { marked_live }
-import ./steps { figures, open_book }
+import ./steps { figures, open_book, store_book, stored_book }
 
 with test_tabs
 
@@ -14,13 +13,9 @@ fn open_bans(book: Book, app_id: Int = 1) -> BrowserTab {
   open_book(book, "/?app={app_id}&section=bans")
 }
 
-fn saved(tab: BrowserTab) -> Book {
-  json.decode<Book>(tab.stored(:unsent, "keyword-book") else panic("a book was stored"))
-}
-
 // Each listing's draft, going through all the clients' apps.
 fn drafts(tab: BrowserTab) -> List<Text> {
-  all = saved(tab).clients.flat_map(client => client.apps.flat_map(app => app.listings))
+  all = stored_book(tab).clients.flat_map(client => client.apps.flat_map(app => app.listings))
   all.map(it => Field.all.map(field => it.text_of(field)).join(" | "))
 }
 
@@ -46,7 +41,7 @@ test "the preview is the same from either app, and Cancel changes nothing" {
 
   tab.click("Cancel")
   expect tab.count(css("dialog")) == 0
-  expect saved(tab) == two_clients("free") and tab.is_disabled("Undo")
+  expect stored_book(tab) == two_clients("free") and tab.is_disabled("Undo")
 }
 
 test "confirming cleans each of the client's apps and no other, and is one undo" {
@@ -60,14 +55,14 @@ test "confirming cleans each of the client's apps and no other, and is one undo"
     "Tempo | Focus Timer | habit",
     "Larder |  | free,recipes",
   ]
-  expect saved(tab).clients[0].banned.words == [word("free")]
+  expect stored_book(tab).clients[0].banned.words == [word("free")]
   expect tab.count(css(".uses li")) == 0 and tab.is_disabled(button)
   expect figures(tab).contains("| 90 of 190 |")
   tab.click(css("nav a", showing: "Tempo"))
   expect figures(tab).contains("| 0 of 30 |")
 
   tab.click("Undo")
-  expect saved(tab) == two_clients("free") and tab.is_disabled("Undo")
+  expect stored_book(tab) == two_clients("free") and tab.is_disabled("Undo")
 }
 
 test "the keyboard can undo it, though the button that had the focus is unavailable" {
@@ -76,7 +71,7 @@ test "the keyboard can undo it, though the button that had the focus is unavaila
   tab.press_in("Remove 5 words", "enter")
   expect tab.is_disabled(button)
   tab.press("control+z")
-  expect saved(tab) == two_clients("free")
+  expect stored_book(tab) == two_clients("free")
 }
 
 test "a possessive goes too, and a title may end up empty" {
@@ -135,9 +130,9 @@ test "an open preview follows what another tab pins and cleans" {
 test "a change that the preview hasn't shown yet stops the cleanup, until it's confirmed again" {
   tab = open_bans(two_clients("free"))
   tab.click(button)
-  tab.store(:unsent, "keyword-book", json.encode(two_clients("free habit")), is_heard: false)
+  store_book(tab, two_clients("free habit"), is_heard: false)
   tab.click("Remove 5 words")
-  expect saved(tab) == two_clients("free habit")
+  expect stored_book(tab) == two_clients("free habit")
   expect tab.has_text(css("dialog .alert"), "Nothing was removed")
 
   tab.click("Remove 6 words")

@@ -1,23 +1,12 @@
-import json
 import test_tabs { BrowserTab, css, open_tab, wait }
 import ../rules/fixtures { app_of, book_of, listing, new_drafts, phrase }
-import ./steps { open_app, rows }
+import ./steps { ban, listed_bans, open_app, rows, store_book }
 
 with test_tabs
 
-fn ban(tab: BrowserTab, text: Str) {
-  tab.type("Words to ban", text)
-  tab.press("enter")
-}
-
-fn listed(tab: BrowserTab) -> List<Text> {
-  tab.texts(css(".bans .chip")).map(chip => chip.replace(" ×", ""))
-}
-
 test "a ban is found in each of the client's apps, and kept out of their proposals" {
   tab = open_tab("/?app=1&section=bans")
-  tab.type("Words to ban", "BROWN Pomodoro")
-  tab.press("enter")
+  ban(tab, "BROWN Pomodoro")
   expect tab.texts(css(".uses li")) == [
     "free Drift, English (UK), keywords",
     "free Drift, English (UK), keywords (live)",
@@ -29,8 +18,7 @@ test "a ban is found in each of the client's apps, and kept out of their proposa
 
 test "a ban belongs to one client, and leaves another's proposals alone" {
   tab = open_tab("/?app=3&section=bans")
-  tab.type("Words to ban", "prep brown")
-  tab.press("enter")
+  ban(tab, "prep brown")
   tab.click("Listings")
   expect tab.texts(css(".offer ins")).sorted() == ["faciles", "list", "recettes"]
   tab.visit("/?app=1")
@@ -84,7 +72,7 @@ test "a ban on a possessive is one ban, and a ban on a word catches its possessi
   tab.click("Banned words")
   ban(tab, "McDonald’s")
   ban(tab, "calm")
-  expect listed(tab) == ["mcdonald's", "calm"]
+  expect listed_bans(tab) == ["mcdonald's", "calm"]
 
   tab.reload()
   tab.click("Phrases")
@@ -101,9 +89,9 @@ test "a ban with no letter or digit is refused, and the page says why" {
   tab = open_tab("/?app=1&section=bans")
   ban(tab, "$$$")
   expect tab.texts(css(".bans .alert")) == ["“$$$” wasn't banned. A ban needs a letter or a digit."]
-  expect listed(tab) == ["free", "cure", "best"] and tab.is_disabled("Undo")
+  expect listed_bans(tab) == ["free", "cure", "best"] and tab.is_disabled("Undo")
   ban(tab, "5")
-  expect tab.count(css(".bans .alert")) == 0 and listed(tab) == ["free", "cure", "best", "5"]
+  expect tab.count(css(".bans .alert")) == 0 and listed_bans(tab) == ["free", "cure", "best", "5"]
 }
 
 test "whatever is entered as a ban is listed or refused, and a refusal costs no other ban" {
@@ -121,14 +109,14 @@ test "whatever is entered as a ban is listed or refused, and a refusal costs no 
   is_refused = saved == ""
   corrected = if is_correction and not is_refused { "" } else { "best" }
   expected: List<Text> = ["free", "cure", corrected, saved, beside]
-  expect listed(tab) == expected.filter(it => it != "")
+  expect listed_bans(tab) == expected.filter(it => it != "")
   expect tab.texts(css(".bans .alert")).any(text => text.contains("“{entry}”")) == is_refused
 }
 
 test "an entry that looks blank isn't one, and changes nothing" {
   tab = open_tab("/?app=1&section=bans")
   ban(tab, each(" ", "\u{200b}"))
-  expect tab.count(css(".bans .alert")) == 0 and listed(tab) == ["free", "cure", "best"]
+  expect tab.count(css(".bans .alert")) == 0 and listed_bans(tab) == ["free", "cure", "best"]
 }
 
 test "a ban is found in live fields too, which are marked as live" {
@@ -150,16 +138,16 @@ test "a double click opens a ban for correction, and one Undo takes the correcti
   tab.double_click(chip("cure"))
   expect tab.is_focused("Words to ban") and tab.value("Words to ban") == "cure"
   ban(tab, "cures")
-  expect listed(tab) == ["free", "cures", "best"]
+  expect listed_bans(tab) == ["free", "cures", "best"]
   tab.click("Undo")
-  expect listed(tab) == ["free", "cure", "best"] and tab.is_disabled("Undo")
+  expect listed_bans(tab) == ["free", "cure", "best"] and tab.is_disabled("Undo")
 }
 
 test "a ban that's double-clicked and left as it was changes nothing" {
   tab = open_tab("/?app=1&section=bans")
   tab.double_click(chip("free"))
   tab.press(each("enter", "escape"))
-  expect listed(tab) == ["free", "cure", "best"] and tab.is_disabled("Undo")
+  expect listed_bans(tab) == ["free", "cure", "best"] and tab.is_disabled("Undo")
 }
 
 // Long and short ones, in several rows, so that any part of one could slide into another's place.
@@ -195,7 +183,7 @@ test "however a ban is pressed, correcting it changes that ban alone" {
 
       expect tab.is_focused("Words to ban") and tab.value("Words to ban") == word
       ban(tab, "zen")
-      expect listed(tab) == uneven[..at] + ["zen"] + uneven[at + 1..]
+      expect listed_bans(tab) == uneven[..at] + ["zen"] + uneven[at + 1..]
       tab.click("Undo")
       expect tab.is_disabled("Undo")
     }
@@ -222,7 +210,7 @@ test "a double click on a ban's cross lifts that ban alone, whatever key comes n
   for word in uneven[..4] {
     tab.double_click("Remove: {word}")
     tab.press(key)
-    expect listed(tab) == uneven.filter(other => other != word)
+    expect listed_bans(tab) == uneven.filter(other => other != word)
     tab.click("Undo")
   }
 }
@@ -230,16 +218,16 @@ test "a double click on a ban's cross lifts that ban alone, whatever key comes n
 test "correcting or removing a ban keeps one that another tab has just added" {
   tab = open_app(app_of([], []), "free cure")
   tab.click("Banned words")
-  newer = json.encode(book_of(app_of([], []), "best free cure"))
+  newer = book_of(app_of([], []), "best free cure")
   is_heard = each(false, true)
   if each(false, true) {
     tab.click(chip("cure"))
-    tab.store(:unsent, "keyword-book", newer, is_heard)
+    store_book(tab, newer, is_heard)
     ban(tab, "cures")
-    expect listed(tab).sorted() == ["best", "cures", "free"]
+    expect listed_bans(tab).sorted() == ["best", "cures", "free"]
   } else {
-    tab.store(:unsent, "keyword-book", newer, is_heard)
+    store_book(tab, newer, is_heard)
     tab.click("Remove: cure")
-    expect listed(tab).sorted() == ["best", "free"]
+    expect listed_bans(tab).sorted() == ["best", "free"]
   }
 }

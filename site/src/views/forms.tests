@@ -1,5 +1,5 @@
 import test_tabs { BrowserTab, css, open_tab }
-import ./steps { keywords }
+import ./steps { keywords, stored_text }
 
 with test_tabs
 
@@ -114,5 +114,5 @@ test "two tabs that edit different fields of any form save what one tab would ha
   other.click(form.opener)
   save_edits(other, [form.edits[at]])
   save_edits(editor, form.edits[..at] + form.edits[at + 1..])
-  expect editor.stored(:unsent, "keyword-book") == alone.stored(:unsent, "keyword-book")
+  expect stored_text(editor) == stored_text(alone)
 }

@@ -1,6 +1,6 @@
 import test_tabs { BrowserTab, css, open_tab, role }
 import ../rules/fixtures { new_drafts, two_listings }
-import ./steps { figures, keywords, open_app, save_fields, statuses }
+import ./steps { figures, keywords, open_app, save_fields, statuses, stored_text }
 
 with test_tabs
 
@@ -144,5 +144,5 @@ test "deleting a listing says that its live version goes too" {
   tab.click("Delete")
   expect tab.is_visible("This deletes both its draft and its live version.") == is_live
   tab.click("Delete listing")
-  expect not (tab.stored(:unsent, "keyword-book") else "").contains("Sleep Sounds")
+  expect not stored_text(tab).contains("Sleep Sounds")
 }

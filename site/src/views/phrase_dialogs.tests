@@ -1,7 +1,7 @@
 import json
 import test_tabs { BrowserTab, css, open_tab }
 import ../example { example_book }
-import ./steps { figures, rows }
+import ./steps { figures, rows, store_text }
 
 with test_tabs
 
@@ -53,7 +53,7 @@ test "a deleted phrase no longer counts" {
 test "twin phrases in an older book are edited and deleted as one" {
   tab = open_tab(larder)
   older = json.encode(example_book()).replace("meal prep", "gro\u{ad}cery list")
-  tab.store(:unsent, "keyword-book", older)
+  store_text(tab, older)
   expect figures(tab).contains("395 of 685")
   tab.click("Edit grocery list")
   tab.type("Value score", "99")
@@ -70,7 +70,7 @@ test "a phrase that's reworded into one that another tab has just saved counts o
   tab.click("Edit grocery list")
   tab.type("Words", "Soup")
   newer = json.encode(example_book()).replace("meal prep", "soup")
-  tab.store(:unsent, "keyword-book", newer, is_heard: false)
+  store_text(tab, newer, is_heard: false)
   tab.click("Save")
   expect rows(tab).size == 7 and figures(tab).contains("395 of 685")
 }
@@ -122,7 +122,7 @@ test "a phrase that's reworded just as its form is sent is neither saved nor del
   tab.click("Edit brown noise")
   tab.type("Value score", "75")
   newer = json.encode(example_book()).replace("brown noise", "pink noise")
-  tab.store(:unsent, "keyword-book", newer, is_heard: false)
+  store_text(tab, newer, is_heard: false)
   tab.click(each("Save", "Delete"))
   expect tab.texts(css("dialog .alert")) == [gone] and tab.count(css(".toast")) == 0
   tab.click("Close")

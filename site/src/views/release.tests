@@ -2,7 +2,7 @@ import test_tabs { BrowserTab, css, open_tab }
 import ../rules/apps { App }
 import ../rules/fixtures { listing, mexico, new_drafts, two_listings }
 import ../rules/listings { Limits }
-import ./steps { figures, open_app, open_changes, rows, save_fields, statuses }
+import ./steps { figures, open_app, open_changes, restore, rows, save_fields, statuses }
 
 with test_tabs
 
@@ -14,13 +14,6 @@ fn points(tab: BrowserTab) -> Text {
 fn lost(tab: BrowserTab) -> List<Text> { tab.texts(css(".release .lost li")) }
 
 fn gained(tab: BrowserTab) -> List<Text> { tab.texts(css(".release .gained li")) }
-
-fn restore(tab: BrowserTab, backup: [u8]) {
-  tab.add_file("book.json", "application/json", backup)
-  tab.click("Backups")
-  tab.type(css("input[type=file]"), "book.json")
-  tab.click("Replace the book")
-}
 
 // It's written out, since a new build can't make one that's from before live versions.
 const older_backup = """

@@ -5,6 +5,24 @@ import ../rules/apps { App }
 import ../rules/book { Book }
 import ../rules/fixtures { book_of }
 
+// It's written out again here, since a book that's already saved has to be found under this key.
+const storage_key = "keyword-book"
+
+// The page takes this as another tab's save. If it isn't heard, the page finds it as it next saves.
+pub fn store_text(tab: BrowserTab, text: Str, is_heard: Bool = true) {
+  tab.store(:unsent, storage_key, text, is_heard)
+}
+
+pub fn store_book(tab: BrowserTab, book: Book, is_heard: Bool = true) {
+  store_text(tab, json.encode(book), is_heard)
+}
+
+pub fn stored_text(tab: BrowserTab) -> Text {
+  tab.stored(:unsent, storage_key) else panic("a book was stored")
+}
+
+pub fn stored_book(tab: BrowserTab) -> Book { json.decode<Book>(stored_text(tab)) }
+
 // Opens the page on this app, in a browser where it's already saved.
 pub fn open_app(app: App, banned: Str = "") -> BrowserTab {
   open_book(book_of(app, banned), "/?app={app.id}")
@@ -12,7 +30,7 @@ pub fn open_app(app: App, banned: Str = "") -> BrowserTab {
 
 pub fn open_book(book: Book, address: Str) -> BrowserTab {
   tab = open_tab(address)
-  tab.store(:unsent, "keyword-book", json.encode(book))
+  store_book(tab, book)
   tab.reload()
   tab
 }
@@ -46,6 +64,29 @@ pub fn save_fields(tab: BrowserTab, opener: Str, title: Str, subtitle: Str, keyw
   tab.type("Title", title)
   tab.type("Subtitle", subtitle)
   tab.type("Keywords", keywords)
+  tab.click("Save")
+}
+
+pub fn restore(tab: BrowserTab, backup: [u8]) {
+  tab.add_file("book.json", "application/json", backup)
+  tab.click("Backups")
+  tab.type(css("input[type=file]"), "book.json")
+  tab.click("Replace the book")
+}
+
+// Enters the text in Banned words, which has to be open.
+pub fn ban(tab: BrowserTab, text: Str) {
+  tab.type("Words to ban", text)
+  tab.press("enter")
+}
+
+pub fn listed_bans(tab: BrowserTab) -> List<Text> {
+  tab.texts(css(".bans .chip")).map(chip => chip.replace(" ×", ""))
+}
+
+pub fn set_limit(tab: BrowserTab, label: Str, limit: Int) {
+  tab.click("App settings")
+  tab.type(label, "{limit}")
   tab.click("Save")
 }
 
