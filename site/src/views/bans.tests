@@ -131,6 +131,34 @@ test "a ban is found in live fields too, which are marked as live" {
     == ["Drift, Spanish, subtitle", "Drift, Spanish, subtitle (live)"]
 }
 
+test "a banned word that's split in the middle stops the change sheet, but isn't listed or counted" {
+  set_time_limit(120s)
+
+  tab = open_tab("/?app=2&section=bans")
+  ban(tab, "McDonald's")
+  tab.click("Listings")
+  tab.click("Edit listing")
+  tab.type("Title", "McDonald'sアプリ")
+  expect tab.texts(css("dialog label small"))[0] == "13 of 30, 17 left"
+  tab.click("Save")
+  expect tab.texts(css(".offers .by-hand"))
+    == ["Fix the title by hand. It has the banned word “mcdonald's”."]
+
+  tab.click("Changes")
+  expect tab.texts(css(".refusal li"))
+    == ["English (US): the title field has the banned word “mcdonald's”."]
+  expect tab.is_disabled("Download change sheet")
+
+  tab.click("Banned words")
+  expect tab.texts(css(".uses a"))
+    == ["Drift, English (UK), keywords", "Drift, English (UK), keywords (live)"]
+
+  // Drift's one field to fix has the ban on "free".
+  tab.visit("/")
+  expect tab.texts(css("thead th:nth-child(7)")) == ["Fields to fix"]
+  expect tab.texts(css("tbody tr > :nth-child(7)"))[..2] == ["1", "0"]
+}
+
 fn chip(word: Str) -> Text { css(".bans .chip > span", text: word) }
 
 test "a double click opens a ban for correction, and one Undo takes the correction back" {

@@ -39,6 +39,23 @@ test "banning a word takes it out of the proposal, and pinning it too leaves non
   expect tab.is_visible("“weekly” is both pinned and banned. Unpin it, or lift the ban.")
 }
 
+test "a keyword limit may be too small for the pins, just hold them, or be in the thousands" {
+  set_time_limit(120s)
+
+  tab = open_tab("/?app=1")
+  set_limit(tab, "Keyword limit", 9)
+  expect tab.count(css(".offer")) == 0 and tab.is_visible("Nothing to propose")
+  expect tab.is_visible("The pinned words alone take 10 of 9 characters. Unpin some.")
+
+  set_limit(tab, "Keyword limit", 10)
+  expect tab.texts(css(".offer h2")) == ["A trade to consider"]
+  expect tab.texts(css(".proposed")) == ["northlight"]
+
+  set_limit(tab, "Keyword limit", 4000)
+  expect tab.texts(css(".field-keywords .counter")) == ["92 of 4000, 3908 left"]
+  expect tab.count(css(".field-keywords .box.free")) == 200
+}
+
 test "a double click accepts one proposal, and not the trade that takes its place" {
   tab = open_tab("/?app=2")
   set_limit(tab, "Keyword limit", 104)

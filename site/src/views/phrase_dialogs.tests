@@ -21,6 +21,20 @@ test "a list of phrases is added once every line can be read" {
   expect figures(tab) == "66% | 595 of 900 | 61"
 }
 
+test "a colon starts no score, though a semicolon does" {
+  tab = open_tab("/?app=2&section=phrases")
+  before = rows(tab)
+  tab.click("Add phrases")
+  tab.type("One phrase on each line", "focus: 80\nfocus; 80\nwork：5")
+  tab.click("Add 3 phrases")
+  expect rows(tab).filter(row => not before.has(row)) == [
+    "focus | 80 | Full | Covered by English (US) | Covered by English (US)",
+    "focus: 80 | 50 | None | Open needs 80 | Open needs 80",
+    "work：5 | 50 | None | Open needs 5 | Open needs 5",
+  ]
+  expect figures(tab).contains("| 875 of 1,250 |")
+}
+
 test "an edited phrase can't be blank, a double, or badly scored" {
   tab = open_tab(larder)
   tab.click("Edit grocery list")

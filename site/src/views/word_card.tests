@@ -1,5 +1,5 @@
 import test_tabs { css, open_tab, wait }
-import ./steps { figures, keywords, words_drawn }
+import ./steps { figures, keywords, listed_bans, words_drawn }
 
 with test_tabs
 
@@ -42,6 +42,35 @@ test "banning a word marks each copy of it" {
   tab.click("meal in title, earning")
   tab.click("Ban")
   expect words_drawn(tab, ".word.banned") == "Meal,meal" and tab.is_disabled("Ban")
+}
+
+test "a word that's banned on its card goes last among the bans, and is one undo" {
+  tab = open_tab("/?app=2")
+  tab.click("study in keywords, earning")
+  tab.click("Ban")
+  tab.click("Banned words")
+  expect listed_bans(tab) == ["free", "cure", "best", "study"]
+  tab.press("control+z")
+  expect listed_bans(tab) == ["free", "cure", "best"]
+  tab.press("control+shift+z")
+  expect listed_bans(tab) == ["free", "cure", "best", "study"]
+}
+
+test "Undo takes back the last 100 changes, and no more" {
+  set_time_limit(120s)
+
+  tab = open_tab("/?app=3")
+  tab.click("yummy in keywords, unused")
+  for press in 0..101 {
+    tab.click(if press % 2 == 0 { "Pin" } else { "Unpin" })
+  }
+
+  for _ in 0..100 {
+    expect tab.is_enabled("Undo")
+    tab.click("Undo")
+  }
+
+  expect tab.is_disabled("Undo") and tab.is_visible("yummy in keywords, unused, pinned")
 }
 
 test "a removal can be undone and redone, by button or by key" {
