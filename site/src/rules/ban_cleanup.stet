@@ -3,6 +3,7 @@ import ./apps { App, Phrase }
 import ./book { Book, Client }
 import ./coverage { Effect, counts_in, covers }
 import ./listings { Field, Listing }
+import ./punctuation { without_word }
 import ./words { BanList, Word, Wording, distinct, has_no_ban, is_banned }
 
 // A ban doesn't overrule a pin, since pinned words survive every bulk cleanup.
@@ -21,7 +22,7 @@ fn cleaned_wording(wording: Wording, listing: Listing, banned: BanList) -> Wordi
     invariant left.words
       == wording.words[..at].filter(it => not goes(it, listing, banned)) + wording.words[at..]
 
-    if goes(word, listing, banned) { left = left.without(kept) } else { kept += 1 }
+    if goes(word, listing, banned) { left = without_word(left, kept) } else { kept += 1 }
   }
 
   left

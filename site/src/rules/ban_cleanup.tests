@@ -1,4 +1,4 @@
-import ./fixtures { app_of, book_of, listing, live_as, named, phrase, two_clients }
+import ./fixtures { app_of, book_of, cleaned_title, listing, live_as, named, phrase, two_clients }
 import ./words { split }
 
 fn shown(client: Client) -> List<Text> {
@@ -11,10 +11,6 @@ fn lost(client: Client) -> List<List<Text>> { preview(client).map(app => named(a
 
 fn client_of(listings: [Listing], banned: Str) -> Client {
   book_of(app_of(listings, [phrase("free sleep", 1)]), banned).clients[0]
-}
-
-fn cleaned_title(banned: Str, title: Str) -> Text {
-  cleaned(client_of([listing(1, title, "")], banned)).apps[0].listings[0].title.text
 }
 
 test "the preview has each field that would change, and each app's losses" {
@@ -38,47 +34,10 @@ test "an app with no banned word is left out of the preview" {
 test cleaned_title {
   "free calm", "Free"                           => ""
   "free calm", "Free, Calm's Rain & FREE Waves" => "Rain & Waves"
-  "free calm", "Rain Free Calm, Wind"           => "Rain, Wind"
-  "waves", "Rain Waves, Wind"                   => "Rain, Wind"
-  "sounds", "Sleep Sounds: Drift"               => "Sleep: Drift"
-  "waves", "Rain Waves & Wind"                  => "Rain & Wind"
-  "menu", "Larder Menu : Recettes"              => "Larder : Recettes"
-  "free", "Drift (Free)"                        => "Drift ()"
   "free", " -Freedom  for McDonald’s, "         => " -Freedom  for McDonald’s, "
   "mcdonald's", "McDonald & McDonald’s"         => "McDonald"
   "free 無料", "Ｆｒｅｅ 睡眠 無料アプリ"       => "睡眠"
   "mcdonald's", "McDonald'sアプリ"              => "McDonald'sアプリ"
-}
-
-expect cleaned_title("free calm", "Rain Calm-Free-Wind") == "Rain Wind"
-
-// From last to first, this would leave "Rain- Wind".
-expect cleaned_title("free calm", "Rain,Calm--Free Wind") == "Rain Wind"
-
-const less_free: List<(Text, Text)> = [
-  ("Drift: Ad-Free Sleep", "Drift: Ad Sleep"),
-  ("Sleep Free-Trial App", "Sleep Trial App"),
-  ("Drift: Free-Form Timer", "Drift: Form Timer"),
-  ("Drift -- Free Sleep", "Drift -- Sleep"),
-  ("Drift — Free", "Drift"),
-  ("睡眠、Free、雨", "睡眠、雨"),
-  ("Drift: Free-to-Play", "Drift: to-Play"),
-  ("Free、睡眠", "睡眠"),
-  ("Drift — Free, Sleep", "Drift, Sleep"),
-  ("نوم، مجاني، مطر", "نوم، مطر"),
-  ("Rain, \u{200e}Free & Wind", "Rain\u{200e} & Wind"),
-  ("Risk-Free-Trial", "Risk-Trial"),
-  ("Ad-Free, Calm", "Ad, Calm"),
-  ("Ad-Free & Calm", "Ad & Calm"),
-  ("Drift - Free Sleep", "Drift - Sleep"),
-  ("Drift (Free)", "Drift ()"),
-]
-
-test "this cleanup and Remove word both leave the punctuation whole" {
-  (title, expected) = less_free[each(0..less_free.size)]
-  at = split(title).find_where(it => it == "free" or it == "مجاني") else panic("each has one")
-  expect Wording(title).without(at).text == expected
-  expect cleaned_title("free مجاني", title) == expected
 }
 
 test "a pinned word keeps every copy in its listing, and only there" {

@@ -1,15 +1,25 @@
 // Short ways to build apps in tests.
 import unicode
 import ./apps { App, Market, Phrase, Score }
+import ./ban_cleanup
 import ./book { Book, Client }
 import ./coverage { Target }
 import ./listings { Listing, Version }
+import ./punctuation { without_word }
 import ./words { BanList, Word, Wording, split }
 
 pub const us = 1
 pub const mexico = 2
 
 pub fn word(text: Str) -> Word { split(text)[0] }
+
+// Checks that each word of the text can be taken out by itself.
+pub fn comes_apart(text: Str) -> Bool {
+  all = split(text)
+  List
+    .filled_by(all.size, at => at)
+    .all(at => split(without_word(Wording(text), at).text) == all[..at] + all[at + 1..])
+}
 
 pub fn listing(
   id: Int,
@@ -73,6 +83,12 @@ pub fn new_drafts(english: Str = "rain,ocean", spanish: Str = "lluvia,white,brow
 
 pub fn book_of(app: App, banned: Str = "") -> Book {
   Book { clients: [Client { id: 1, name: "North", banned: BanList(split(banned)), apps: [app] }] }
+}
+
+// What Clean up banned words leaves of a title.
+pub fn cleaned_title(banned: Str, title: Str) -> Text {
+  client = book_of(app_of([listing(1, title, "")], []), banned).clients[0]
+  ban_cleanup.cleaned(client).apps[0].listings[0].title.text
 }
 
 // Northlight's apps are Drift and Tempo, and another client's is Larder. All three have "free".

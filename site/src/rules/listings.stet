@@ -1,5 +1,6 @@
 // One language's listing in the store, and how its characters are counted.
 import json { Json }
+import ./punctuation { without_word }
 import ./words { Word, Wording }
 
 pub table Field | label: Str {
@@ -121,8 +122,8 @@ pub fn Listing.without(self, field: Field, position: Size) -> Listing {
 
   proof copy_remains(@words_in(field), position)
   match field {
-    :title => Listing { ..self, title: @title.without(position) }
-    :subtitle => Listing { ..self, subtitle: @subtitle.without(position) }
+    :title => Listing { ..self, title: without_word(@title, position) }
+    :subtitle => Listing { ..self, subtitle: without_word(@subtitle, position) }
     :keywords => Listing { ..self, keywords: @keywords[..position] + @keywords[position + 1..] }
   }
 }

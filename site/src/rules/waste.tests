@@ -48,9 +48,3 @@ test "removing a keyword loses something exactly when it's earning and has no co
     expect change.lost.is_empty() != (it.verdict == :earning and is_only_copy)
   }
 }
-
-test "a word is taken out of a title without disturbing the rest" {
-  english = listing(1, "Drift: Sleep & Sleep Sounds", "")
-  expect english.without(:title, 2).title.text == "Drift: Sleep & Sounds"
-  expect english.without(:title, 3).title.text == "Drift: Sleep & Sleep"
-}
