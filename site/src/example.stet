@@ -1,8 +1,9 @@
 // The book that a first visit starts with. Its clients and apps are made up.
 import ./rules/apps { App, Market, Phrase, Score }
+import ./rules/ban_list { BanList }
 import ./rules/book { Book, Client }
 import ./rules/listings { Listing, Version }
-import ./rules/words { BanList, Wording, split }
+import ./rules/words { Wording, split }
 
 const us = Market { id: 1, name: "United States" }
 const uk = Market { id: 2, name: "United Kingdom" }

@@ -1,12 +1,13 @@
 // Chooses the proposals that are worth showing for a listing. The page shows no others.
 import unicode
 import ./apps { App }
+import ./ban_list { BanList, banned_in, has_no_ban }
 import ./coverage { Effect, effect_of_rewording }
 import ./listings { Field, Limit, Limits, Listing }
 import ./packing
 import ./proposals { Approach, Obstacle, are_pins_allowed, is_allowed, propose }
 import ./waste
-import ./words { BanList, Word, Wording, banned_in, has_no_ban }
+import ./words { Word, Wording }
 
 // `listing` is the listing as it would be with a new `field`.
 pub data Offer { field: Field, listing: Listing, effect: Effect, is_trade: Bool = false }

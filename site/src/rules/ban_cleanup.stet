@@ -1,10 +1,11 @@
 // The cleanup that takes a client's banned words out of every draft field of all of its apps.
 import ./apps { App, Phrase }
+import ./ban_list { BanList, has_no_ban, is_banned }
 import ./book { Book, Client }
 import ./coverage { Effect, counts_in, covers }
 import ./listings { Field, Listing }
 import ./punctuation { without_word }
-import ./words { BanList, Word, Wording, distinct, has_no_ban, is_banned }
+import ./words { Word, Wording, distinct }
 
 // A ban doesn't overrule a pin, since pinned words survive every bulk cleanup.
 fn goes(word: Word, listing: Listing, banned: BanList) -> Bool {

@@ -2,7 +2,8 @@
 import json { Json }
 import unicode
 import ./apps { App, has_each_search_once, merged }
-import ./words { BanList, Word, distinct }
+import ./ban_list { BanList }
+import ./words { Word, distinct }
 
 // A client's bans apply to all of its apps.
 pub data Client is Json {

@@ -1,4 +1,5 @@
 import ./apps { Market, Phrase }
+import ./ban_list { is_banned }
 import ./fixtures { Sketch, app_of, book_of, listing, mexico, phrase, us }
 import ./words { split }
 
@@ -110,5 +111,5 @@ test "a client's bans are saved as a plain list of words, and catch other spelli
   saved = `{"clients":[{"id":1,"name":"North","banned":["δωρεάν","fußball"],"apps":[]}]}`
   book = read_backup(saved) else panic("it was refused")
   expect json.encode(book) == saved
-  expect split("ΔΩΡΕΑΝ FUSSBALL").all(it => words.is_banned(it, book.clients[0].banned))
+  expect split("ΔΩΡΕΑΝ FUSSBALL").all(it => is_banned(it, book.clients[0].banned))
 }

@@ -2,12 +2,13 @@
 import csv
 import ./advice { Flaw, flaws, is_fit_to_send }
 import ./apps { App }
+import ./ban_list { BanList, banned_in, is_banned }
 import ./changes { changed_fields, is_changed, word_changes }
 import ./coverage { Target }
 import ./listings { Field, Limits, Listing }
 import ./releases { preview }
 import ./report { byte_order_mark }
-import ./words { BanList, Word, banned_in, distinct, is_banned }
+import ./words { Word, distinct }
 
 // A field that the sheet asks for.
 pub data Request { listing: Listing, field: Field }

@@ -1,9 +1,10 @@
 // The bulk cleanup, which sweeps wasted words out of all of an app's keyword fields.
 import ./apps { App }
+import ./ban_list { BanList, has_no_ban, is_banned }
 import ./coverage { counts_in, covers, is_wanted_of }
 import ./listings { Listing }
 import ./waste { Verdict, is_helping, verdict }
-import ./words { BanList, Word, distinct, has_no_ban, is_banned }
+import ./words { Word, distinct }
 
 // The kinds of waste to sweep out.
 pub data Sweep {

@@ -2,11 +2,12 @@
 import unicode
 import ./apps { App, Market, Phrase, Score }
 import ./ban_cleanup
+import ./ban_list { BanList }
 import ./book { Book, Client }
 import ./coverage { Target }
 import ./listings { Listing, Version }
 import ./punctuation { without_word }
-import ./words { BanList, Word, Wording, split }
+import ./words { Word, Wording, split }
 
 pub const us = 1
 pub const mexico = 2

@@ -4,6 +4,7 @@ import csv
 import ./advice { Offer, advise }
 import ./apps { App }
 import ./ban_cleanup
+import ./ban_list { BanList }
 import ./book { Book, Client }
 import ./change_sheet { sheet_csv }
 import ./changes
@@ -14,7 +15,7 @@ import ./listings { Field, Limits, Listing, Version }
 import ./releases
 import ./summary { Tally }
 import ./waste { Verdict }
-import ./words { BanList, Wording }
+import ./words { Wording }
 
 fn plain_words(text: Str) -> List<Text> {
   var spaced = text.lower_ascii()

@@ -1,11 +1,12 @@
 // Proposes better keyword fields. The search suggests words, and the functions here, which are
 // proved, decide what goes in.
 import ./apps { App }
+import ./ban_list { BanList, is_banned }
 import ./coverage { covers, is_up_to, missing_words }
 import ./listings { Listing, keyword_length }
 import ./packing { Need }
 import ./waste { is_earning }
-import ./words { BanList, Word, distinct, is_banned }
+import ./words { Word, distinct }
 
 // `:protect` keeps every word that a market depends on, and `:trade` may give one up for a better.
 pub type Approach = protect | trade

@@ -1,8 +1,8 @@
 // An app's coverage as a spreadsheet, to send to its client.
 import csv
 import ./apps { App }
+import ./ban_list { BanList }
 import ./standings { detail, in_each_market, label }
-import ./words { BanList, Word }
 
 // Excel needs this to read the file as UTF-8.
 pub const byte_order_mark = "\u{feff}"

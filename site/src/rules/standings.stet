@@ -1,7 +1,8 @@
 // Says where a phrase stands in a market: who covers it, or else why nobody does.
 import ./apps { App, Market, Phrase }
+import ./ban_list { BanList, has_no_ban, is_banned }
 import ./coverage { Target, counts_in, covers, is_up_to, missing_words }
-import ./words { BanList, Word, has_no_ban, is_banned }
+import ./words { Word }
 import ./listings { Listing }
 
 // The words of a phrase that a listing lacks.

@@ -1,9 +1,9 @@
 // The figures that sum up an app.
 import ./apps { App }
+import ./ban_list { BanList, is_banned }
 import ./coverage { Target, points }
 import ./listings { Field, Listing }
 import ./waste
-import ./words { BanList, Word, is_banned }
 
 pub data Tally { covered: Int, wanted: Int, covered_points: Int, wanted_points: Int }
 

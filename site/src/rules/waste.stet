@@ -1,8 +1,9 @@
 // Judges what each word in a listing does for the space that it takes.
 import ./apps { App }
+import ./ban_list { BanList, is_banned }
 import ./coverage { covers, is_up_to, is_wanted_of }
 import ./listings { Field, Listing }
-import ./words { BanList, Word, is_banned }
+import ./words { Word }
 
 pub table Verdict | label: Str | meaning: Str {
   earning         | "Earning"  | "Part of a phrase that only this listing covers in some market."

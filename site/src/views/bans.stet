@@ -6,9 +6,10 @@ import widgets/combobox { MultiSelect, Option }
 import ../desk
 import ../rules/apps { App }
 import ../rules/ban_cleanup
+import ../rules/ban_list { BanList, is_banned }
 import ../rules/book { Client }
 import ../rules/listings { Field, Listing }
-import ../rules/words { BanList, Word, distinct, is_banned, split }
+import ../rules/words { Word, distinct, split }
 import ./ban_cleanup_dialog { BanCleanupDialog }
 import ./forms { Follow, FormDialog, is_filled }
 import ./places

@@ -3,10 +3,11 @@ import unicode
 import widgets/toasts
 import ../desk
 import ../rules/apps { App }
+import ../rules/ban_list { is_banned }
 import ../rules/book { Client }
 import ../rules/coverage
 import ../rules/listings { Field, Listing, Version }
-import ../rules/words { Wording, distinct, is_banned, split }
+import ../rules/words { Wording, distinct, split }
 import ./effects { EffectPreview }
 import ./forms { Follow, FormDialog, MarketPicker, is_same_name, new_id }
 import ./strip { Counter }

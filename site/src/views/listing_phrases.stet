@@ -1,8 +1,9 @@
 // The phrases that are wanted where one listing counts, and which of them it covers.
 import ../rules/apps { App, Phrase }
+import ../rules/ban_list { BanList, is_banned }
 import ../rules/coverage { covers, is_up_to, is_wanted_of, missing_words }
 import ../rules/listings { Listing }
-import ../rules/words { BanList, Word, is_banned }
+import ../rules/words { Word }
 
 table Shelf | label: Str {
   covered   | "Covered by this listing"

@@ -3,11 +3,12 @@ import icons { Icon }
 import widgets/toasts
 import ../desk
 import ../rules/apps { App }
+import ../rules/ban_list { BanList }
 import ../rules/book { Client }
 import ../rules/coverage
 import ../rules/listings { Listing }
 import ../rules/waste { Judged }
-import ../rules/words { BanList, distinct }
+import ../rules/words { distinct }
 import ./effects { EffectPreview }
 
 pub view WordCard(client: Client, app: App, listing: Listing, judged: Judged, on.close) {
