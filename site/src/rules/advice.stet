@@ -1,9 +1,10 @@
 // Chooses the proposals that are worth showing for a listing. The page shows no others.
 import unicode
 import ./apps { App }
-import ./ban_list { BanList, banned_in, has_no_ban }
+import ./ban_list { BanList, has_no_ban }
 import ./coverage { Effect, effect_of_rewording }
-import ./listings { Field, Limit, Limits, Listing }
+import ./flaws { flaws_in, is_fit_to_send, is_free_of_bans }
+import ./listings { Field, Listing }
 import ./packing
 import ./proposals { Approach, Obstacle, are_pins_allowed, is_allowed, propose }
 import ./waste
@@ -14,31 +15,6 @@ pub data Offer { field: Field, listing: Listing, effect: Effect, is_trade: Bool 
 
 // `obstacle` says why no keyword field at all can be proposed.
 pub data Advice { offers: List<Offer> = [], obstacle: Obstacle? = none }
-
-// Why a title or a subtitle has to be fixed by hand, since a proposal only ever adds to one.
-pub type Flaw = banned_words(List<Word>) | over(characters: Int)
-
-// Two words with only an invisible break between them look like one, which may be banned.
-spec fn is_free_of_bans(wording: Wording, banned: BanList) -> Bool {
-  has_no_ban(wording.words, banned) and has_no_ban(words.split(words.visible(wording.text)), banned)
-}
-
-// Each field is named here, since the code could look up the wrong text or the wrong limit.
-pub spec fn is_fit_to_send(
-  listing: Listing,
-  field: Field,
-  limits: Limits,
-  banned: BanList,
-) -> Bool {
-  match field {
-    :title =>
-      listing.title.text.char_count() <= limits.title and is_free_of_bans(listing.title, banned)
-    :subtitle => listing.subtitle.text.char_count() <= limits.subtitle
-      and is_free_of_bans(listing.subtitle, banned)
-    :keywords => listing.keywords.join(",").char_count() <= limits.keywords
-      and has_no_ban(listing.keywords, banned)
-  }
-}
 
 spec fn keeps_the_rules(offer: Offer, app: App, banned: BanList) -> Bool {
   is_fit_to_send(offer.listing, offer.field, app.limits, banned)
@@ -105,25 +81,6 @@ pub fn advise(app: App, listing: Listing, banned: BanList) -> Advice {
   Advice { offers }
 }
 
-pub fn flaws(wording: Wording, limit: Limit, banned: BanList) -> List<Flaw> {
-  claim if result.is_empty() {
-    wording.text.char_count() <= limit and is_free_of_bans(wording, banned)
-  }
-
-  claim every flaw in result {
-    match flaw {
-      :banned_words(caught) => not caught.is_empty() and caught == banned_in(wording, banned)
-      :over(characters) => characters > 0 and wording.text.char_count() == limit + characters
-    }
-  }
-
-  (caught, length) = (banned_in(wording, banned), wording.text.char_count())
-  var found = List<Flaw>()
-  if not caught.is_empty() { found.push(:banned_words(caught)) }
-  if length > limit { found.push(:over(length - limit)) }
-  found
-}
-
 fn keyword_offer(app: App, before: Listing, banned: BanList, approach: Approach) -> Offer {
   claim if succeeds { keeps_the_rules(result, app, banned) }
   claim if succeeds { keeps_the_pins(result, before) }
@@ -150,18 +107,23 @@ fn wording_offer(app: App, before: Listing, banned: BanList, field: Field) -> Of
   claim if result is some(offer) { changes_only_its_field(offer, before) }
   claim if result is some(offer) { shows_its_cost(offer, app, before, banned) }
 
-  wording = try longer_wording(app, before, banned, field)
-  listing = if field == :title {
-    Listing { ..before, title: wording }
-  } else {
-    Listing { ..before, subtitle: wording }
-  }
-
+  listing = reworded(before, field, try longer_wording(app, before, banned, field))
   Offer { field, listing, effect: effect_of_rewording(app, before, listing) }
+}
+
+fn reworded(listing: Listing, field: Field, wording: Wording) -> Listing {
+  proved require field != :keywords
+
+  if field == :title {
+    Listing { ..listing, title: wording }
+  } else {
+    Listing { ..listing, subtitle: wording }
+  }
 }
 
 // The search suggests a longer text, and this decides whether it may be offered.
 fn longer_wording(app: App, before: Listing, banned: BanList, field: Field) -> Wording? {
+  proved require field != :keywords
   claim if result is some(longer) {
     longer.text.char_count() <= app.limits.on_field(field)
       and is_free_of_bans(longer, banned)
@@ -170,7 +132,9 @@ fn longer_wording(app: App, before: Listing, banned: BanList, field: Field) -> W
 
   limit = app.limits.on_field(field)
   wording = try lengthened(before.text_of(field), proposals.needs(app, before, banned), limit)
-  if not flaws(wording, limit, banned).is_empty() { return none }
+  if not flaws_in(reworded(before, field, wording), field, app.limits, banned).is_empty() {
+    return none
+  }
 
   // The longer text is split afresh, so check that each old word, pinned or not, is still there.
   if not before.words_in(field).all(word => wording.words.has(word)) { return none }

@@ -69,6 +69,15 @@ pub spec fn has_no_ban(words: [Word], banned: BanList) -> Bool {
   every word in words { not is_banned(word, banned) }
 }
 
+// Each of these words that's banned, once and in their order.
+pub fn banned_among(all: [Word], banned: BanList) -> List<Word> {
+  claim every word: Word {
+    result.has(word) == (all.has(word) and is_banned(word, banned))
+  }
+
+  distinct(all.filter(word => is_banned(word, banned)))
+}
+
 // The banned words that a reader would see in a title or a subtitle, even those that it's split in
 // the middle of: at an invisible break, or at an apostrophe whose "s" runs on, as in
 // "Calm'sアプリ".
@@ -81,7 +90,7 @@ pub fn banned_in(wording: Wording, banned: BanList) -> List<Word> {
   seen = visible(wording.text)
   parts = unicode.split_where(seen, char => runs_together(char) or char == information_sign)
   with_endings = split(unicode.nfkc(parts.join(" "))).filter(word => word.has('\''))
-  distinct((wording.words + split(seen) + with_endings).filter(word => is_banned(word, banned)))
+  banned_among(wording.words + split(seen) + with_endings, banned)
 }
 
 // Lower case alone can't tell that FUSSBALL is fußball, that IŞIK is ışık, or that ＦＲＥＥ is

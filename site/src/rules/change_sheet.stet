@@ -1,14 +1,13 @@
 // The spreadsheet that asks a client to make a release.
 import csv
-import ./advice { Flaw, flaws, is_fit_to_send }
 import ./apps { App }
-import ./ban_list { BanList, banned_in, is_banned }
+import ./ban_list { BanList }
 import ./changes { changed_fields, is_changed, word_changes }
 import ./coverage { Target }
+import ./flaws { Flaw, flaws_in, is_fit_to_send, is_true_of }
 import ./listings { Field, Limits, Listing }
 import ./releases { preview }
 import ./report { byte_order_mark }
-import ./words { Word, distinct }
 
 // A field that the sheet asks for.
 pub data Request { listing: Listing, field: Field }
@@ -31,38 +30,6 @@ fn requests(app: App, ticked: [Int]) -> List<Request> {
     .flat_map(listing => changed_fields(listing).map(field => Request { listing, field }))
 }
 
-spec fn is_true_of(flaw: Flaw, request: Request, limits: Limits, banned: BanList) -> Bool {
-  (listing, field) = (request.listing, request.field)
-  match flaw {
-    :over(extra) => extra > 0 and listing.length_of(field) == limits.on_field(field) + extra
-    :banned_words(caught) => not caught.is_empty() and match field {
-      :title => caught == banned_in(listing.title, banned)
-      :subtitle => caught == banned_in(listing.subtitle, banned)
-      :keywords => every word in caught { listing.keywords.has(word) and is_banned(word, banned) }
-    }
-  }
-}
-
-fn Request.flaws(self, limits: Limits, banned: BanList) -> List<Flaw> {
-  claim every flaw in result { is_true_of(flaw, self, limits, banned) }
-  claim if result.is_empty() { is_fit_to_send(@listing, @field, limits, banned) }
-
-  match @field {
-    :title => flaws(@listing.title, limits.title, banned)
-    :subtitle => flaws(@listing.subtitle, limits.subtitle, banned)
-    :keywords => keyword_flaws(@listing.keywords, limits.keywords, banned)
-  }
-}
-
-fn keyword_flaws(keywords: [Word], limit: Int, banned: BanList) -> List<Flaw> {
-  caught = distinct(keywords.filter(word => is_banned(word, banned)))
-  length = listings.keyword_length(keywords)
-  var found = List<Flaw>()
-  if not caught.is_empty() { found.push(:banned_words(caught)) }
-  if length > limit { found.push(:over(length - limit)) }
-  found
-}
-
 // A reason to refuse the sheet.
 pub data Fault { request: Request, flaws: List<Flaw> }
 
@@ -74,12 +41,13 @@ pub fn faults(app: App, banned: BanList, ticked: [Int]) -> List<Fault> {
   // Only a field that the sheet would list can stop it, and only for a true reason.
   claim every fault in result { requests(app, ticked).has(fault.request) }
   claim every fault in result {
-    not fault.flaws.is_empty()
-      and every flaw in fault.flaws { is_true_of(flaw, fault.request, app.limits, banned) }
+    not fault.flaws.is_empty() and every flaw in fault.flaws {
+      is_true_of(flaw, fault.request.listing, fault.request.field, app.limits, banned)
+    }
   }
 
   requests(app, ticked)
-    .map(request => Fault { request, flaws: request.flaws(app.limits, banned) })
+    .map(it => Fault { request: it, flaws: flaws_in(it.listing, it.field, app.limits, banned) })
     .filter(fault => not fault.flaws.is_empty())
 }
 

@@ -1,8 +1,7 @@
 // The figures that sum up an app.
 import ./apps { App }
-import ./ban_list { BanList, is_banned }
+import ./ban_list { BanList }
 import ./coverage { Target, points }
-import ./listings { Field, Listing }
 import ./waste
 
 pub data Tally { covered: Int, wanted: Int, covered_points: Int, wanted_points: Int }
@@ -24,12 +23,4 @@ pub fn Tally.percent(self) -> Int {
 
 pub fn wasted_characters(app: App, banned: BanList) -> Int {
   app.listings.sum(listing => waste.wasted_characters(listing, waste.judge(app, listing, banned)))
-}
-
-// The fields that the store or the client would reject.
-pub fn fields_to_fix(app: App, listing: Listing, banned: BanList) -> Int {
-  Field.all.count(field => {
-    listing.length_of(field) > app.limits.on_field(field)
-      or listing.words_in(field).any(word => is_banned(word, banned))
-  })
 }

@@ -6,8 +6,9 @@ import widgets/combobox { MultiSelect, Option }
 import ../desk
 import ../rules/apps { App }
 import ../rules/ban_cleanup
-import ../rules/ban_list { BanList, is_banned }
+import ../rules/ban_list { BanList }
 import ../rules/book { Client }
+import ../rules/flaws { banned_whole_words }
 import ../rules/listings { Field, Listing }
 import ../rules/words { Word, distinct, split }
 import ./ban_cleanup_dialog { BanCleanupDialog }
@@ -33,7 +34,7 @@ fn uses_of_bans(client: Client) -> List<Use> {
 fn uses_in(app: App, listing: Listing, banned: BanList, mark: Str) -> List<Use> {
   Field.all.flat_map(field => {
     place = "{app.name}, {listing.language}, {field.name}{mark}"
-    caught = distinct(listing.words_in(field)).filter(word => is_banned(word, banned))
+    caught = banned_whole_words(listing, field, banned)
     caught.map(word => Use { word, place, app_id: app.id, listing_id: listing.id })
   })
 }

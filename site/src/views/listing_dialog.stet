@@ -3,11 +3,11 @@ import unicode
 import widgets/toasts
 import ../desk
 import ../rules/apps { App }
-import ../rules/ban_list { is_banned }
 import ../rules/book { Client }
 import ../rules/coverage
+import ../rules/flaws { banned_whole_words }
 import ../rules/listings { Field, Listing, Version }
-import ../rules/words { Wording, distinct, split }
+import ../rules/words { Wording, split }
 import ./effects { EffectPreview }
 import ./forms { Follow, FormDialog, MarketPicker, is_same_name, new_id }
 import ./strip { Counter }
@@ -171,7 +171,7 @@ view FieldInputs(
 }
 
 view FieldNote(client: Client, app: App, listing: Listing, field: Field) {
-  live banned = distinct(listing.words_in(field)).filter(word => is_banned(word, client.banned))
+  live banned = banned_whole_words(listing, field, client.banned)
 
   <small>
     <Counter length={listing.length_of(field)} limit={app.limits.on_field(field)}/>

@@ -2,9 +2,10 @@
 import icons { Icon }
 import widgets/toasts
 import ../desk
-import ../rules/advice { Flaw, Offer, advise, flaws }
+import ../rules/advice { Offer, advise }
 import ../rules/apps { App }
 import ../rules/book { Client }
+import ../rules/flaws { Flaw, described, flaws_in }
 import ../rules/listings { Field, Listing }
 import ../rules/proposals { Obstacle }
 import ../rules/words
@@ -15,11 +16,9 @@ pub view Offers(client: Client, app: App, listing: Listing) {
   live found = advise(app, listing, client.banned)
 
   <section class="stack offers" aria-label="Proposals" tabindex="-1">
-    <FixByHand field={:title} found={flaws(listing.title, app.limits.title, client.banned)}/>
-    <FixByHand
-      field={:subtitle}
-      found={flaws(listing.subtitle, app.limits.subtitle, client.banned)}
-    />
+    for field in [Field.title, :subtitle] {
+      <FixByHand field={field} found={flaws_in(listing, field, app.limits, client.banned)}/>
+    }
     for i, offer in @found.offers key i {
       <OfferCard app={app} before={listing} offer={offer} is_first={i == 0}/>
     }
@@ -47,19 +46,10 @@ fn explained(obstacle: Obstacle, limit: Int) -> Text {
   }
 }
 
+// A proposal only ever adds to a title or a subtitle, so it can't repair one.
 view FixByHand(field: Field, found: [Flaw]) {
   if found.is_empty() { return }
-  <p class="alert warning by-hand">
-    "Fix the {field.name} by hand. It {found.map(described).join(", and ")}."
-  </p>
-}
-
-pub fn described(flaw: Flaw) -> Text {
-  match flaw {
-    :banned_words([word]) => "has the banned word “{word}”"
-    :banned_words(caught) => "has the banned words “{caught.join("”, “")}”"
-    :over(characters) => "is {characters.with_noun("character", "characters")} over"
-  }
+  <p class="alert warning by-hand">"Fix the {field.name} by hand. It {described(found)}."</p>
 }
 
 fn heading(offer: Offer) -> Text {

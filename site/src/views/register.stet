@@ -7,6 +7,7 @@ import ../rules/apps { App }
 import ../rules/book { Book, Client }
 import ../rules/changes { pending }
 import ../rules/coverage
+import ../rules/flaws { fields_to_fix }
 import ../rules/summary
 import ./parts { AppIcon, CoverageBar }
 import ./places
@@ -48,7 +49,7 @@ fn row_for(client: Client, app: App) -> AppRow {
     phrases: app.phrases.size,
     percent: summary.tally(app, coverage.targets(app)).percent(),
     wasted: summary.wasted_characters(app, client.banned),
-    to_fix: app.listings.sum(listing => summary.fields_to_fix(app, listing, client.banned)),
+    to_fix: app.listings.sum(listing => fields_to_fix(listing, app.limits, client.banned)),
     pending: pending(app).size,
   }
 }

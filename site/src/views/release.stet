@@ -9,9 +9,9 @@ import ../rules/apps { App }
 import ../rules/book { Client }
 import ../rules/change_sheet { faults, sheet_csv }
 import ../rules/changes { pending }
+import ../rules/flaws { described }
 import ../rules/releases { preview }
 import ./effects { ReleaseEffect }
-import ./offers { described }
 
 pub data PointsRow { id: Int, market: Text, before: Int, after: Int }
 pub PointsRow is fields.Fields
@@ -67,7 +67,7 @@ pub view ReleasePanel(client: Client, app: App, ticked: [Int]) {
         <ul>
           for i, it in @refusals key i {
             <li>
-              "{it.request.listing.language}: the {it.request.field.name} field {it.flaws.map(described).join(", and ")}."
+              "{it.request.listing.language}: the {it.request.field.name} field {described(it.flaws)}."
             </li>
           }
         </ul>

@@ -2,7 +2,7 @@
 import icons { Icon }
 import ../rules/apps { App }
 import ../rules/book { Client }
-import ../rules/summary
+import ../rules/flaws { fields_to_fix }
 import ./sheet { Sheet }
 import ./offers { Offers }
 import ./listing_phrases { ListingPhrases }
@@ -16,7 +16,7 @@ pub view Workbench(client: Client, app: App, edit listing_id: Int?) {
 
   <div class="row languages" role="group" aria-label="Languages">
     for listing in app.listings {
-      needs_fixing = summary.fields_to_fix(app, listing, client.banned) > 0
+      needs_fixing = fields_to_fix(listing, app.limits, client.banned) > 0
       <button
         aria-pressed={listing.id == @shown?.id}
         data-tip={if needs_fixing { "Has a field to fix" }}
