@@ -1,5 +1,6 @@
 // An app, with its markets, its listings and the phrases that it should be found by.
 import json { Json }
+import ./ban_list { BanList, is_banned }
 import ./listings { Limits, Listing, Version }
 import ./words { Word, Wording }
 
@@ -10,6 +11,15 @@ pub data Market is Json { key id: Int, name: Text }
 // `market_ids` are the markets in which the phrase is wanted.
 pub data Phrase is Json { wording: Wording, score: Score, market_ids: List<Int> }
   where not wording.words.is_empty()
+
+pub fn Phrase.first_banned_word(self, banned: BanList) -> Word? {
+  @wording.words.first_where(word => is_banned(word, banned))
+}
+
+// No proposal or hint pursues such a phrase, though a listing may already cover it.
+pub fn Phrase.has_banned_word(self, banned: BanList) -> Bool {
+  @first_banned_word(banned) is not none
+}
 
 pub data App is Json {
   key id: Int,

@@ -103,9 +103,7 @@ fn extended(kept: [Word], groups: [List<Word>], limit: Int, banned: BanList) -> 
 // word in it isn't pursued.
 pub fn needs(app: App, listing: Listing, banned: BanList) -> List<Need> {
   app.phrases.filter_map(phrase => {
-    if covers(listing, phrase) or phrase.wording.words.any(word => is_banned(word, banned)) {
-      return none
-    }
+    if covers(listing, phrase) or phrase.has_banned_word(banned) { return none }
 
     markets = app.markets.count(market => is_up_to(listing, app, phrase, market))
     if markets == 0 { return none }

@@ -57,7 +57,7 @@ pub fn standing(app: App, banned: BanList, phrase: Phrase, market: Market) -> St
       and any it in app.listings { it.market_ids.has(market.id) and is_gap_of(gap, it, phrase) }
   }
 
-  standing_given(app, first_banned(phrase, banned), phrase, market)
+  standing_given(app, phrase.first_banned_word(banned), phrase, market)
 }
 
 // A phrase's standing in each of the app's markets, for which its words are only looked up once.
@@ -65,12 +65,8 @@ pub fn in_each_market(app: App, banned: BanList, phrase: Phrase) -> List<Standin
   claim result.size == app.markets.size
   claim every i, market in app.markets { result[i] == standing(app, banned, phrase, market) }
 
-  banned_word = first_banned(phrase, banned)
+  banned_word = phrase.first_banned_word(banned)
   app.markets.map(market => standing_given(app, banned_word, phrase, market))
-}
-
-fn first_banned(phrase: Phrase, banned: BanList) -> Word? {
-  phrase.wording.words.first_where(word => is_banned(word, banned))
 }
 
 fn standing_given(app: App, banned_word: Word?, phrase: Phrase, market: Market) -> Standing {
@@ -118,7 +114,7 @@ pub data NearMiss { app_id: Int, app_name: Text, words: List<Word>, gap: Gap, po
 // Gives each phrase's best near miss, if it has one.
 pub fn near_misses(app: App, banned: BanList) -> List<NearMiss> {
   app.phrases.filter_map(phrase => {
-    if phrase.wording.words.any(word => is_banned(word, banned)) { return none }
+    if phrase.has_banned_word(banned) { return none }
     app.listings.filter_map(listing => near_miss(app, listing, phrase)).max_by(miss => miss.points)
   })
 }

@@ -1,6 +1,6 @@
 // The phrases that are wanted where one listing counts, and which of them it covers.
 import ../rules/apps { App, Phrase }
-import ../rules/ban_list { BanList, is_banned }
+import ../rules/ban_list { BanList, banned_among }
 import ../rules/coverage { covers, is_up_to, is_wanted_of, missing_words }
 import ../rules/listings { Listing }
 import ../rules/words { Word }
@@ -15,7 +15,7 @@ table Shelf | label: Str {
 fn shelf_of(phrase: Phrase, app: App, listing: Listing, banned: BanList) -> Shelf {
   if covers(listing, phrase) { return :covered }
   if not app.markets.any(market => is_up_to(listing, app, phrase, market)) { return :elsewhere }
-  if phrase.wording.words.any(word => is_banned(word, banned)) { :blocked } else { :open }
+  if phrase.has_banned_word(banned) { :blocked } else { :open }
 }
 
 pub view ListingPhrases(app: App, listing: Listing, banned: BanList) {
@@ -41,7 +41,7 @@ pub view ListingPhrases(app: App, listing: Listing, banned: BanList) {
         <ul>
           for phrase in phrases key phrase.wording.text {
             marked = if shelf == :blocked {
-              phrase.wording.words.filter(word => is_banned(word, banned))
+              banned_among(phrase.wording.words, banned)
             } else {
               missing_words(listing, phrase)
             }
