@@ -2,12 +2,15 @@
 import storage
 import extra/undo
 import ./example { example_book }
-import ./rules/apps { App, Market, Phrase }
+import ./rules/apps { App, Market, Phrase, Score }
 import ./rules/ban_cleanup
+import ./rules/ban_list { BanList }
 import ./rules/book { Book, Client, read_book }
+import ./rules/cleanup { Sweep }
 import ./rules/listings { Listing, Version }
+import ./rules/phrase_list { Entry, add_entries }
 import ./rules/releases { marked_live }
-import ./rules/words { Wording }
+import ./rules/words { Word, Wording }
 
 const storage_key = "keyword-book"
 
@@ -31,7 +34,7 @@ pub live is_unreadable = @slot.is_unreadable
 pub live can_undo = @history.can_undo()
 pub live can_redo = @history.can_redo()
 
-pub fn change(make_change: pure fn(edit Book)) { _ = try_change(make_change) }
+fn change(make_change: pure fn(edit Book)) { _ = try_change(make_change) }
 
 // Returns whether anything changed.
 fn try_change(make_change: pure fn(edit Book)) -> Bool {
@@ -51,14 +54,24 @@ pub fn replace_book(other: Book) { change(saved => saved.clients = copy other.cl
 pub fn saved_text() -> Text { Storage.get(:unsent, storage_key) else "" }
 
 // These do nothing if another tab has just deleted what they would change.
-pub fn change_client(id: Int, make_change: pure fn(edit Client)) {
+fn change_client(id: Int, make_change: pure fn(edit Client)) {
   change(saved => if edit saved.client(id) is some(client) { make_change(edit client) })
 }
 
-pub fn change_app(id: Int, make_change: pure fn(edit App)) { _ = try_change_app(id, make_change) }
+fn change_app(id: Int, make_change: pure fn(edit App)) { _ = try_change_app(id, make_change) }
 
 fn try_change_app(id: Int, make_change: pure fn(edit App)) -> Bool {
   try_change(saved => if edit saved.app(id) is some(app) { make_change(edit app) })
+}
+
+pub fn rename_client(id: Int, name: Str) { change_client(id, client => client.name = name) }
+
+pub fn save_bans(client_id: Int, shown: [Word], edited: [Word]) {
+  change_client(client_id, client => client.edit_bans(shown, edited))
+}
+
+pub fn ban_word(client_id: Int, word: Word) {
+  change_client(client_id, client => client.add_ban(word))
 }
 
 pub fn save_app(app: App, client_name: Str, spare_id: Int) {
@@ -79,6 +92,10 @@ pub fn mark_live(app_id: Int, ticked: [Int]) {
   change_app(app_id, app => app = marked_live(app, ticked))
 }
 
+pub fn clean_up_keywords(app_id: Int, banned: BanList, sweep: Sweep) {
+  change_app(app_id, app => app.listings = cleanup.cleaned(app, banned, sweep))
+}
+
 // Returns false if another tab has changed the client since its preview was drawn.
 pub fn clean_up_bans(previewed: Client) -> Bool {
   try_change(saved => ban_cleanup.confirm(edit saved, previewed))
@@ -91,13 +108,15 @@ pub fn delete_listing(app_id: Int, id: Int) {
 pub fn save_market(app_id: Int, market: Market, listing_ids: [Int], wants_every_phrase: Bool) {
   change_app(app_id, app => {
     app.put_market(market, listing_ids)
-    if wants_every_phrase {
-      for edit phrase in app.phrases { phrase.market_ids.push(market.id) }
-    }
+    if wants_every_phrase { app.want_every_phrase_in(market.id) }
   })
 }
 
 pub fn delete_market(app_id: Int, id: Int) { change_app(app_id, app => app.remove_market(id)) }
+
+pub fn add_phrases(app_id: Int, entries: [Entry], usual_score: Score, market_ids: [Int]) {
+  change_app(app_id, app => add_entries(edit app, entries, usual_score, market_ids))
+}
 
 // These return false, and do nothing, if another tab has just reworded or deleted the phrase.
 pub fn save_phrase(app_id: Int, was: Wording, phrase: Phrase) -> Bool {

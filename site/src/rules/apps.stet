@@ -104,6 +104,11 @@ pub fn App.put_market(edit self, market: Market, listing_ids: [Int]) {
   }
 }
 
+// The market has to be a new one, in which no phrase is wanted yet.
+pub fn App.want_every_phrase_in(edit self, market_id: Int) {
+  for edit phrase in @phrases { phrase.market_ids.push(market_id) }
+}
+
 pub fn App.remove_market(edit self, id: Int) {
   claim differ_only_in_market(old @listings, @listings, id)
 

@@ -34,6 +34,18 @@ pub BanList is StandIn {
   fn from_stand_in(take words: List<Word>) -> BanList? { BanList(words) }
 }
 
+// The bans that someone has entered, and the entries that are refused for having no word.
+pub data EnteredBans { words: List<Word>, refused: List<Text> }
+
+// `entries` are what someone has made of the bans that were `shown`.
+pub fn read_entries(shown: [Word], entries: [Text]) -> EnteredBans {
+  refused = entries.filter(entry => split(entry).is_empty())
+
+  // What's refused may be the correction of an older ban, which then has to stay.
+  kept: List<Word> = if refused.is_empty() { [] } else { shown }
+  EnteredBans { words: kept + entries.flat_map(entry => split(entry)), refused }
+}
+
 // A ban is on a whole word, with any ending, so a ban on "free" catches "free's" and allows
 // "freedom". But Chinese, Korean, Thai and others run their words together, so there a ban also
 // catches any run that has the word in it.

@@ -157,3 +157,12 @@ test "a list of bans catches just what one of them catches by itself" (
       == bans.any(ban => catches(ban, word) or catches(ban, word.cut('\'').0))
   }
 }
+
+test "an entry with no word is refused, and then no ban that was shown is lifted" {
+  shown = split("free cure")
+  expect read_entries(shown, ["free", "Zen Best"])
+    == EnteredBans { words: split("free zen best"), refused: [] }
+
+  entered = read_entries(shown, ["free", "$$$", "Zen"])
+  expect distinct(entered.words) == split("free cure zen") and entered.refused == ["$$$"]
+}

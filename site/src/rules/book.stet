@@ -21,8 +21,19 @@ pub fn Client.edit_bans(edit self, shown: [Word], edited: [Word]) {
       == (edited.has(word) or ((old @banned.words).has(word) and not shown.has(word)))
   }
 
-  @banned = BanList(distinct(edited + @banned.words.filter(word => not shown.has(word))))
+  @set_bans(edited + @banned.words.filter(word => not shown.has(word)))
 }
+
+// A word that's banned on its card goes after the others.
+pub fn Client.add_ban(edit self, word: Word) {
+  claim every other: Word {
+    @banned.words.has(other) == (other == word or (old @banned.words).has(other))
+  }
+
+  @set_bans(@banned.words + [word])
+}
+
+fn Client.set_bans(edit self, all: [Word]) { @banned = BanList(distinct(all)) }
 
 pub data Book is Json { clients: List<Client> }
 

@@ -6,11 +6,11 @@ import widgets/combobox { MultiSelect, Option }
 import ../desk
 import ../rules/apps { App }
 import ../rules/ban_cleanup
-import ../rules/ban_list { BanList }
+import ../rules/ban_list { BanList, read_entries }
 import ../rules/book { Client }
 import ../rules/flaws { banned_whole_words }
 import ../rules/listings { Field, Listing }
-import ../rules/words { Word, distinct, split }
+import ../rules/words { Word, distinct }
 import ./ban_cleanup_dialog { BanCleanupDialog }
 import ./forms { Follow, FormDialog, is_filled }
 import ./places
@@ -46,13 +46,9 @@ pub view Bans(client: Client) {
   live found = uses_of_bans(client)
 
   fn save_bans(chosen: [Option]) {
-    entries = chosen.map(option => option.value)
-    @refused = entries.filter(entry => split(entry).is_empty())
-
-    // What's refused may be the correction of an older ban, which then has to stay.
-    kept = if @refused.is_empty() { [] } else { client.banned.words }
-    (shown, edited) = (copy client.banned.words, kept + entries.flat_map(entry => split(entry)))
-    desk.change_client(client.id, it => it.edit_bans(shown, edited))
+    entered = read_entries(client.banned.words, chosen.map(option => option.value))
+    @refused = entered.refused
+    desk.save_bans(client.id, client.banned.words, entered.words)
   }
 
   <div class="columns bans">
@@ -152,16 +148,11 @@ view RenameClient(client: Client, on.close) {
   var name: Text = client.name
   live is_taken = desk.book.client_named(@name) is some(other) and other.id != client.id
 
-  fn save() {
-    trimmed: Text = unicode.trim(@name)
-    desk.change_client(client.id, it => it.name = copy trimmed)
-  }
-
   <Follow field={edit @name} saved={client.name}/>
   <FormDialog
     title="Rename the client"
     can_save={is_filled(@name) and not @is_taken}
-    on.save={save()}
+    on.save={desk.rename_client(client.id, unicode.trim(@name))}
     on.close={on.close()}
   >
     <label>"Client name" <input value={edit @name}/></label>

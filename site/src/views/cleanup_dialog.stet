@@ -18,9 +18,8 @@ pub view CleanupDialog(client: Client, app: App, on.close) {
   live freed = keyword_characters(app.listings) - keyword_characters(@after)
 
   fn clean_up() {
-    (chosen, banned) = (@sweep, copy client.banned)
     toasts.show("Freed {@freed.with_noun("character", "characters")}.", kind: :success)
-    desk.change_app(app.id, it => it.listings = cleaned(it, banned, chosen))
+    desk.clean_up_keywords(app.id, client.banned, @sweep)
     on.close()
   }
 

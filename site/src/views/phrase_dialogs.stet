@@ -4,7 +4,7 @@ import widgets/dialog
 import widgets/toasts
 import ../desk
 import ../rules/apps { App, Phrase, Score }
-import ../rules/phrase_list { add_entries, read_list }
+import ../rules/phrase_list { read_list }
 import ../rules/words { Wording }
 import ./forms { Follow, FormDialog, MarketPicker }
 
@@ -17,8 +17,7 @@ pub view AddPhrases(app: App, on.close) {
   live list = read_list(@text)
 
   fn save() {
-    (entries, usual_score, markets) = (copy @list.entries, @score else return, copy @market_ids)
-    desk.change_app(app.id, it => add_entries(edit it, entries, usual_score, markets))
+    if @score is some(score) { desk.add_phrases(app.id, @list.entries, score, @market_ids) }
   }
 
   <FormDialog

@@ -3,12 +3,10 @@ import icons { Icon }
 import widgets/toasts
 import ../desk
 import ../rules/apps { App }
-import ../rules/ban_list { BanList }
 import ../rules/book { Client }
 import ../rules/coverage
 import ../rules/listings { Listing }
 import ../rules/waste { Judged }
-import ../rules/words { distinct }
 import ./effects { EffectPreview }
 
 pub view WordCard(client: Client, app: App, listing: Listing, judged: Judged, on.close) {
@@ -21,9 +19,8 @@ pub view WordCard(client: Client, app: App, listing: Listing, judged: Judged, on
   }
 
   fn ban() {
-    word = copy judged.word
-    desk.change_client(client.id, it => it.banned = BanList(distinct(it.banned.words + [word])))
-    toasts.show("Banned “{word}” for {client.name}.")
+    desk.ban_word(client.id, judged.word)
+    toasts.show("Banned “{judged.word}” for {client.name}.")
   }
 
   fn remove() {
