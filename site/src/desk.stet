@@ -1,4 +1,4 @@
-// The open book, which is saved in the browser. Every change goes through here, and can be undone.
+// The open book, which is saved in the browser. Every change is a step here, and can be undone.
 import storage
 import extra/undo
 import ./example { example_book }
@@ -34,35 +34,29 @@ pub live is_unreadable = @slot.is_unreadable
 pub live can_undo = @history.can_undo()
 pub live can_redo = @history.can_redo()
 
-fn change(make_change: pure fn(edit Book)) { _ = try_change(make_change) }
+pub fn saved_text() -> Text { Storage.get(:unsent, storage_key) else "" }
 
-// Returns whether anything changed.
-fn try_change(make_change: pure fn(edit Book)) -> Bool {
-  before = @slot.change(saved => {
+// Changes the newest saved book, which may have another tab's work that the page hasn't drawn yet.
+fn change<Answer: Owned>(make_change: pure fn(edit Book) -> Answer) -> Answer {
+  (before, answer) = @slot.change(saved => {
     was = copy saved
-    make_change(edit saved)
-    was
+    (was, make_change(edit saved))
   })
 
-  if before == @book { return false }
-  @history.record(before)
-  true
+  if before != @book { @history.record(before) }
+  answer
 }
-
-pub fn replace_book(other: Book) { change(saved => saved.clients = copy other.clients) }
-
-pub fn saved_text() -> Text { Storage.get(:unsent, storage_key) else "" }
 
 // These do nothing if another tab has just deleted what they would change.
 fn change_client(id: Int, make_change: pure fn(edit Client)) {
   change(saved => if edit saved.client(id) is some(client) { make_change(edit client) })
 }
 
-fn change_app(id: Int, make_change: pure fn(edit App)) { _ = try_change_app(id, make_change) }
-
-fn try_change_app(id: Int, make_change: pure fn(edit App)) -> Bool {
-  try_change(saved => if edit saved.app(id) is some(app) { make_change(edit app) })
+fn change_app(id: Int, make_change: pure fn(edit App)) {
+  change(saved => if edit saved.app(id) is some(app) { make_change(edit app) })
 }
+
+pub fn replace_book(other: Book) { change(saved => saved.clients = copy other.clients) }
 
 pub fn rename_client(id: Int, name: Str) { change_client(id, client => client.name = name) }
 
@@ -96,11 +90,6 @@ pub fn clean_up_keywords(app_id: Int, banned: BanList, sweep: Sweep) {
   change_app(app_id, app => app.listings = cleanup.cleaned(app, banned, sweep))
 }
 
-// Returns false if another tab has changed the client since its preview was drawn.
-pub fn clean_up_bans(previewed: Client) -> Bool {
-  try_change(saved => ban_cleanup.confirm(edit saved, previewed))
-}
-
 pub fn delete_listing(app_id: Int, id: Int) {
   change_app(app_id, app => app.listings.retain(listing => listing.id != id))
 }
@@ -118,14 +107,24 @@ pub fn add_phrases(app_id: Int, entries: [Entry], usual_score: Score, market_ids
   change_app(app_id, app => add_entries(edit app, entries, usual_score, market_ids))
 }
 
-// These return false, and do nothing, if another tab has just reworded or deleted the phrase.
+// The next three return whether what the page showed was still there. If another tab has just
+// reworded or deleted the phrase, or changed the client, they do nothing and return false.
 pub fn save_phrase(app_id: Int, was: Wording, phrase: Phrase) -> Bool {
-  is_changed = try_change_app(app_id, app => app.edit_phrase(was, phrase))
-  is_changed or @book.app(app_id)?.phrase(was) is not none
+  change(saved => {
+    edit app = saved.app(app_id) else return false
+    app.edit_phrase(was, phrase)
+  })
 }
 
 pub fn delete_phrase(app_id: Int, wording: Wording) -> Bool {
-  try_change_app(app_id, app => app.remove_phrase(wording))
+  change(saved => {
+    edit app = saved.app(app_id) else return false
+    app.remove_phrase(wording)
+  })
+}
+
+pub fn clean_up_bans(previewed: Client) -> Bool {
+  change(saved => ban_cleanup.confirm(edit saved, previewed))
 }
 
 pub fn step_back() {

@@ -174,24 +174,29 @@ pub fn App.put_phrase(edit self, phrase: Phrase) {
 }
 
 // Saves an edit of the phrase that had this wording. If it's been reworded into a search that
-// another tab has just added, the two become one.
-pub fn App.edit_phrase(edit self, wording: Wording, phrase: Phrase) {
+// another tab has just added, the two become one. Returns whether the phrase was still there.
+pub fn App.edit_phrase(edit self, wording: Wording, phrase: Phrase) -> Bool {
   claim if has_each_search_once(old @phrases) { has_each_search_once(@phrases) }
 
   // Editing never adds to the number of phrases, and can't bring back one that has gone.
   claim @phrases.size <= (old @phrases).size
   spec is_there = any it in old @phrases { it.wording.words == wording.words }
+  claim result == is_there
   claim if is_there {
     any it in @phrases { takes_in(it, phrase) }
   } else {
     self == old self
   }
 
-  at = @place_of(wording) else return
+  at = @place_of(wording) else return false
   @phrases[at] = phrase
   if phrase.wording.words != wording.words { @phrases = merged(@phrases) }
+  true
 }
 
-pub fn App.remove_phrase(edit self, wording: Wording) {
-  if @place_of(wording) is some(at) { _ = @phrases.remove(at) }
+// Returns whether the phrase was still there.
+pub fn App.remove_phrase(edit self, wording: Wording) -> Bool {
+  at = @place_of(wording) else return false
+  _ = @phrases.remove(at)
+  true
 }

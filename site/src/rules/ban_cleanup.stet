@@ -108,14 +108,17 @@ pub fn cleaned(client: Client) -> Client {
 }
 
 // `previewed` is the client as it was when the preview was drawn. If another tab has changed it
-// since, nothing is done, as the preview may no longer be true.
-pub fn confirm(edit book: Book, previewed: Client) {
+// since, nothing is done, as the preview may no longer be true. Returns whether it was unchanged.
+pub fn confirm(edit book: Book, previewed: Client) -> Bool {
+  claim result == (old book.clients).has(previewed)
   claim if (old book.clients).has(previewed) { book.clients.has(cleaned(previewed)) }
   claim book.clients.size == (old book.clients).size and every i, was in old book.clients {
     book.clients[i] == was or (was == previewed and book.clients[i] == cleaned(previewed))
   }
 
-  if book.clients.find(previewed) is some(at) { book.clients[at] = cleaned(previewed) }
+  at = book.clients.find(previewed) else return false
+  book.clients[at] = cleaned(previewed)
+  true
 }
 
 // How many words would go, counting each copy.

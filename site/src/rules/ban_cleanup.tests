@@ -61,8 +61,9 @@ test "a live version keeps its banned words" {
 test "confirming cleans only the client that was previewed, and only as it was then" {
   before = two_clients("free")
   var book = copy before
-  confirm(edit book, Client { ..before.clients[0], banned: BanList(split("free drift")) })
+  outdated = Client { ..before.clients[0], banned: BanList(split("free drift")) }
+  expect not confirm(edit book, outdated)
   expect book == before
-  confirm(edit book, before.clients[0])
+  expect confirm(edit book, before.clients[0])
   expect book.clients == [cleaned(before.clients[0]), before.clients[1]]
 }

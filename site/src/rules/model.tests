@@ -377,7 +377,7 @@ test "cleaning up banned words does what it showed, and what removing each by ha
 
   other = Client { ..client, id: 2, name: "South" }
   var book = Book { clients: [other, client] }
-  ban_cleanup.confirm(edit book, client)
+  expect ban_cleanup.confirm(edit book, client)
   expect book.clients[0] == other
 
   var count = 0
