@@ -7,7 +7,8 @@ import widgets/toasts
 import ../desk
 import ../rules/apps { App, Market }
 import ../rules/listings { Limit, Limits }
-import ./forms { Follow, FormDialog, is_filled, new_id }
+import ./forms { Follow, is_filled, new_id }
+import ./frames { FormDialog }
 import ./places
 
 // `owner` is the name of the app's client, or none if the app is new.
@@ -28,6 +29,7 @@ pub view AppDialog(app: App, owner: Str?, on.close) {
 
     desk.save_app(changed, unicode.trim(@client), new_id())
     if owner is none { router.push(places.of_app(app.id)) }
+    on.close()
   }
 
   fn delete() {

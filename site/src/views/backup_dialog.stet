@@ -8,7 +8,7 @@ import widgets/toasts
 import ../desk
 import ../example { example_book }
 import ../rules/book { Book, read_backup }
-import ./forms { FormDialog }
+import ./frames { FormDialog }
 
 data Replacement { book: Book, question: Text }
 

@@ -1,6 +1,4 @@
-form { grid-template-columns: minmax(0, 1fr) }
-hgroup, h3, h4, .pinned { overflow-wrap: anywhere }
-hgroup { outline: none }
+h3, h4, .pinned { overflow-wrap: anywhere }
 
 .cleaned-app { display: grid; grid-template-columns: minmax(0, 1fr); gap: 0.8rem; padding-top: 0.9rem; border-top: 1px solid var(--border) }
 h3 { margin: 0; font-size: 1.15rem }

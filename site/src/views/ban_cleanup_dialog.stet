@@ -1,12 +1,12 @@
 // Previews the cleanup of a client's banned words, and carries it out.
 import icons { Icon }
-import widgets/dialog
 import widgets/toasts
 import ../desk
 import ../rules/ban_cleanup { AppPreview, preview, spared, word_count }
 import ../rules/book { Client }
 import ./changes { FieldText }
 import ./effects { EffectPreview }
+import ./frames { CleanupDialog }
 
 pub view BanCleanupDialog(client: Client, on.close) {
   var is_outdated = false
@@ -21,43 +21,32 @@ pub view BanCleanupDialog(client: Client, on.close) {
     on.close()
   }
 
-  <dialog.Dialog class="roomy" aria-label="Banned words to remove" on.close={on.close()}>
-    <form on.submit={clean_up()}>
-      // The focus starts here, or a long preview would open scrolled down to its buttons.
-      <hgroup tabindex="-1" autofocus>
-        <h2>"Banned words to remove"</h2>
-        <p>
-          "This cleans the drafts of all the apps of {client.name}. What's live doesn't change."
-        </p>
-      </hgroup>
-      for app in preview(client) { <AppChanges app={app}/> }
-      if not @pinned.is_empty() {
-        <ul class="pinned muted">
-          for i, it in @pinned key i {
-            <li>
-              <Icon name={icons.pin}/>
-              <span>"“{it.word}” stays in {it.app_name}, {it.language}, where it's pinned."</span>
-            </li>
-          }
-        </ul>
-      }
-      if @is_outdated {
-        <p class="alert warning" role="alert">
-          "Nothing was removed, since another tab had just changed this client. The preview is now up to date."
-        </p>
-      }
-      <footer>
-        <button type="button" on.click={on.close()}>"Cancel"</button>
-        <button class="primary" disabled={@count == 0}>
-          if @count == 0 {
-            "Nothing to remove"
-          } else {
-            "Remove {@count.with_noun("word", "words")}"
-          }
-        </button>
-      </footer>
-    </form>
-  </dialog.Dialog>
+  <CleanupDialog
+    title="Banned words to remove"
+    summary="This cleans the drafts of all the apps of {client.name}. What's live doesn't change."
+    can_confirm={@count != 0}
+    confirm_label="Remove {@count.with_noun("word", "words")}"
+    is_long
+    on.confirm={clean_up()}
+    on.close={on.close()}
+  >
+    for app in preview(client) { <AppChanges app={app}/> }
+    if not @pinned.is_empty() {
+      <ul class="pinned muted">
+        for i, it in @pinned key i {
+          <li>
+            <Icon name={icons.pin}/>
+            <span>"“{it.word}” stays in {it.app_name}, {it.language}, where it's pinned."</span>
+          </li>
+        }
+      </ul>
+    }
+    if @is_outdated {
+      <p class="alert warning" role="alert">
+        "Nothing was removed, since another tab had just changed this client. The preview is now up to date."
+      </p>
+    }
+  </CleanupDialog>
 }
 
 view AppChanges(app: AppPreview) {

@@ -12,7 +12,8 @@ import ../rules/flaws { banned_whole_words }
 import ../rules/listings { Field, Listing }
 import ../rules/words { Word, distinct }
 import ./ban_cleanup_dialog { BanCleanupDialog }
-import ./forms { Follow, FormDialog, is_filled }
+import ./forms { Follow, is_filled }
+import ./frames { FormDialog }
 import ./places
 
 data Use { word: Word, place: Text, app_id: Int, listing_id: Int }
@@ -148,11 +149,16 @@ view RenameClient(client: Client, on.close) {
   var name: Text = client.name
   live is_taken = desk.book.client_named(@name) is some(other) and other.id != client.id
 
+  fn save() {
+    desk.rename_client(client.id, unicode.trim(@name))
+    on.close()
+  }
+
   <Follow field={edit @name} saved={client.name}/>
   <FormDialog
     title="Rename the client"
     can_save={is_filled(@name) and not @is_taken}
-    on.save={desk.rename_client(client.id, unicode.trim(@name))}
+    on.save={save()}
     on.close={on.close()}
   >
     <label>"Client name" <input value={edit @name}/></label>

@@ -1,8 +1,7 @@
-// What the dialogs that add and edit things have in common.
+// The fields and checks that the forms have in common.
 import text_search
 import unicode
 import widgets/combobox { MultiSelect, Option }
-import widgets/dialog
 import ../rules/apps { Market }
 
 // Ids are random, so that two tabs never give out the same one.
@@ -11,37 +10,6 @@ pub fn new_id() -> Int { Random.below(1 << 48) }
 pub fn is_filled(text: Str) -> Bool { not unicode.trim(text).is_empty() }
 
 pub fn is_same_name(a: Str, b: Str) -> Bool { unicode.name_key(a) == unicode.name_key(b) }
-
-// A click outside doesn't close it, since that would throw away what has been typed.
-pub view FormDialog(
-  title: Str,
-  can_save: Bool,
-  can_delete: Bool = false,
-  save_label: Str = "Save",
-  on.save,
-  on.delete,
-  on.close,
-  children: view(),
-) {
-  <dialog.AlertDialog class="roomy" aria-label={title} on.close={on.close()}>
-    <form
-      on.submit={
-        on.save()
-        on.close()
-      }
-    >
-      <h2>{title}</h2>
-      children()
-      <footer>
-        if can_delete {
-          <button type="button" class="ghost delete" on.click={on.delete()}>"Delete"</button>
-        }
-        <button type="button" on.click={on.close()}>"Cancel"</button>
-        <button class="primary" disabled={not can_save}>{save_label}</button>
-      </footer>
-    </form>
-  </dialog.AlertDialog>
-}
 
 // Keeps a form's field at its saved value unless it has been edited, so that saving the form
 // doesn't take back a change from another tab. Each field that starts from the book needs one.

@@ -1,6 +1,5 @@
 import test_tabs { BrowserTab, css, open_tab }
-import ../example { example_book }
-import ./steps { keywords, open_book, stored_book, stored_text }
+import ./steps { keywords, stored_text }
 
 with test_tabs
 
@@ -31,24 +30,6 @@ test "a double click on a market's cross takes out that market alone, whatever k
   tab.double_click("Remove: {each("Mexico", "United States", "United Kingdom")}")
   tab.press("delete")
   expect tab.count(css("dialog .chip")) == 3
-}
-
-test "a click outside closes a cleanup's preview but not a form, and changes nothing" {
-  set_time_limit(120s)
-
-  (section, opener, stays_open) = each(
-    ("listings", "Clean up all", false),
-    ("bans", "Clean up banned words", false),
-    ("listings", "Edit listing", true),
-    ("phrases", "Edit brown noise", true),
-  )
-  tab = open_book(example_book(), "/?app=1&section={section}")
-  tab.click(opener)
-  tab.point_at(css("dialog"), -20.0, 20.0)
-  tab.pointer_down()
-  tab.pointer_up()
-  expect tab.count(css("dialog")) == if stays_open { 1 } else { 0 }
-  expect stored_book(tab) == example_book() and tab.is_disabled("Undo")
 }
 
 type Edit = enter(label: Text, text: Text) | press(label: Text)

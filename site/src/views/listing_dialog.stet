@@ -9,7 +9,8 @@ import ../rules/flaws { banned_whole_words }
 import ../rules/listings { Field, Listing, Version }
 import ../rules/words { Wording, split }
 import ./effects { EffectPreview }
-import ./forms { Follow, FormDialog, MarketPicker, is_same_name, new_id }
+import ./forms { Follow, MarketPicker, is_same_name, new_id }
+import ./frames { FormDialog }
 import ./strip { Counter }
 
 // `saved` is none for a new listing.
@@ -38,6 +39,7 @@ pub view ListingDialog(client: Client, app: App, saved: Listing?, on.saved: Int,
   fn save() {
     desk.save_listing(app.id, @draft.without_lost_pins())
     on.saved(@id)
+    on.close()
   }
 
   if saved is some(listing) {
@@ -82,6 +84,7 @@ pub view BackToLiveDialog(app: App, draft: Listing, field: Field, on.close) {
   fn save() {
     toasts.show("Put the live {field.name} back in {draft.language}.")
     desk.save_listing(app.id, draft.without_lost_pins())
+    on.close()
   }
 
   <FormDialog
@@ -119,13 +122,18 @@ pub view LiveDialog(client: Client, app: App, listing: Listing, on.close) {
     keywords: split(@keywords),
   }
 
+  fn save() {
+    desk.save_live(app.id, listing.id, @version)
+    on.close()
+  }
+
   <Follow field={edit @title} saved={listing.live_text_of(:title)}/>
   <Follow field={edit @subtitle} saved={listing.live_text_of(:subtitle)}/>
   <Follow field={edit @keywords} saved={listing.live_text_of(:keywords)}/>
   <FormDialog
     title="What's live in {listing.language}"
     can_save
-    on.save={desk.save_live(app.id, listing.id, @version)}
+    on.save={save()}
     on.close={on.close()}
   >
     <p class="muted">"Type the fields as they are in the store. The draft stays as it is."</p>
@@ -183,6 +191,7 @@ view DeleteListing(app: App, id: Int, on.close) {
   fn delete() {
     desk.delete_listing(app.id, id)
     toasts.show("Deleted the listing. Undo brings it back.")
+    on.close()
   }
 
   <FormDialog

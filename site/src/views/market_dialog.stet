@@ -5,7 +5,8 @@ import ../desk
 import ../rules/apps { App, Market }
 import ../rules/coverage { Effect, counts_in }
 import ./effects { EffectPreview }
-import ./forms { Follow, FormDialog, IdPicker, is_same_name }
+import ./forms { Follow, IdPicker, is_same_name }
+import ./frames { FormDialog }
 
 pub view MarketDialog(app: App, market: Market, on.close) {
   var name: Text = market.name
@@ -15,6 +16,11 @@ pub view MarketDialog(app: App, market: Market, on.close) {
   live is_taken = app.markets.any(it => it.id != market.id and is_same_name(it.name, @name))
   live draft = Market { id: market.id, name: unicode.trim(@name) }
   live effect = effect_of(app, market, @listing_ids)
+
+  fn save() {
+    desk.save_market(app.id, @draft, @listing_ids, @wants_every_phrase)
+    on.close()
+  }
 
   fn delete() {
     desk.delete_market(app.id, market.id)
@@ -30,7 +36,7 @@ pub view MarketDialog(app: App, market: Market, on.close) {
     title={if @is_new { "Add a market" } else { "Edit the market" }}
     can_save={not @draft.name.is_empty() and not @is_taken}
     can_delete={not @is_new}
-    on.save={desk.save_market(app.id, @draft, @listing_ids, @wants_every_phrase)}
+    on.save={save()}
     on.delete={delete()}
     on.close={on.close()}
   >

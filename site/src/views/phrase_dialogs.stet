@@ -1,12 +1,12 @@
 // The dialogs that add many phrases, and edit one.
 import unicode
-import widgets/dialog
 import widgets/toasts
 import ../desk
 import ../rules/apps { App, Phrase, Score }
 import ../rules/phrase_list { read_list }
 import ../rules/words { Wording }
-import ./forms { Follow, FormDialog, MarketPicker }
+import ./forms { Follow, MarketPicker }
+import ./frames { FormDialog, NoticeDialog }
 
 const score_hint = "A whole number from 1 to 1,000,000, on any scale that you like."
 
@@ -17,7 +17,8 @@ pub view AddPhrases(app: App, on.close) {
   live list = read_list(@text)
 
   fn save() {
-    if @score is some(score) { desk.add_phrases(app.id, @list.entries, score, @market_ids) }
+    desk.add_phrases(app.id, @list.entries, @score else return, @market_ids)
+    on.close()
   }
 
   <FormDialog
@@ -63,9 +64,8 @@ pub view EditPhrase(app: App, phrase: Phrase, on.close) {
     and app.phrase(it.wording) is not none
 
   fn save() {
-    if @draft is some(draft) {
-      @was_too_late = not desk.save_phrase(app.id, phrase.wording, draft)
-    }
+    @was_too_late = not desk.save_phrase(app.id, phrase.wording, @draft else return)
+    if not @was_too_late { on.close() }
   }
 
   fn delete() {
@@ -80,7 +80,11 @@ pub view EditPhrase(app: App, phrase: Phrase, on.close) {
     <Follow field={edit @score} saved={saved.score}/>
     <Follow field={edit @market_ids} saved={saved.market_ids}/>
   } else {
-    <PhraseGone text={phrase.wording.text} on.close={on.close()}/>
+    <NoticeDialog
+      title="Edit the phrase"
+      notice="“{phrase.wording.text}” has been changed or deleted since you opened it."
+      on.close={on.close()}
+    />
     return
   }
   <FormDialog
@@ -89,7 +93,7 @@ pub view EditPhrase(app: App, phrase: Phrase, on.close) {
     can_delete
     on.save={save()}
     on.delete={delete()}
-    on.close={if not @was_too_late { on.close() }}
+    on.close={on.close()}
   >
     <label>"Words" <input dir="auto" value={edit @text}/></label>
     if @is_taken {
@@ -98,18 +102,6 @@ pub view EditPhrase(app: App, phrase: Phrase, on.close) {
     <ScoreField label="Value score" score={edit @score}/>
     <WantedIn app={app} ids={edit @market_ids}/>
   </FormDialog>
-}
-
-view PhraseGone(text: Str, on.close) {
-  <dialog.AlertDialog class="roomy" aria-label="Edit the phrase" on.close={on.close()}>
-    <form on.submit={on.close()}>
-      <h2>"Edit the phrase"</h2>
-      <p class="alert warning" role="alert">
-        "“{text}” has been changed or deleted since you opened it."
-      </p>
-      <footer><button>"Close"</button></footer>
-    </form>
-  </dialog.AlertDialog>
 }
 
 fn drafted(text: Str, score: Score?, market_ids: [Int]) -> Phrase? {

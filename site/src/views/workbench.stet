@@ -6,7 +6,7 @@ import ../rules/flaws { fields_to_fix }
 import ./sheet { Sheet }
 import ./offers { Offers }
 import ./listing_phrases { ListingPhrases }
-import ./cleanup_dialog { CleanupDialog }
+import ./keyword_cleanup_dialog { KeywordCleanupDialog }
 import ./listing_dialog { ListingDialog }
 
 pub view Workbench(client: Client, app: App, edit listing_id: Int?) {
@@ -44,7 +44,7 @@ pub view Workbench(client: Client, app: App, edit listing_id: Int?) {
     />
   }
   if @is_cleaning {
-    <CleanupDialog client={client} app={app} on.close={@is_cleaning = false}/>
+    <KeywordCleanupDialog client={client} app={app} on.close={@is_cleaning = false}/>
   }
   if @shown is some(listing) {
     <div class="bench">

@@ -1,6 +1,5 @@
-// Previews a bulk cleanup of an app's keyword fields, and carries it out.
+// Previews Clean up all, the cleanup of an app's keyword fields, and carries it out.
 import icons { Icon }
-import widgets/dialog
 import widgets/toasts
 import ../desk
 import ../rules/apps { App }
@@ -11,8 +10,9 @@ import ../rules/listings { Listing }
 import ../rules/waste { Verdict }
 import ../rules/words { Word }
 import ./effects { EffectPreview }
+import ./frames { CleanupDialog }
 
-pub view CleanupDialog(client: Client, app: App, on.close) {
+pub view KeywordCleanupDialog(client: Client, app: App, on.close) {
   var sweep = Sweep {}
   live after = cleaned(app, client.banned, @sweep)
   live freed = keyword_characters(app.listings) - keyword_characters(@after)
@@ -23,41 +23,32 @@ pub view CleanupDialog(client: Client, app: App, on.close) {
     on.close()
   }
 
-  <dialog.Dialog class="roomy" aria-label="Clean up keywords" on.close={on.close()}>
-    <form on.submit={clean_up()}>
-      <hgroup>
-        <h2>"Clean up keywords"</h2>
-        <p>"This sweeps every keyword field of {app.name}. Pinned words always stay."</p>
-      </hgroup>
-      <div class="kinds">
-        <Kind verdict={:repeated} is_on={edit @sweep.repeated}/>
-        <Kind verdict={:banned} is_on={edit @sweep.banned}/>
-        <Kind verdict={:unused} is_on={edit @sweep.unused}/>
-        <Kind verdict={:stranded} is_on={edit @sweep.stranded}/>
-      </div>
-      <dl class="swept">
-        for i, before in app.listings {
-          <Swept before={before} after={@after[i]}/>
-          if not has_wanted_phrase(app, before) {
-            <dd class="spared muted">
-              "No phrase is wanted in a market where this listing counts, so none of its words is removed as unused or stranded."
-            </dd>
-          }
+  <CleanupDialog
+    title="Clean up keywords"
+    summary="This sweeps every keyword field of {app.name}. Pinned words always stay."
+    can_confirm={@freed != 0}
+    confirm_label="Free {@freed.with_noun("character", "characters")}"
+    on.confirm={clean_up()}
+    on.close={on.close()}
+  >
+    <div class="kinds">
+      <Kind verdict={:repeated} is_on={edit @sweep.repeated}/>
+      <Kind verdict={:banned} is_on={edit @sweep.banned}/>
+      <Kind verdict={:unused} is_on={edit @sweep.unused}/>
+      <Kind verdict={:stranded} is_on={edit @sweep.stranded}/>
+    </div>
+    <dl class="swept">
+      for i, before in app.listings {
+        <Swept before={before} after={@after[i]}/>
+        if not has_wanted_phrase(app, before) {
+          <dd class="spared muted">
+            "No phrase is wanted in a market where this listing counts, so none of its words is removed as unused or stranded."
+          </dd>
         }
-      </dl>
-      <EffectPreview effect={coverage.effect(app, @after)}/>
-      <footer>
-        <button type="button" on.click={on.close()}>"Cancel"</button>
-        <button class="primary" disabled={@freed == 0}>
-          if @freed == 0 {
-            "Nothing to remove"
-          } else {
-            "Free {@freed.with_noun("character", "characters")}"
-          }
-        </button>
-      </footer>
-    </form>
-  </dialog.Dialog>
+      }
+    </dl>
+    <EffectPreview effect={coverage.effect(app, @after)}/>
+  </CleanupDialog>
 }
 
 fn keyword_characters(all: [Listing]) -> Int { all.sum(listing => listing.length_of(:keywords)) }

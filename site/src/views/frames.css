@@ -1,0 +1,2 @@
+.long { grid-template-columns: minmax(0, 1fr) }
+.long hgroup { outline: none; overflow-wrap: anywhere }
