@@ -2,7 +2,7 @@
 import ./rules/apps { App, Market, Phrase, Score }
 import ./rules/ban_list { BanList }
 import ./rules/book { Book, Client }
-import ./rules/listings { Listing, Version }
+import ./rules/listings { Listing, read_version }
 import ./rules/words { Wording, split }
 
 const us = Market { id: 1, name: "United States" }
@@ -34,10 +34,6 @@ fn phrase(text: Str, score: Score, markets: [Market]) -> Phrase {
   Phrase { wording: Wording(text), score, market_ids: markets.map(market => market.id) }
 }
 
-fn version(title: Str, subtitle: Str, keywords: Str) -> Version {
-  Version { title: Wording(title), subtitle: Wording(subtitle), keywords: split(keywords) }
-}
-
 // Its next release moves some words from the US listing to a new Spanish one, and that costs it
 // "white noise".
 fn drift() -> App {
@@ -56,7 +52,7 @@ fn drift() -> App {
         ),
         pinned: split("northlight"),
         market_ids: [us.id],
-        live_version: version(
+        live_version: read_version(
           "Drift: Sleep Sounds",
           "Rain, Waves & Wind",
           "white,noise,sleep,baby,relax,insomnia,app,ocean,northlight,rain,sonidos,para,dormir",
@@ -69,7 +65,7 @@ fn drift() -> App {
         subtitle: Wording("White Noise for Bedtime"),
         keywords: split("rain,free,baby,ocean,waves,stories,kip,snooze,sounds"),
         market_ids: [uk.id, mexico.id, germany.id],
-        live_version: version(
+        live_version: read_version(
           "Drift: Sleep Sounds",
           "White Noise for Bedtime",
           "rain,free,baby,ocean,waves,stories,kip,snooze,sounds",
@@ -90,7 +86,7 @@ fn drift() -> App {
         subtitle: Wording("Regen & weißes Rauschen"),
         keywords: split("schlaf,geräusche,ruhe,regen"),
         market_ids: [germany.id],
-        live_version: version(
+        live_version: read_version(
           "Drift: Schlaf",
           "Regen & weißes Rauschen",
           "schlaf,geräusche,ruhe,regen",

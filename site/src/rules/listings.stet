@@ -1,7 +1,8 @@
 // One language's listing in the store, and how its characters are counted.
 import json { Json }
+import unicode
 import ./punctuation { without_word }
-import ./words { Word, Wording }
+import ./words { Word, Wording, split }
 
 pub table Field | label: Str {
   title         | "Title"
@@ -24,6 +25,15 @@ pub fn Limits.on_field(self, field: Field) -> Limit {
 
 // A listing's three fields at one time.
 pub data Version is Json { title: Wording, subtitle: Wording, keywords: List<Word> }
+
+// Reads the three fields as they were typed.
+pub fn read_version(title: Str, subtitle: Str, keywords: Str) -> Version {
+  Version {
+    title: Wording(unicode.trim(title)),
+    subtitle: Wording(unicode.trim(subtitle)),
+    keywords: split(keywords),
+  }
+}
 
 // A listing's own three fields are its draft.
 pub data Listing is Json {

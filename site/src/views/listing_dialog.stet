@@ -6,8 +6,8 @@ import ../rules/apps { App }
 import ../rules/book { Client }
 import ../rules/coverage
 import ../rules/flaws { banned_whole_words }
-import ../rules/listings { Field, Listing, Version }
-import ../rules/words { Wording, split }
+import ../rules/listings { Field, Listing, read_version }
+import ../rules/words { Wording }
 import ./effects { EffectPreview }
 import ./forms { Follow, MarketPicker, is_same_name, new_id }
 import ./frames { FormDialog }
@@ -16,22 +16,18 @@ import ./strip { Counter }
 // `saved` is none for a new listing.
 pub view ListingDialog(client: Client, app: App, saved: Listing?, on.saved: Int, on.close) {
   var id = saved?.id else new_id()
-  var language: Text = saved?.language else ""
-  var title: Text = saved?.title.text else app.name
-  var subtitle: Text = saved?.subtitle.text else ""
-  var keywords: Text = saved?.text_of(:keywords) else ""
-  var market_ids: List<Int> = saved?.market_ids else first_markets(app)
+  live start = saved else new_listing(app, @id)
+  var language: Text = @start.language
+  var title = @start.text_of(:title)
+  var subtitle = @start.text_of(:subtitle)
+  var keywords = @start.text_of(:keywords)
+  var market_ids: List<Int> = @start.market_ids
   var is_deleting = false
 
   live draft = Listing {
-    id: @id,
+    ..@start.with_fields(read_version(@title, @subtitle, @keywords)),
     language: unicode.trim(@language),
-    title: Wording(unicode.trim(@title)),
-    subtitle: Wording(unicode.trim(@subtitle)),
-    keywords: split(@keywords),
-    pinned: saved?.pinned else [],
     market_ids: @market_ids,
-    live_version: saved?.live_version,
   }
 
   live is_taken = app.listings.any(it => it.id != @id and is_same_name(it.language, @language))
@@ -106,21 +102,23 @@ view DraftPreview(app: App, draft: Listing) {
   <EffectPreview effect={coverage.effect(app, app.listings_with(draft))}/>
 }
 
-// An app's first listing is the one that every market falls back on.
-fn first_markets(app: App) -> List<Int> {
-  if app.listings.is_empty() { app.markets.map(market => market.id) } else { [] }
+fn new_listing(app: App, id: Int) -> Listing {
+  Listing {
+    id,
+    language: "",
+    title: Wording(app.name),
+    subtitle: Wording(""),
+    keywords: [],
+    // An app's first listing is the one that every market falls back on.
+    market_ids: if app.listings.is_empty() { app.markets.map(market => market.id) } else { [] },
+  }
 }
 
 pub view LiveDialog(client: Client, app: App, listing: Listing, on.close) {
   var title = listing.live_text_of(:title)
   var subtitle = listing.live_text_of(:subtitle)
   var keywords = listing.live_text_of(:keywords)
-
-  live version = Version {
-    title: Wording(unicode.trim(@title)),
-    subtitle: Wording(unicode.trim(@subtitle)),
-    keywords: split(@keywords),
-  }
+  live version = read_version(@title, @subtitle, @keywords)
 
   fn save() {
     desk.save_live(app.id, listing.id, @version)
