@@ -4,9 +4,9 @@ import widgets/toasts
 import ../desk
 import ../rules/ban_cleanup { AppPreview, preview, spared, word_count }
 import ../rules/book { Client }
-import ./changes { FieldText }
 import ./effects { EffectPreview }
 import ./frames { CleanupDialog }
+import ./parts { FieldText }
 
 pub view BanCleanupDialog(client: Client, on.close) {
   var is_outdated = false

@@ -11,11 +11,6 @@ h2 label { align-items: center; font: inherit }
 h3 { font-family: var(--font-sans); font-size: 0.9rem }
 
 dl { display: grid; grid-template-columns: 3.6rem minmax(0, 1fr); align-items: baseline; gap: 0.35rem 0.6rem; margin: 0 }
-dt { color: var(--muted-foreground); font-size: 0.78rem; font-weight: 400 }
-dd { margin: 0; font-size: 0.85rem; overflow-wrap: anywhere }
-
-/* A change may be no more than a space, so each one is drawn. */
-.text { padding: 0.3rem 0.5rem; border-radius: 0.4rem; background: var(--paper); font-family: var(--font-letters); white-space: pre-wrap }
 
 .words { display: flex; flex-wrap: wrap; gap: 0.25rem; font-family: var(--font-letters) }
 ins, del { padding: 0 0.3rem; border-radius: 3px }

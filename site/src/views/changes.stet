@@ -4,11 +4,9 @@ import ../rules/apps { App }
 import ../rules/book { Client }
 import ../rules/changes { back_to_live, changed_fields, pending, status, word_changes }
 import ../rules/listings { Field, Listing }
-import ../rules/words { Word }
 import ./listing_dialog { BackToLiveDialog }
-import ./parts { StatusBadge }
+import ./parts { Counter, FieldLine, FieldText, StatusBadge }
 import ./release { ReleasePanel }
-import ./strip { Counter }
 
 pub view Changes(client: Client, app: App, edit unticked: List<Int>) {
   live ticked = pending(app).map(listing => listing.id).filter(id => not @unticked.has(id))
@@ -89,35 +87,15 @@ view FieldChange(app: App, listing: Listing, field: Field) {
       <FieldText label="Live" text={listing.live_text_of(field)}/>
       <FieldText label="Draft" text={listing.text_of(field)}/>
       if not @found.added.is_empty() {
-        <dt>"Added"</dt>
-        <dd class="words">
+        <FieldLine label="Added" class="words">
           for word in @found.added { <ins>{word}</ins>" " }
-        </dd>
+        </FieldLine>
       }
       if not @found.dropped.is_empty() {
-        <dt>"Dropped"</dt>
-        <dd class="words">
+        <FieldLine label="Dropped" class="words">
           for word in @found.dropped { <del>{word}</del>" " }
-        </dd>
+        </FieldLine>
       }
     </dl>
   </div>
-}
-
-pub view FieldText(label: Str, text: Str, struck: [Word] = []) {
-  <dt>{label}</dt>
-  if text.is_empty() {
-    <dd class="muted">"Nothing"</dd>
-  } else {
-    <dd class="text" dir="auto">
-      for i, piece in words.pieces(text) key i {
-        if piece.word is some(word) and struck.has(word) {
-          <del>{piece.text}</del>
-        } else {
-          {piece.text}
-        }
-        if piece.word is none { <wbr/> }
-      }
-    </dd>
-  }
 }

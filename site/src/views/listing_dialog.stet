@@ -11,7 +11,7 @@ import ../rules/words { Wording }
 import ./effects { EffectPreview }
 import ./forms { Follow, MarketPicker, is_same_name, new_id }
 import ./frames { FormDialog }
-import ./strip { Counter }
+import ./parts { Counter }
 
 // `saved` is none for a new listing.
 pub view ListingDialog(client: Client, app: App, saved: Listing?, on.saved: Int, on.close) {

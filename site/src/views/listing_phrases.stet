@@ -4,6 +4,7 @@ import ../rules/ban_list { BanList, banned_among }
 import ../rules/coverage { covers, is_up_to, is_wanted_of, missing_words }
 import ../rules/listings { Listing }
 import ../rules/words { Word }
+import ./parts { MarkedText }
 
 table Shelf | label: Str {
   covered   | "Covered by this listing"
@@ -55,13 +56,9 @@ pub view ListingPhrases(app: App, listing: Listing, banned: BanList) {
 
 view Chip(phrase: Phrase, marked: [Word]) {
   <li dir="auto">
-    for i, piece in words.pieces(phrase.wording.text) key i {
-      if piece.word is some(word) and marked.has(word) {
-        <mark>{piece.text}</mark>
-      } else {
-        {piece.text}
-      }
-    }
+    <MarkedText text={phrase.wording.text} is_marked={word => marked.has(word)}>
+      view mark(word) { <mark>{word}</mark> }
+    </MarkedText>
     " "<small>{phrase.score.with_commas()}</small>
   </li>
 }

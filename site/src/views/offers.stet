@@ -10,7 +10,7 @@ import ../rules/listings { Field, Listing }
 import ../rules/proposals { Obstacle }
 import ../rules/words
 import ./effects { EffectPreview }
-import ./strip { Counter }
+import ./parts { Counter, MarkedText }
 
 pub view Offers(client: Client, app: App, listing: Listing) {
   live found = advise(app, listing, client.banned)
@@ -69,14 +69,13 @@ view OfferCard(app: App, before: Listing, offer: Offer, is_first: Bool) {
   <article class="panel stack offer">
     <h2><Icon name={icons.lightbulb}/>{heading(offer)}</h2>
     <p class="proposed" dir="auto">
-      for i, piece in words.pieces(offer.listing.text_of(offer.field)) key i {
-        if piece.word is some(word) and not before.holds(word) {
-          <ins>{piece.text}</ins>
-        } else {
-          {piece.text}
-        }
-        if piece.word is none { <wbr/> }
-      }
+      <MarkedText
+        text={offer.listing.text_of(offer.field)}
+        is_marked={word => not before.holds(word)}
+        wraps_at_punctuation
+      >
+        view mark(word) { <ins>{word}</ins> }
+      </MarkedText>
     </p>
     <Counter
       length={offer.listing.length_of(offer.field)}

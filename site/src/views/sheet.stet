@@ -6,10 +6,10 @@ import ../rules/book { Client }
 import ../rules/changes { status }
 import ../rules/listings { Field, Listing }
 import ../rules/waste { Judged }
-import ./strip { Counter, Legend, Strip }
+import ./strip { Legend, Strip }
 import ./word_card { WordCard }
 import ./listing_dialog { ListingDialog, LiveDialog }
-import ./parts { StatusBadge }
+import ./parts { Counter, StatusBadge }
 
 pub view Sheet(client: Client, app: App, listing: Listing) {
   var is_editing = false

@@ -61,9 +61,6 @@
 
 .pin :global(svg) { width: 0.7rem; height: 0.7rem; rotate: 35deg }
 
-.counter { color: var(--muted-foreground); font-size: 0.82rem; font-variant-numeric: tabular-nums; font-weight: 400 }
-.counter.over { color: var(--bad); font-weight: 700 }
-
 .legend { display: flex; flex-wrap: wrap; gap: 0.3rem 1rem; margin: 0; padding: 0; font-size: 0.82rem }
 .legend li { display: flex; align-items: center; gap: 0.35rem; margin: 0; cursor: help }
 .swatch { width: 0.9rem; height: 1rem; border-radius: 3px }

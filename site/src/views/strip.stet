@@ -84,16 +84,6 @@ view Letters(text: Str) {
   }
 }
 
-pub view Counter(length: Int, limit: Int) {
-  <span class="counter" class.over={length > limit}>
-    if length > limit {
-      "{length} of {limit}, {length - limit} over"
-    } else {
-      "{length} of {limit}, {limit - length} left"
-    }
-  </span>
-}
-
 pub view Legend() {
   <ul class="legend" aria-label="What the colors mean">
     for verdict in Verdict.all {
