@@ -1,59 +1,55 @@
 // Lists what a change would lose and gain, before it's made.
 import icons { Icon }
 import ../rules/coverage { Effect, Target, points }
-import ../rules/listings { Listing }
-import ../rules/releases { would_cover }
+
+// A phrase, and some of the markets where it's lost or gained.
+pub data Line { phrase: Text, targets: List<Target>, note: Text? = none }
 
 pub view EffectPreview(effect: Effect) {
-  <div class="effect"><Gains targets={effect.gained}/><Losses targets={effect.lost}/></div>
+  <div class="effect"><Gains targets={effect.gained}/><Losses lines={by_phrase(effect.lost)}/></div>
 }
 
-// A release can gain hundreds of phrases, so its losses come first.
-pub view ReleaseEffect(effect: Effect, unticked: [Listing]) {
-  <div class="effect">
-    <Losses targets={effect.lost} unticked={unticked}/>
-    <Gains targets={effect.gained}/>
-  </div>
+// For a change that can gain hundreds of phrases, which would bury its losses.
+pub view LossesFirst(lost: [Line], gained: [Target]) {
+  <div class="effect"><Losses lines={lost}/><Gains targets={gained}/></div>
 }
 
 view Gains(targets: [Target]) {
   if targets.is_empty() { return }
-  <div class="gained"><Targets verb="Gains" sign="+" targets={targets} unticked={[]}/></div>
+  <div class="gained"><Lines verb="Gains" sign="+" lines={by_phrase(targets)}/></div>
 }
 
-view Losses(targets: [Target], unticked: [Listing] = []) {
-  if targets.is_empty() {
+view Losses(lines: [Line]) {
+  if lines.is_empty() {
     <p class="no-loss"><Icon name={icons.shield_check}/>"No phrase is lost in any market."</p>
   } else {
-    <div class="lost"><Targets verb="Loses" sign="−" targets={targets} unticked={unticked}/></div>
+    <div class="lost"><Lines verb="Loses" sign="−" lines={lines}/></div>
   }
 }
 
-view Targets(verb: Str, sign: Str, targets: [Target], unticked: [Listing]) {
-  <p class="total">"{verb} {points(targets).with_noun("point", "points")}"</p>
+view Lines(verb: Str, sign: Str, lines: [Line]) {
+  <p class="total">
+    "{verb} {lines.sum(line => points(line.targets)).with_noun("point", "points")}"
+  </p>
   <ul>
-    for line, group in by_line(targets, unticked) {
+    for line in lines key (line.phrase, line.targets[0].market.id) {
       <li>
         <span>{line.phrase}</span>
-        <small>{group.map(target => target.market.name).join(", ")}</small>
-        <b>"{sign}{points(group).with_commas()}"</b>
-        if not line.languages.is_empty() {
-          <em>"Ticking {line.languages.join(" or ")} would keep it."</em>
-        }
+        <small>{line.targets.map(target => target.market.name).join(", ")}</small>
+        <b>"{sign}{points(line.targets).with_commas()}"</b>
+        if line.note is some(note) { <em>{note}</em> }
       </li>
     }
   </ul>
 }
 
-// A phrase's markets share a line, unless different listings would cover it in them.
-data Line { phrase: Text, languages: List<Text> }
-
-fn by_line(targets: [Target], unticked: [Listing]) -> Map<Line, List<Target>> {
-  var groups = Map<Line, List<Target>>()
+fn by_phrase(targets: [Target]) -> List<Line> {
+  var groups = Map<Text, List<Target>>()
   for target in targets {
-    line = Line { phrase: target.phrase.wording.text, languages: would_cover(unticked, target) }
-    groups.get_or_insert(line, []).push(target)
+    groups.get_or_insert(target.phrase.wording.text, []).push(target)
   }
 
-  groups
+  var lines = List<Line>()
+  for phrase, group in take groups { lines.push(Line { phrase, targets: group }) }
+  lines
 }

@@ -9,9 +9,11 @@ import ../rules/apps { App }
 import ../rules/book { Client }
 import ../rules/change_sheet { faults, sheet_csv }
 import ../rules/changes { pending }
+import ../rules/coverage { Target }
 import ../rules/flaws { described }
-import ../rules/releases { preview }
-import ./effects { ReleaseEffect }
+import ../rules/listings { Listing }
+import ../rules/releases { preview, would_cover }
+import ./effects { Line, LossesFirst }
 
 pub data PointsRow { id: Int, market: Text, before: Int, after: Int }
 pub PointsRow is fields.Fields
@@ -33,6 +35,7 @@ pub view ReleasePanel(client: Client, app: App, ticked: [Int]) {
 
   live table = data_table.table(@rows, row => "{row.id}", columns)
   live refusals = faults(app, client.banned, ticked)
+  live unticked = app.listings.filter(it => not ticked.has(it.id))
 
   fn download() {
     sheet = sheet_csv(app, client.banned, ticked) else return
@@ -85,9 +88,9 @@ pub view ReleasePanel(client: Client, app: App, ticked: [Int]) {
         <Icon name={icons.store}/>"Mark as live"
       </button>
     </div>
-    <ReleaseEffect
-      effect={@release.effect}
-      unticked={app.listings.filter(it => not ticked.has(it.id))}
+    <LossesFirst
+      lost={lost_lines(@release.effect.lost, @unticked)}
+      gained={@release.effect.gained}
     />
     <data_table.Table
       table={@table}
@@ -97,4 +100,24 @@ pub view ReleasePanel(client: Client, app: App, ticked: [Int]) {
     />
     if @table.page_count > 1 { <data_table.Footer table={@table}/> }
   </section>
+}
+
+// A phrase's markets share a line, unless different listings would cover it in them.
+fn lost_lines(lost: [Target], unticked: [Listing]) -> List<Line> {
+  var groups = Map<(Text, List<Text>), List<Target>>()
+  for target in lost {
+    languages = would_cover(unticked, target)
+    groups.get_or_insert((target.phrase.wording.text, languages), []).push(target)
+  }
+
+  var lines = List<Line>()
+  for (phrase, languages), targets in take groups {
+    lines.push(Line { phrase, targets, note: how_to_keep(languages) })
+  }
+
+  lines
+}
+
+fn how_to_keep(languages: [Text]) -> Text? {
+  if languages.is_empty() { none } else { "Ticking {languages.join(" or ")} would keep it." }
 }
