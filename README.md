@@ -80,7 +80,7 @@ Coverage and previews (coverage.stet, standings.stet, listings.stet):
 - Given the listings before and after a change, its preview has every phrase and market that's lost or gained, and no others.
 - Removing a word takes just that copy out of the listing. Its preview lists a loss exactly when the phrase needs the listing's last copy, and no other listing covers it in that market. †
 
-Cleanups (cleanup.stet, ban_cleanup.stet, coverage.stet):
+Cleanups (keyword_cleanup.stet, ban_cleanup.stet, coverage.stet):
 
 - **Pinned words survive every bulk cleanup.** No cleanup adds a word, and Clean up all changes nothing but keywords.
 - After a cleanup, each listing still covers the phrases that it did, if they're wanted where it counts and have no banned word.

@@ -6,7 +6,7 @@ import ./rules/apps { App, Market, Phrase, Score }
 import ./rules/ban_cleanup
 import ./rules/ban_list { BanList }
 import ./rules/book { Book, Client, read_book }
-import ./rules/cleanup { Sweep }
+import ./rules/keyword_cleanup { Sweep }
 import ./rules/listings { Listing, Version }
 import ./rules/phrase_list { Entry, add_entries }
 import ./rules/releases { marked_live }
@@ -87,7 +87,7 @@ pub fn mark_live(app_id: Int, ticked: [Int]) {
 }
 
 pub fn clean_up_keywords(app_id: Int, banned: BanList, sweep: Sweep) {
-  change_app(app_id, app => app.listings = cleanup.cleaned(app, banned, sweep))
+  change_app(app_id, app => app.listings = keyword_cleanup.cleaned(app, banned, sweep))
 }
 
 pub fn delete_listing(app_id: Int, id: Int) {

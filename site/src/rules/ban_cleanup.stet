@@ -1,4 +1,4 @@
-// The cleanup that takes a client's banned words out of every draft field of all of its apps.
+// Clean up banned words, which takes them out of every draft field of all of a client's apps.
 import ./apps { App, Phrase }
 import ./ban_list { BanList, has_no_ban, is_banned }
 import ./book { Book, Client }
@@ -128,7 +128,7 @@ pub fn word_count(client: Client) -> Int {
   })))
 }
 
-pub data FieldChange {
+pub data CleanedField {
   listing_id: Int,
   language: Text,
   field: Field,
@@ -138,13 +138,13 @@ pub data FieldChange {
 }
 
 // What the cleanup would do to one app.
-pub data AppPreview { key id: Int, name: Text, changes: List<FieldChange>, effect: Effect }
+pub data AppPreview { key id: Int, name: Text, changes: List<CleanedField>, effect: Effect }
 
 spec fn differs(field: Field, before: Listing, after: Listing) -> Bool {
   before.text_of(field) != after.text_of(field)
 }
 
-spec fn shows(change: FieldChange, field: Field, before: Listing, after: Listing) -> Bool {
+spec fn shows(change: CleanedField, field: Field, before: Listing, after: Listing) -> Bool {
   change.listing_id == before.id
     and change.language == before.language
     and change.field == field
@@ -153,7 +153,7 @@ spec fn shows(change: FieldChange, field: Field, before: Listing, after: Listing
 }
 
 // They have each field that differs, and no other.
-spec fn are_the_changes(changes: [FieldChange], listings: [Listing], after: [Listing]) -> Bool {
+spec fn are_the_changes(changes: [CleanedField], listings: [Listing], after: [Listing]) -> Bool {
   listings.size <= after.size
     and (every i, before in listings {
       every field: Field {
@@ -209,17 +209,17 @@ fn app_preview(app: App, after: [Listing]) -> AppPreview {
   AppPreview { id: app.id, name: app.name, changes, effect: coverage.effect(app, after) }
 }
 
-fn changes_to(listings: [Listing], after: [Listing]) -> List<FieldChange> {
+fn changes_to(listings: [Listing], after: [Listing]) -> List<CleanedField> {
   proved require after.size == listings.size
   claim are_the_changes(result, listings, after)
 
-  var changes = List<FieldChange>()
+  var changes = List<CleanedField>()
   for at, before in listings { changes += field_changes(before, after[at]) }
 
   changes
 }
 
-fn field_changes(before: Listing, after: Listing) -> List<FieldChange> {
+fn field_changes(before: Listing, after: Listing) -> List<CleanedField> {
   claim every it in result {
     differs(it.field, before, after) and shows(it, it.field, before, after)
   }
@@ -232,7 +232,7 @@ fn field_changes(before: Listing, after: Listing) -> List<FieldChange> {
 
   Field.all
     .filter(field => before.text_of(field) != after.text_of(field))
-    .map(field => FieldChange {
+    .map(field => CleanedField {
       listing_id: before.id,
       language: before.language,
       field,

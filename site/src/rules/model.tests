@@ -8,7 +8,7 @@ import ./ban_list { BanList }
 import ./book { Book, Client }
 import ./change_sheet { sheet_csv }
 import ./changes
-import ./cleanup { Sweep, cleaned }
+import ./keyword_cleanup { Sweep, cleaned }
 import ./coverage { Effect, Target }
 import ./fixtures { Sketch, Term, spelled }
 import ./listings { Field, Limits, Listing, Version }

@@ -47,7 +47,7 @@ test "each field keeps its own limit, even when the settings are saved again" {
   tab.click("Save")
   tab.click("App settings")
   tab.click("Save")
-  expect tab.texts(css(".sheet .counter"))
+  expect tab.texts(css(".listing-fields .counter"))
     == ["20 of 25, 5 left", "32 of 40, 8 left", "32 of 60, 28 left"]
 }
 

@@ -4,7 +4,7 @@ import widgets/toasts
 import ../desk
 import ../rules/apps { App }
 import ../rules/book { Client }
-import ../rules/cleanup { Sweep, cleaned, has_wanted_phrase }
+import ../rules/keyword_cleanup { Sweep, cleaned, has_wanted_phrase }
 import ../rules/coverage
 import ../rules/listings { Listing }
 import ../rules/waste { Verdict }

@@ -63,7 +63,7 @@ test "deleting a listing first shows all that goes with it" {
     "larder France −20",
   ]
   tab.click("Delete listing")
-  expect tab.texts(css(".sheet h2")) == ["English (Canada)"]
+  expect tab.texts(css(".listing-fields h2")) == ["English (Canada)"]
     and figures(tab).starts_with("20% | 145")
 }
 

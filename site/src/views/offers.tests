@@ -120,7 +120,7 @@ test "a proposal is for the listing that's shown, and saving it leaves the other
   tab = open_tab("/?app=3&listing=2")
   proposed = tab.texts(css(".proposed"))
   tab.click("Use these keywords")
-  expect tab.texts(css(".sheet h2")) == ["French"] and proposed == [keywords(tab)]
+  expect tab.texts(css(".listing-fields h2")) == ["French"] and proposed == [keywords(tab)]
   tab.click("English (Canada)")
   expect keywords(tab) == "weekly,dinner,meal,yummy,kitchen"
 }

@@ -17,7 +17,7 @@ test "the best near misses come first, and each leads to its listing" {
   expect tab.texts(css(".miss mark")) == ["habit", "faciles", "noise", "list", "brown", "baby"]
   expect tab.texts(css(".miss b")) == ["+120", "+110", "+90", "+90", "+70", "+60"]
   tab.click(css(".miss mark", text: "faciles"))
-  expect tab.texts(css("h1, .sheet h2")) == ["Larder", "French"]
+  expect tab.texts(css("h1, .listing-fields h2")) == ["Larder", "French"]
 }
 
 // Drift's listings waste 51, 27, 31 and 34 characters. Its only fault is the banned word "free".

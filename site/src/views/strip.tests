@@ -20,7 +20,7 @@ test "a field that mixes directions reads as it was typed" {
   expect boxes(tab, :title) == "Drift:{backward("צלילישינה")}"
   expect boxes(tab, :subtitle) == "iPhone24/7{"هادئ"}{"نوم"}"
   expect boxes(tab, :keywords) == "dog,live,2048,{backward("גשם")}"
-  expect tab.texts(css(".sheet .counter"))
+  expect tab.texts(css(".listing-fields .counter"))
     == ["17 of 30, 13 left", "20 of 30, 10 left", "17 of 100, 83 left"]
   expect not tab.overflows_horizontally(css("html"))
 

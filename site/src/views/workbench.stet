@@ -3,7 +3,7 @@ import icons { Icon }
 import ../rules/apps { App }
 import ../rules/book { Client }
 import ../rules/flaws { fields_to_fix }
-import ./sheet { Sheet }
+import ./listing_fields { ListingFields }
 import ./offers { Offers }
 import ./listing_phrases { ListingPhrases }
 import ./keyword_cleanup_dialog { KeywordCleanupDialog }
@@ -48,7 +48,7 @@ pub view Workbench(client: Client, app: App, edit listing_id: Int?) {
   }
   if @shown is some(listing) {
     <div class="bench">
-      <Sheet key={listing.id} client={client} app={app} listing={listing}/>
+      <ListingFields key={listing.id} client={client} app={app} listing={listing}/>
       <Offers client={client} app={app} listing={listing}/>
       <ListingPhrases app={app} listing={listing} banned={client.banned}/>
     </div>

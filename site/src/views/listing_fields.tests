@@ -7,7 +7,7 @@ test "an app opens from the register, with its figures and its first listing" {
   tab = open_tab("/")
   tab.click(css("tbody a", text: "Larder"))
   expect figures(tab) == "56% | 395 of 695 | 75"
-  expect tab.texts(css(".sheet .counter"))
+  expect tab.texts(css(".listing-fields .counter"))
     == ["20 of 30, 10 left", "32 of 30, 2 over", "32 of 100, 68 left"]
   expect tab.count(css(".box.free")) == 78
   expect tab.texts(css(".reach")) == ["Counts in Canada · 42 characters wasted"]

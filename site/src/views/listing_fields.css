@@ -1,5 +1,5 @@
-.sheet { --gap: 1.1rem; outline: none }
-.sheet > header { --gap: 0.5rem }
+.listing-fields { --gap: 1.1rem; outline: none }
+.listing-fields > header { --gap: 0.5rem }
 .name { margin-inline-end: auto }
 .reach { flex-basis: 100%; max-width: none; margin: 0 }
 .field { display: grid; gap: 0.4rem }

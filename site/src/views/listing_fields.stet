@@ -11,7 +11,7 @@ import ./word_card { WordCard }
 import ./listing_dialog { ListingDialog, LiveDialog }
 import ./parts { Counter, StatusBadge }
 
-pub view Sheet(client: Client, app: App, listing: Listing) {
+pub view ListingFields(client: Client, app: App, listing: Listing) {
   var is_editing = false
   var is_editing_live = false
   var pressed: Judged? = none
@@ -24,7 +24,7 @@ pub view Sheet(client: Client, app: App, listing: Listing) {
   )
 
   <section
-    class="panel stack sheet"
+    class="panel stack listing-fields"
     aria-label="Fields"
     tabindex="-1"
     on.keydown.escape={@pressed = none}

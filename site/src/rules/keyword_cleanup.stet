@@ -1,4 +1,4 @@
-// The bulk cleanup, which sweeps wasted words out of all of an app's keyword fields.
+// Clean up all, which sweeps wasted words out of all of an app's keyword fields.
 import ./apps { App }
 import ./ban_list { BanList, has_no_ban, is_banned }
 import ./coverage { counts_in, covers, is_wanted_of }
