@@ -4,7 +4,7 @@ import ./ban_list { BanList, has_no_ban, is_banned }
 import ./coverage { counts_in, covers, is_wanted_of }
 import ./listings { Listing }
 import ./waste { Verdict, is_helping, verdict }
-import ./words { Word, distinct }
+import ./words { distinct }
 
 // The kinds of waste to sweep out.
 pub data Sweep {

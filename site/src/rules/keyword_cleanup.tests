@@ -1,4 +1,4 @@
-import ./fixtures { Sketch, Term, app_of, listing, phrase, spelled }
+import ./fixtures { Sketch, app_of, listing, phrase }
 import ./words { split }
 
 const nothing = Sweep { banned: false, repeated: false, unused: false }

@@ -8,9 +8,9 @@ import ./ban_list { BanList }
 import ./book { Book, Client }
 import ./change_sheet { sheet_csv }
 import ./changes
-import ./keyword_cleanup { Sweep, cleaned }
 import ./coverage { Effect, Target }
 import ./fixtures { Sketch, Term, spelled }
+import ./keyword_cleanup { Sweep, cleaned }
 import ./listings { Field, Limits, Listing, Version }
 import ./releases
 import ./summary { Tally }

@@ -1,4 +1,4 @@
-import ./fixtures { PhraseSketch, Term, spelled }
+import ./fixtures { PhraseSketch, spelled }
 import ./words { distinct, split }
 
 fn need(text: Str, points: Int) -> Need { Need { words: distinct(split(text)), points } }

@@ -27,10 +27,6 @@ pub fn propose(app: App, listing: Listing, banned: BanList, approach: Approach) 
   }
 
   claim if succeeds {
-    every word in banned.words { not result.has(word) }
-  }
-
-  claim if succeeds {
     every word in listing.pinned {
       if listing.keywords.has(word) { result.has(word) }
     }

@@ -4,8 +4,8 @@ import widgets/toasts
 import ../desk
 import ../rules/apps { App }
 import ../rules/book { Client }
-import ../rules/keyword_cleanup { Sweep, cleaned, has_wanted_phrase }
 import ../rules/coverage
+import ../rules/keyword_cleanup { Sweep, cleaned, has_wanted_phrase }
 import ../rules/listings { Listing }
 import ../rules/waste { Verdict }
 import ../rules/words { Word }

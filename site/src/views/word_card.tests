@@ -1,4 +1,4 @@
-import test_tabs { css, open_tab, wait }
+import test_tabs { css, open_tab }
 import ./steps { figures, keywords, listed_bans, words_drawn }
 
 with test_tabs
