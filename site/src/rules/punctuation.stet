@@ -2,7 +2,7 @@
 import unicode
 import ./words { Wording, pieces, visible }
 
-// Takes out the word at this position among the words, and closes the gap.
+// `position` is the word's place among the words.
 pub fn without_word(wording: Wording, position: Size) -> Wording {
   require position < wording.words.size
   claim result.words == wording.words.without(position)

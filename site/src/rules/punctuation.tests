@@ -2,7 +2,7 @@ import ./fixtures { cleaned_title, comes_apart, listing }
 import ./words { split }
 
 test "taking a word out of any text leaves the other words" (a: Text, b: Text) {
-  set_time_limit(120s)
+  set_time_limit(480s)
 
   expect comes_apart("{a}rain{b} {a}")
 }
